@@ -1,0 +1,67 @@
+// What the contributors say, and which of it is refused.
+
+// How many times a ranking's preferences count. A weight of 0 gives it no say.
+pub type Weight = Int where it >= 0
+
+// A lower rank is better, and equal ranks express no preference. How far apart two ranks are makes
+// no difference.
+pub data Entry<Item: Key + Copy + Owned> { item: Item, rank: Int }
+
+// One contributor's opinion of some of the items. The entries can be in any order.
+pub data Ranking<Item: Key + Copy + Owned> { entries: List<Entry<Item>>, weight: Weight = 1 }
+
+// Where an entry is, as `rankings[ranking].entries[entry]`.
+pub data EntryIndex { ranking: Size, entry: Size }
+
+pub type RankingError = repeated_item(EntryIndex) | weights_too_large
+
+RankingError is Shown {
+  fn text(self) -> Text {
+    match self {
+      :repeated_item(at) => "entry {at.entry} of ranking {at.ranking} repeats an earlier item"
+      :weights_too_large => "the weights are so large that a total might not fit in 64 bits"
+    }
+  }
+}
+
+// Ranks the items in the order given, best first.
+pub fn Ranking.of(items: [Item], weight: Weight = 1) -> Ranking<Item> {
+  claim result.weight == weight and result.entries.size == items.size
+  claim every i, entry in result.entries { entry.item == items[i] and entry.rank == i }
+
+  Ranking { entries: List.filled_by(items.size, i => Entry { item: items[i], rank: i }), weight }
+}
+
+// Ranks groups of tied items, best group first.
+pub fn Ranking.of_tiers(tiers: [List<Item>], weight: Weight = 1) -> Ranking<Item> {
+  var entries = List<Entry<Item>>()
+  for rank, tier in tiers {
+    for item in tier { entries.push(Entry { item, rank }) }
+  }
+
+  Ranking { entries, weight }
+}
+
+// Refuses rankings that can't be totaled. Every total in this package is at most the weight of all
+// the pairs in all the rankings, so once that's known to fit in an Int, none of them can overflow.
+pub fn validate<Item: Key + Copy + Owned>(rankings: [Ranking<Item>]) fails RankingError {
+  var total = 0
+  for index, ranking in rankings {
+    if first_repeat(ranking.entries) is some(entry) {
+      fail :repeated_item(EntryIndex { ranking: index, entry })
+    }
+
+    size = ranking.entries.size
+    weight = ranking.weight.checked_mul(size * (size - 1) / 2) else fail :weights_too_large
+    total = total.checked_add(weight) else fail :weights_too_large
+  }
+}
+
+fn first_repeat<Item: Key + Copy + Owned>(entries: [Entry<Item>]) -> Size? {
+  var seen = Set<Item>()
+  for index, entry in entries {
+    if not seen.add(entry.item) { return index }
+  }
+
+  none
+}
