@@ -1,0 +1,47 @@
+// A slow, plain reading of the spec, and inputs to try it on. It calls none of the package's code.
+
+import consensus { Entry, Ranking }
+import random
+
+// The weight of the rankings that have both items and prefer the first.
+pub fn support(rankings: [Ranking<Int>], winner: Int, loser: Int) -> Int {
+  var total = 0
+  for ranking in rankings {
+    a = ranking.entries.first_where(entry => entry.item == winner) else continue
+    b = ranking.entries.first_where(entry => entry.item == loser) else continue
+    if a.rank < b.rank { total += ranking.weight }
+  }
+
+  total
+}
+
+pub fn disagreement(order: [Int], rankings: [Ranking<Int>]) -> Int {
+  var total = 0
+  for position, later in order {
+    for earlier in order[..position] { total += support(rankings, later, earlier) }
+  }
+
+  total
+}
+
+// Up to eight rankings of the items in `0..item_count`. The seed also decides how much they leave
+// out and how often they tie, so that both sparse and dense tangles come up.
+pub fn random_rankings(seed: u64, item_count: Size) -> List<Ranking<Int>> {
+  var rng = random.new(seed), rankings = List<Ranking<Int>>()
+  percent_ranked = rng.between(25, 125)
+  rank_count = if rng.chance(0.3) { 3 } else { 1000 }
+  max_weight = if rng.chance(0.5) { 2 } else { 20 }
+  for _ in 0..rng.between(0, 8) {
+    var entries = List<Entry<Int>>()
+    for item in 0..item_count {
+      if rng.below(100) < percent_ranked {
+        entries.push(Entry { item, rank: rng.below(rank_count) })
+      }
+    }
+
+    rng.shuffle(edit entries)
+    rankings.push(Ranking { entries, weight: rng.between(0, max_weight) })
+  }
+
+  rankings
+}
