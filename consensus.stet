@@ -18,6 +18,12 @@ pub type OrderError = scoring.OrderError
 // have each ranked item once. It may have others too, which cost nothing.
 pub fn score<Item: Key + Copy + Owned>(order: [Item], rankings: [Ranking<Item>]) -> Score
     fails input.RankingError | scoring.OrderError {
+  claim if succeeds {
+    scoring.is_exact(result.disagreement, result.distances, order, rankings)
+  }
+
+  claim succeeds == (input.is_valid(rankings) and scoring.has_each_once(order, rankings))
+
   input.validate(rankings)
   scoring.score(order, rankings)
 }

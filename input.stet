@@ -45,8 +45,12 @@ pub fn Ranking.of_tiers(tiers: [List<Item>], weight: Weight = 1) -> Ranking<Item
 // Refuses rankings that can't be totaled. Every total in this package is at most the weight of all
 // the pairs in all the rankings, so once that's known to fit in an Int, none of them can overflow.
 pub fn validate<Item: Key + Copy + Owned>(rankings: [Ranking<Item>]) fails RankingError {
+  claim succeeds == is_valid(rankings)
+
   var total = 0
   for index, ranking in rankings {
+    invariant is_valid(rankings[..index]) and total == weight_of_pairs(rankings[..index])
+
     if first_repeat(ranking.entries) is some(entry) {
       fail :repeated_item(EntryIndex { ranking: index, entry })
     }
@@ -58,10 +62,21 @@ pub fn validate<Item: Key + Copy + Owned>(rankings: [Ranking<Item>]) fails Ranki
 }
 
 fn first_repeat<Item: Key + Copy + Owned>(entries: [Entry<Item>]) -> Size? {
+  claim (result is none) == entries.all_distinct(entry => entry.item)
+
   var seen = Set<Item>()
   for index, entry in entries {
     if not seen.add(entry.item) { return index }
   }
 
   none
+}
+
+pub spec fn is_valid<Item: Key + Copy + Owned>(rankings: [Ranking<Item>]) -> Bool {
+  weight_of_pairs(rankings) <= Int.max_value()
+    and every ranking in rankings { ranking.entries.all_distinct(entry => entry.item) }
+}
+
+spec fn weight_of_pairs<Item: Key + Copy + Owned>(rankings: [Ranking<Item>]) -> Int {
+  rankings.sum(ranking => ranking.weight * (ranking.entries.size * (ranking.entries.size - 1) / 2))
 }

@@ -1,6 +1,8 @@
 // Measures an order against the rankings themselves. It shares nothing with the solver, so a
 // mistake there can't make a total wrong.
 
+part proofs/scoring
+
 import ./input { Entry, Ranking }
 
 // How far one ranking is from an order.
@@ -39,10 +41,20 @@ data Placed { rank: Int, position: Int }
 
 // The rankings have to have passed `input.validate`.
 pub fn score<Item: Key + Copy + Owned>(order: [Item], rankings: [Ranking<Item>]) -> Score {
+  claim succeeds == has_each_once(order, rankings)
+  claim if succeeds {
+    is_exact(result.disagreement, result.distances, order, rankings)
+  }
+
   positions = positions_of(order)
   var disagreement = 0, distances = List<Distance>()
   for index, ranking in rankings {
-    distance = distance_of(place(ranking.entries, positions, index), ranking.weight)
+    invariant is_exact(disagreement, distances, order, rankings[..index])
+    invariant has_each_once(order, rankings[..index])
+
+    placed = place(ranking.entries, positions, index)
+    proof positions_show_reversals(order, ranking.entries, placed)
+    distance = distance_of(placed, ranking.weight)
     disagreement += distance.cost
     distances.push(distance)
   }
@@ -51,6 +63,11 @@ pub fn score<Item: Key + Copy + Owned>(order: [Item], rankings: [Ranking<Item>])
 }
 
 fn positions_of<Item: Key + Copy + Owned>(order: [Item]) -> Map<Item, Int> {
+  claim succeeds == order.all_distinct(item => item)
+  claim if succeeds {
+    every item: Item { result.get(item) == order.find(item) }
+  }
+
   var positions = Map<Item, Int>()
   for position, item in order {
     if positions.has(item) { fail OrderError.repeated_item(position) }
@@ -65,6 +82,13 @@ fn place<Item: Key + Copy + Owned>(
   positions: Map<Item, Int>,
   ranking: Size,
 ) -> List<Placed> {
+  claim succeeds == every entry in entries { positions.has(entry.item) }
+  claim if succeeds {
+    result.size == entries.size and every i, entry in entries {
+      result[i].rank == entry.rank and positions.get(entry.item) == result[i].position
+    }
+  }
+
   var placed = List<Placed>()
   for index, entry in entries {
     position = positions.get(entry.item)
@@ -77,6 +101,47 @@ fn place<Item: Key + Copy + Owned>(
 
 fn distance_of(placed: [Placed], weight: input.Weight) -> Distance {
   ranked_pairs = placed.sum(a => placed.count(b => a.rank < b.rank))
-  reversed_pairs = placed.sum(a => placed.count(b => (a.rank < b.rank) & (b.position < a.position)))
+  reversed_pairs = placed.sum(a => placed.count(b => a.rank < b.rank and b.position < a.position))
   Distance { ranked_pairs, reversed_pairs, cost: weight * reversed_pairs }
+}
+
+// The claims are written in terms of these definitions.
+
+// The order repeats nothing, and has every item that's ranked.
+pub spec fn has_each_once<Item: Key + Copy + Owned>(
+  order: [Item],
+  rankings: [Ranking<Item>],
+) -> Bool {
+  order.all_distinct(item => item) and every ranking in rankings {
+    every entry in ranking.entries { order.has(entry.item) }
+  }
+}
+
+pub spec fn comes_before<Item: Key + Copy + Owned>(order: [Item], a: Item, b: Item) -> Bool {
+  order.find(a) is some(i) and order.find(b) is some(j) and i < j
+}
+
+pub spec fn count_reversed<Item: Key + Copy + Owned>(order: [Item], entries: [Entry<Item>]) -> Int {
+  entries.sum(a => entries.count(b => a.rank < b.rank and comes_before(order, b.item, a.item)))
+}
+
+pub spec fn is_distance<Item: Key + Copy + Owned>(
+  distance: Distance,
+  order: [Item],
+  ranking: Ranking<Item>,
+) -> Bool {
+  distance.ranked_pairs == ranking.entries.sum(a => ranking.entries.count(b => a.rank < b.rank))
+    and distance.reversed_pairs == count_reversed(order, ranking.entries)
+    and distance.cost == ranking.weight * distance.reversed_pairs
+}
+
+pub spec fn is_exact<Item: Key + Copy + Owned>(
+  disagreement: Int,
+  distances: [Distance],
+  order: [Item],
+  rankings: [Ranking<Item>],
+) -> Bool {
+  distances.size == rankings.size
+    and disagreement == distances.sum(distance => distance.cost)
+    and every i, ranking in rankings { is_distance(distances[i], order, ranking) }
 }
