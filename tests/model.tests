@@ -45,3 +45,25 @@ pub fn random_rankings(seed: u64, item_count: Size) -> List<Ranking<Int>> {
 
   rankings
 }
+
+// Every order of the items.
+pub fn permutations(items: [Int]) -> List<List<Int>> {
+  if items.is_empty() { return [[]] }
+
+  var orders = List<List<Int>>()
+  for first in items {
+    for rest in permutations(items.filter(item => item != first)) { orders.push([first] + rest) }
+  }
+
+  orders
+}
+
+// Every item that's ranked, in increasing order.
+pub fn items_of(rankings: [Ranking<Int>]) -> List<Int> {
+  Set.of(rankings.flat_map(ranking => ranking.entries.map(entry => entry.item))).keys().sorted()
+}
+
+pub fn least_disagreement(rankings: [Ranking<Int>]) -> Int {
+  permutations(items_of(rankings)).map(order => disagreement(order, rankings)).min()
+    else panic("even no items have an order")
+}

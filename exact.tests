@@ -1,0 +1,21 @@
+import ./input { Ranking }
+import ./majorities { tally }
+import ./tests/model
+
+test "a circle is broken at its weakest majority" {
+  circle =
+    tally([Ranking<Int>.of([0, 1], 5), Ranking<Int>.of([1, 2], 2), Ranking<Int>.of([2, 0], 4)])
+  expect best_order(circle.majorities) == [2, 0, 1]
+}
+
+test "a margin as large as an Int holds is handled" {
+  expect best_order(tally([Ranking<Int>.of([0, 1], Int.max_value())]).majorities) == [0, 1]
+}
+
+test "the order is as good as the best of all permutations" (seed: u64) {
+  rankings = model.random_rankings(seed, 6)
+  totals = tally(rankings)
+  order = best_order(totals.majorities).map(number => totals.items[number])
+  expect order.sorted() == model.items_of(rankings)
+  expect model.disagreement(order, rankings) == model.least_disagreement(rankings)
+}
