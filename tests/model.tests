@@ -67,3 +67,15 @@ pub fn least_disagreement(rankings: [Ranking<Int>]) -> Int {
   permutations(items_of(rankings)).map(order => disagreement(order, rankings)).min()
     else panic("even no items have an order")
 }
+
+// Whether taking one item out and putting it back elsewhere can lower the disagreement.
+pub fn has_better_move(order: [Int], rankings: [Ranking<Int>]) -> Bool {
+  for from, item in order {
+    // What the item gains by coming after each of the others and not before it.
+    gains = order.map(other => support(rankings, other, item) - support(rankings, item, other))
+    if (any to in 0..from { gains[to..from].sum() < 0 }) { return true }
+    if (any to in from..order.size { gains[from..to + 1].sum() > 0 }) { return true }
+  }
+
+  false
+}

@@ -1,0 +1,90 @@
+// Improves the order of a large block by moving one item at a time.
+
+import ./majorities { Contest, Majorities }
+
+// Returns an order that no move of a single item improves.
+pub fn good_order(block: Majorities) -> List<Size> {
+  var line = Line.of(by_net_margin(block))
+  line.settle(block)
+  line.order()
+}
+
+// A first guess, in which those who won by the most in total come first.
+fn by_net_margin(block: Majorities) -> List<Size> {
+  net = block.contests.map(contests => contests.sum(contest => contest.margin))
+  sorted_items(net.map(margin => -margin))
+}
+
+fn sorted_items(keys: [Int]) -> List<Size> {
+  var items: List<Size> = List.filled_by(keys.size, item => item)
+  items.sort_by_int(item => keys[item])
+  items
+}
+
+// Every point is between 0 and this.
+const line_end = Int.max_value()
+
+// An order in which each item is a point on a line. Moving an item only changes its own point, so
+// it takes time in proportion to its opponents, and not to how far it goes. Two items may share a
+// point, but never two that are opponents.
+type Line { points: List<Int> }
+
+// The free points `from..to` between two of an item's opponents, and the margin that's overruled in
+// the item's own contests if it's there.
+data Slot { from: Int, to: Int, cost: Int }
+
+// Spreads the items evenly.
+fn Line.of(order: [Size]) -> Line {
+  var points = List.filled(order.size, 0)
+  for position, item in order {
+    points[item] = (position + 1) * (line_end / (order.size + 1))
+  }
+
+  Line { points }
+}
+
+fn Line.order(self) -> List<Size> { sorted_items(@points) }
+
+// The places where an item could go, from first to last. That includes the one where it is.
+fn Line.slots(self, contests: [Contest]) -> List<Slot> {
+  var opponents = contests.map(contest => (@points[contest.opponent], contest.margin))
+  opponents.sort_by_int(((point, _)) => point)
+
+  var slots = List<Slot>(), from = 0, cost = contests.sum(contest => max(-contest.margin, 0))
+  for (point, margin) in opponents {
+    if from < point { slots.push(Slot { from, to: point, cost }) }
+    from = point + 1
+    cost += margin
+  }
+
+  if from < line_end { slots.push(Slot { from, to: line_end, cost }) }
+  slots
+}
+
+// Moves items to their best slots until none can do better. Moves can use up the room between two
+// points, so each pass spreads them out again, and the last pass therefore sees every slot.
+fn Line.settle(edit self, block: Majorities) {
+  var has_moved = true
+  while has_moved {
+    self = Line.of(@order())
+    has_moved = false
+    for item, contests in block.contests {
+      if @improve(item, contests) { has_moved = true }
+    }
+  }
+}
+
+// Moves an item to its best slot. Returns false if it was already in one.
+fn Line.improve(edit self, item: Size, contests: [Contest]) -> Bool {
+  slots = @slots(contests)
+  current = slots.first_where(slot => @points[item] < slot.to) else panic("an item is in a slot")
+  best = cheapest(slots)
+  if best.cost == current.cost { return false }
+
+  @points[item] = best.from + (best.to - best.from) / 2
+  true
+}
+
+fn cheapest(slots: [Slot]) -> Slot {
+  slots.min_by(slot => slot.cost) else panic("an item is in a slot")
+}
