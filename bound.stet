@@ -22,7 +22,7 @@ pub data Bound { least_overruled: Int, contested: List<Region> }
 // `steps_per_contest` steps for each contest, and the circles found by then still give a bound.
 pub fn bound(block: Majorities, order: [Size], steps_per_contest: Size) -> Bound {
   var packing = Packing.of(block, order)
-  var search = Search.new(order.size, steps_per_contest * block.contests.sum(list => list.size))
+  var search = Search.new(order.size, steps_per_contest * block.contest_count())
   var least_overruled = 0, max_between = 1
   while max_between < 2 * order.size {
     for winner in 0..order.size {

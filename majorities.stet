@@ -16,6 +16,8 @@ pub data Majorities { contests: List<List<Contest>> }
 
 pub fn Majorities.item_count(self) -> Size { @contests.size }
 
+pub fn Majorities.contest_count(self) -> Int { @contests.sum(contests => contests.size) }
+
 // The total margin of the majorities that an order of all the items goes against.
 pub fn Majorities.overruled_by(self, order: [Size]) -> Int {
   var is_placed = List.filled(@item_count(), false), total = 0

@@ -1,5 +1,6 @@
 // Improves the order of a large block by moving one item at a time.
 
+import random
 import ./majorities { Contest, Majorities }
 
 // Returns an order that no move of a single item improves.
@@ -7,6 +8,40 @@ pub fn good_order(block: Majorities) -> List<Size> {
   var line = Line.of(by_net_margin(block))
   line.settle(block)
   line.order()
+}
+
+// Tries to get past an order that no single move improves, by simulated annealing: each pass moves
+// every item to a random slot, and favors the cheap ones more than the pass before did. Returns the
+// given order unless that leads to a better one.
+pub fn anneal(block: Majorities, take order: List<Size>, passes: Size) -> List<Size> {
+  require block.contest_count() > 0
+
+  var line = Line.of(order), rng = random.new(1)
+  hottest = starting_heat * typical_margin(block)
+  for pass in 0..passes {
+    temperature = hottest * F64(passes - pass) / F64(passes)
+    for item, contests in block.contests { line.shake(item, contests, temperature, edit rng) }
+    line = Line.of(line.order())
+  }
+
+  line.settle(block)
+  annealed = line.order()
+  if block.overruled_by(annealed) < block.overruled_by(order) { annealed } else { order }
+}
+
+// The first pass's temperature, in typical margins. It did best in trials on sparse and dense
+// blocks.
+const starting_heat = 0.5
+
+// This is the geometric mean, so that a few huge weights don't make every pass too hot for the
+// rest.
+fn typical_margin(block: Majorities) -> F64 {
+  var total = 0.0
+  for contests in block.contests {
+    for contest in contests { total += F64(contest.margin.abs()).ln() }
+  }
+
+  (total / F64(block.contest_count())).exp()
 }
 
 // A first guess, in which those who won by the most in total come first.
@@ -83,6 +118,18 @@ fn Line.improve(edit self, item: Size, contests: [Contest]) -> Bool {
 
   @points[item] = best.from + (best.to - best.from) / 2
   true
+}
+
+// Moves an item to a random slot. Each `temperature` of cost makes a slot e times less likely.
+fn Line.shake(edit self, item: Size, contests: [Contest], temperature: F64, edit rng: random.Rng) {
+  var slots = @slots(contests)
+  least = cheapest(slots).cost
+
+  // Most of a long list would have a chance of less than one in a million, and exp is slow.
+  slots.retain(slot => F64(slot.cost - least) < 14.0 * temperature)
+  chances = slots.map(slot => (F64(least - slot.cost) / temperature).exp())
+  chosen = slots[rng.weighted(chances) else panic("the cheapest slot's chance is 1")]
+  @points[item] = rng.between(chosen.from, chosen.to - 1)
 }
 
 fn cheapest(slots: [Slot]) -> Slot {

@@ -1,3 +1,4 @@
+import ./exact
 import ./input { Ranking }
 import ./majorities { tally }
 import ./tests/model
@@ -21,4 +22,29 @@ test "no move of one item improves the order" (seed: u64) {
   order = good_order(totals.majorities).map(number => totals.items[number])
   expect order.sorted() == model.items_of(rankings)
   expect not model.has_better_move(order, rankings)
+}
+
+test "annealing keeps that, and never makes the order worse" (seed: u64, passes: u8) {
+  rankings = model.random_rankings(seed, 25) + [Ranking<Int>.of([25, 26])]
+  totals = tally(rankings)
+  before = good_order(totals.majorities)
+  after = anneal(totals.majorities, before, passes % 8)
+  expect totals.majorities.overruled_by(after) <= totals.majorities.overruled_by(before)
+  expect not model.has_better_move(after.map(number => totals.items[number]), rankings)
+}
+
+test "annealing mostly finds a best order where single moves get stuck, despite a huge weight" {
+  var stuck = 0, freed = 0
+  for seed in 0..100 {
+    rankings = model.random_rankings(u64(seed), 12) + [Ranking<Int>.of([12, 0], 1_000_000)]
+    block = tally(rankings).majorities
+    least = block.overruled_by(exact.best_order(block))
+    order = good_order(block)
+    if block.overruled_by(order) == least { continue }
+
+    stuck += 1
+    if block.overruled_by(anneal(block, order, 100)) == least { freed += 1 }
+  }
+
+  expect stuck >= 10 and freed * 4 >= stuck * 3
 }

@@ -53,11 +53,11 @@ pub fn solve(take whole: Majorities, options: Options) -> Solution {
 }
 
 fn solve_block(block: Majorities, options: Options) -> (List<Size>, Bound) {
-  if block.item_count() <= options.exact_limit {
+  if block.item_count() == 1 or block.item_count() <= options.exact_limit {
     order = exact.best_order(block)
     return (order, Bound { least_overruled: block.overruled_by(order), contested: [] })
   }
 
-  order = moves.good_order(block)
+  order = moves.anneal(block, moves.good_order(block), options.effort)
   (order, bound.bound(block, order, options.effort))
 }
