@@ -5,7 +5,7 @@ import ./majorities { Contest, Majorities }
 
 // Returns an order that no move of a single item improves.
 pub fn good_order(block: Majorities) -> List<Size> {
-  var line = Line.of(by_net_margin(block))
+  var line = Line.of(greedy_order(block))
   line.settle(block)
   line.order()
 }
@@ -44,17 +44,35 @@ fn typical_margin(block: Majorities) -> F64 {
   (total / F64(block.contest_count())).exp()
 }
 
-// A first guess, in which those who won by the most in total come first.
-fn by_net_margin(block: Majorities) -> List<Size> {
-  net = block.contests.map(contests => contests.sum(contest => contest.margin))
-  sorted_items(net.map(margin => -margin))
+// A first guess, which keeps taking the item that costs least to put ahead of all that remain. That
+// follows a long chain of majorities to its end, which moves of single items can't do.
+fn greedy_order(block: Majorities) -> List<Size> {
+  var costs: List<Int?> = block.contests.map(contests => some(cost_of_leading(contests)))
+  var waiting = Heap<(Int, Size)>(), order = List<Size>()
+  for item, contests in block.contests {
+    waiting.push((cost_of_leading(contests), item), is_cheaper)
+  }
+
+  // An item is pushed again whenever its cost falls, and has no cost once it's been taken.
+  while order.size < costs.size and waiting.pop(is_cheaper) is some((_, item)) {
+    if costs[item].take() is none { continue }
+
+    order.push(item)
+    for contest in block.contests[item] {
+      if contest.margin > 0 and edit costs[contest.opponent] is some(cost) {
+        cost -= contest.margin
+        waiting.push((cost, contest.opponent), is_cheaper)
+      }
+    }
+  }
+
+  order
 }
 
-fn sorted_items(keys: [Int]) -> List<Size> {
-  var items: List<Size> = List.filled_by(keys.size, item => item)
-  items.sort_by_int(item => keys[item])
-  items
-}
+fn is_cheaper(a: (Int, Size), b: (Int, Size)) -> Bool { a < b }
+
+// The margin that's overruled by putting an item ahead of all its opponents.
+fn cost_of_leading(contests: [Contest]) -> Int { contests.sum(contest => max(-contest.margin, 0)) }
 
 // Every point is between 0 and this.
 const line_end = Int.max_value()
@@ -78,14 +96,18 @@ fn Line.of(order: [Size]) -> Line {
   Line { points }
 }
 
-fn Line.order(self) -> List<Size> { sorted_items(@points) }
+fn Line.order(self) -> List<Size> {
+  var items: List<Size> = List.filled_by(@points.size, item => item)
+  items.sort_by_int(item => @points[item])
+  items
+}
 
 // The places where an item could go, from first to last. That includes the one where it is.
 fn Line.slots(self, contests: [Contest]) -> List<Slot> {
   var opponents = contests.map(contest => (@points[contest.opponent], contest.margin))
   opponents.sort_by_int(((point, _)) => point)
 
-  var slots = List<Slot>(), from = 0, cost = contests.sum(contest => max(-contest.margin, 0))
+  var slots = List<Slot>(), from = 0, cost = cost_of_leading(contests)
   for (point, margin) in opponents {
     if from < point { slots.push(Slot { from, to: point, cost }) }
     from = point + 1

@@ -1,12 +1,16 @@
+import random
 import ./exact
 import ./input { Ranking }
 import ./majorities { tally }
 import ./tests/model
 
-test "an item that won by much against few is moved behind the one that beat it" {
-  block = tally([Ranking<Int>.of([0, 1]), Ranking<Int>.of([1, 2], 9)]).majorities
-  expect by_net_margin(block) == [1, 0, 2]
-  expect good_order(block) == [0, 1, 2]
+test "a long circle is only broken at its weakest majority" (seed: u64) {
+  var rng = random.new(seed)
+  var links =
+    List.filled_by(200, item => Ranking<Int>.of([item, (item + 1) % 200], rng.between(1, 500)))
+  rng.shuffle(edit links)
+  block = tally(links).majorities
+  expect block.overruled_by(good_order(block)) == links.map(link => link.weight).min()
 }
 
 test "a move is found between opponents that have no room between them" {
