@@ -4,6 +4,8 @@
 // least cost of a subset is the least, over its members, of putting that one first and ordering the
 // rest as well as possible. A subset is an Int, with a bit for each item.
 
+part proofs/exact
+
 import ./majorities { Majorities }
 
 // The table takes 8 bytes for each subset, which is 8 GiB at this size.
@@ -13,28 +15,125 @@ pub const max_items = 30
 pub fn best_order(block: Majorities) -> List<Size> {
   require block.item_count() <= max_items
 
-  costs = LeadCosts.of(block)
-  var least = List.filled(1 << block.item_count(), 0)
-  for subset in 1..least.size { least[subset] = best_leader(costs, least, subset).cost }
-
-  var order = List<Size>(), rest = least.size - 1
-  while rest != 0 {
-    leader = best_leader(costs, least, rest).item
-    order.push(leader)
-    rest -= 1 << leader
+  var rows = List.filled(block.item_count(), List.filled(block.item_count(), 0))
+  for item, contests in block.contests {
+    for contest in contests { rows[item][contest.opponent] = max(contest.margin, 0) }
   }
 
-  order
+  Wins { rows }.best_order()
+}
+
+// `rows[a][b]` is the margin by which a beats b, or 0 if it doesn't.
+type Wins { rows: List<List<Int>> }
+  where rows.size <= max_items, every row in rows { row.size == rows.size }
+
+// The cost of an order: each item pays the margins by which those after it beat it.
+spec fn Wins.cost(self, order: [Size]) -> Int {
+  if order.size == 0 {
+    0
+  } else {
+    order.sum(item => @margin(item, order[0])) + @cost(order[1..])
+  }
+}
+
+spec fn Wins.margin(self, a: Int, b: Int) -> Int {
+  if 0 <= a < @rows.size and 0 <= b < @rows.size { @rows[a][b] } else { 0 }
+}
+
+// Whether an order has each item exactly once.
+spec fn Wins.is_order(self, order: [Size]) -> Bool {
+  order.all_distinct(item => item)
+    and (every item in order { item < @rows.size })
+    and every item in 0..@rows.size { order.has(item) }
+}
+
+fn Wins.best_order(self) -> List<Size> {
+  claim @is_order(result)
+  claim every other: List<Size> {
+    if @is_order(other) { @cost(result) <= @cost(other) }
+  }
+
+  costs = LeadCosts.of(self)
+  least = least_costs(costs)
+  everything = least.size - 1
+  proof full_subset_has_all(@rows.size)
+  prove every other: List<Size> {
+    if @is_order(other) { least[everything] <= @cost(other) }
+  } by {
+    no_order_costs_less(self, least, other, everything)
+  }
+
+  order_of(costs, least, everything)
+}
+
+// The least cost of ordering each subset.
+fn least_costs(costs: LeadCosts) -> List<Int> {
+  claim costs.wins.is_solved(result)
+
+  var least = List.filled(1 << costs.wins.rows.size, 0)
+  for subset in 1..least.size {
+    invariant least.size == 1 << costs.wins.rows.size and least[0] == 0
+    invariant every done in 1..subset { costs.wins.is_least(least, done, least[done]) }
+
+    cost = best_leader(costs, least, subset).cost
+    proof entry_keeps_others(costs.wins, least, subset, cost)
+    least[subset] = cost
+  }
+
+  least
+}
+
+// Follows the best leaders through the table, to an order that has the subset's least cost.
+fn order_of(costs: LeadCosts, least: [Int], subset: Size) -> List<Size> {
+  proved require costs.wins.is_solved(least) and subset < least.size
+  decreases subset
+  claim costs.wins.lists(result, subset) and costs.wins.cost(result) == least[subset]
+
+  if subset == 0 { return [] }
+
+  leader = best_leader(costs, least, subset).item
+  proof removing_a_member(subset, leader)
+
+  // allow(deep-input): Each call removes a member, and there are at most 30.
+  rest = order_of(costs, least, subset - (1 << leader))
+  proof leading_a_list(costs.wins, leader, rest, subset)
+  [leader] + rest
 }
 
 data Leader { item: Size, cost: Int }
 
 // Finds the member to put first, given the least cost of each smaller subset.
-inline fn best_leader(costs: LeadCosts, least: [Int], subset: Int) -> Leader {
+inline fn best_leader(costs: LeadCosts, least: [Int], subset: Size) -> Leader {
+  proved require 0 < subset < least.size and least.size == 1 << costs.wins.rows.size
+  claim result.item < costs.wins.rows.size and has_item(subset, result.item)
+  claim result.cost == costs.wins.cost_led_by(least, subset, result.item)
+  claim costs.wins.is_least(least, subset, result.cost)
+
+  proof halves_add_up(costs, subset)
   low = costs.low[subset & ((1 << costs.low_bits) - 1)]
   high = costs.high[subset >> costs.low_bits]
   var best = Leader { item: subset.trailing_zeros(), cost: Int.max_value() }, untried = subset
+  proof lowest_member(subset, costs.wins.rows.size)
   while untried != 0 {
+    invariant 0 <= untried <= subset
+    invariant every item in 0..max_items {
+      if has_item(untried, item) { has_item(subset, item) }
+    }
+
+    invariant best.item < costs.wins.rows.size and has_item(subset, best.item)
+    invariant (untried == subset
+        and best.item == subset.trailing_zeros()
+        and best.cost == Int.max_value())
+      or best.cost == costs.wins.cost_led_by(least, subset, best.item)
+    invariant every item in 0..costs.wins.rows.size {
+      if has_item(subset, item) and not has_item(untried, item) {
+        best.cost <= costs.wins.cost_led_by(least, subset, item)
+      }
+    }
+
+    decreases untried
+
+    proof lowest_member(untried, costs.wins.rows.size)
     item = untried.trailing_zeros()
     cost = low[item] + high[item] + least[subset - (1 << item)]
     if cost < best.cost { best = Leader { item, cost } }
@@ -47,28 +146,38 @@ inline fn best_leader(costs: LeadCosts, least: [Int], subset: Int) -> Leader {
 // The margin that's overruled by putting an item ahead of a subset. That's a sum over the subset,
 // so it's kept for the low and high bits separately, in two tables that are small enough to stay in
 // the cache. Each is indexed by those bits, and then by the item.
-data LeadCosts { low_bits: Size, low: List<List<Int>>, high: List<List<Int>> }
+type LeadCosts { wins: Wins, low_bits: Size, low: List<List<Int>>, high: List<List<Int>> }
+  claim @low_bits <= @wins.rows.size
+  claim @low.size == 1 << @low_bits and @wins.has_sums(@low, 0)
+  claim @high.size == 1 << (@wins.rows.size - @low_bits) and @wins.has_sums(@high, @low_bits)
 
-fn LeadCosts.of(block: Majorities) -> LeadCosts {
-  var wins = List.filled(block.item_count(), List.filled(block.item_count(), 0))
-  for item, contests in block.contests {
-    for contest in contests { wins[item][contest.opponent] = max(contest.margin, 0) }
-  }
+fn LeadCosts.of(wins: Wins) -> LeadCosts {
+  claim result.wins == wins
 
-  low_bits = wins.size / 2
+  low_bits = wins.rows.size / 2
   LeadCosts {
+    wins,
     low_bits,
-    low: subset_sums(wins[..low_bits], wins.size),
-    high: subset_sums(wins[low_bits..], wins.size),
+    low: wins.subset_sums(0, low_bits),
+    high: wins.subset_sums(low_bits, wins.rows.size),
   }
 }
 
-// Adds up each subset of the rows, column by column.
-fn subset_sums(rows: [List<Int>], width: Size) -> List<List<Int>> {
-  var sums: List<List<Int>> = [List.filled(width, 0)]
-  for row in rows {
-    for subset in 0..sums.size {
-      sums.push(List.filled_by(width, column => sums[subset][column] + row[column]))
+// Adds up each subset of the rows `from..to`, column by column.
+fn Wins.subset_sums(self, from: Size, to: Size) -> List<List<Int>> {
+  require from <= to <= @rows.size
+  claim result.size == 1 << (to - from) and @has_sums(result, from)
+
+  var sums: List<List<Int>> = [List.filled(@rows.size, 0)]
+  proof no_members_cost_nothing(self)
+  for row in from..to {
+    invariant sums.size == 1 << (row - from) and @has_sums(sums, from)
+
+    for subset in 0..1 << (row - from) {
+      invariant sums.size == (1 << (row - from)) + subset and @has_sums(sums, from)
+
+      proof adding_a_row(self, from, row, subset)
+      sums.push(List.filled_by(@rows.size, column => sums[subset][column] + @rows[row][column]))
     }
   }
 

@@ -1,0 +1,198 @@
+// The terms and lemmas behind the claim that no order costs less than the one that is returned.
+
+part of exact
+
+spec fn has_item(subset: Int, item: Int) -> Bool {
+  0 <= item < max_items and ((subset >> item) & 1) == 1
+}
+
+// What it costs to put an item ahead of a subset.
+spec fn Wins.lead_cost(self, subset: Int, leader: Int) -> Int {
+  range_list(0, @rows.size)
+    .sum(item => if has_item(subset, item) { @margin(item, leader) } else { 0 })
+}
+
+// Whether a table has the lead costs of the subsets that start at the item `from`.
+spec fn Wins.has_sums(self, sums: [List<Int>], from: Size) -> Bool {
+  from <= max_items and every bits, row in sums {
+    row.size == @rows.size
+      and every leader in 0..@rows.size { row[leader] == @lead_cost(bits << from, leader) }
+  }
+}
+
+spec fn Wins.cost_led_by(self, least: [Int], subset: Int, leader: Int) -> Int {
+  if not has_item(subset, leader) { return 0 }
+  @lead_cost(subset, leader) + (least.get(subset - (1 << leader)) else 0)
+}
+
+// Whether `cost` is that of the subset's best leader.
+spec fn Wins.is_least(self, least: [Int], subset: Int, cost: Int) -> Bool {
+  (every item in 0..@rows.size {
+    if has_item(subset, item) { cost <= @cost_led_by(least, subset, item) }
+  })
+    and any item in 0..@rows.size {
+      has_item(subset, item) and cost == @cost_led_by(least, subset, item)
+    }
+}
+
+spec fn Wins.is_solved(self, least: [Int]) -> Bool {
+  least.size == 1 << @rows.size
+    and least[0] == 0
+    and every subset in 1..least.size { @is_least(least, subset, least[subset]) }
+}
+
+// Whether an order has each member of a subset once, and nothing else.
+spec fn Wins.lists(self, order: [Size], subset: Int) -> Bool {
+  order.all_distinct(item => item)
+    and (every item in order { item < @rows.size })
+    and every item in 0..@rows.size { order.has(item) == has_item(subset, item) }
+}
+
+// Facts about bits.
+
+proof fn full_subset_has_all(size: Size) {
+  require size <= max_items
+  claim every item in 0..max_items { has_item((1 << size) - 1, item) == (item < size) }
+}
+
+proof fn lowest_member(subset: Size, size: Size) {
+  require size <= max_items, 0 < subset < 1 << size
+  claim subset.trailing_zeros() < size and has_item(subset, subset.trailing_zeros())
+  claim 0 <= (subset & (subset - 1)) < subset
+  claim every item in 0..max_items {
+    has_item(subset & (subset - 1), item)
+      == (has_item(subset, item) and item != subset.trailing_zeros())
+  }
+}
+
+proof fn removing_a_member(subset: Size, member: Size) {
+  require has_item(subset, member)
+  claim 0 <= subset - (1 << member) < subset
+  claim every item in 0..max_items {
+    has_item(subset - (1 << member), item) == (has_item(subset, item) and item != member)
+  }
+}
+
+proof fn halves_share_the_members(subset: Size, low_bits: Size) {
+  require low_bits <= max_items, subset < 1 << max_items
+  claim every item in 0..max_items {
+    has_item(subset & ((1 << low_bits) - 1), item) == (has_item(subset, item) and item < low_bits)
+  }
+
+  claim every item in 0..max_items {
+    has_item((subset >> low_bits) << low_bits, item)
+      == (has_item(subset, item) and item >= low_bits)
+  }
+}
+
+// The tables of lead costs are right.
+
+proof fn no_members_cost_nothing(wins: Wins) {
+  claim every leader in 0..wins.rows.size { wins.lead_cost(0, leader) == 0 }
+}
+
+proof fn one_member_more(wins: Wins, subset: Size, member: Size, leader: Int) {
+  require member < wins.rows.size, has_item(subset, member)
+  claim wins.lead_cost(subset, leader)
+    == wins.lead_cost(subset - (1 << member), leader) + wins.margin(member, leader)
+
+  removing_a_member(subset, member)
+  sum_differs_at(
+    range_list(0, wins.rows.size),
+    member,
+    item => if has_item(subset, item) { wins.margin(item, leader) } else { 0 },
+    item => if has_item(subset - (1 << member), item) { wins.margin(item, leader) } else { 0 },
+  )
+}
+
+proof fn adding_a_row(wins: Wins, from: Size, row: Size, bits: Size) {
+  require from <= row < wins.rows.size, bits < 1 << (row - from)
+  claim every leader in 0..wins.rows.size {
+    wins.lead_cost(((1 << (row - from)) + bits) << from, leader)
+      == wins.lead_cost(bits << from, leader) + wins.rows[row][leader]
+  } by {
+    one_member_more(wins, ((1 << (row - from)) + bits) << from, row, leader)
+  }
+
+  prove (((1 << (row - from)) + bits) << from) - (1 << row) == bits << from
+  prove ((1 << (row - from)) + bits) << from < 1 << max_items
+  prove has_item(((1 << (row - from)) + bits) << from, row)
+}
+
+proof fn halves_add_up(costs: LeadCosts, subset: Size) {
+  require subset < 1 << costs.wins.rows.size
+
+  spec low = subset & ((1 << costs.low_bits) - 1)
+  spec high = subset >> costs.low_bits
+  claim low < costs.low.size and high < costs.high.size
+  claim every leader in 0..costs.wins.rows.size {
+    costs.low[low][leader] + costs.high[high][leader] == costs.wins.lead_cost(subset, leader)
+  }
+
+  halves_share_the_members(subset, costs.low_bits)
+  prove every leader in 0..costs.wins.rows.size {
+    costs.wins.lead_cost(low, leader) + costs.wins.lead_cost(high << costs.low_bits, leader)
+      == costs.wins.lead_cost(subset, leader)
+  }
+}
+
+// The table of least costs is right.
+
+proof fn entry_keeps_others(wins: Wins, least: [Int], subset: Size, cost: Int) {
+  require 0 < subset < least.size, wins.is_least(least, subset, cost)
+  require every done in 1..subset { wins.is_least(least, done, least[done]) }
+
+  spec after = least.with_item_at(subset, cost)
+  claim every done in 1..subset + 1 { wins.is_least(after, done, after[done]) }
+
+  prove every done in 1..subset + 1 {
+    every item in 0..wins.rows.size {
+      wins.cost_led_by(after, done, item) == wins.cost_led_by(least, done, item)
+    }
+  }
+}
+
+proof fn tail_lists_the_rest(wins: Wins, order: [Size], subset: Size) {
+  require order.size > 0, wins.lists(order, subset)
+  claim has_item(subset, order[0]) and 0 <= subset - (1 << order[0]) < subset
+  claim wins.lists(order[1..], subset - (1 << order[0]))
+
+  removing_a_member(subset, order[0])
+}
+
+proof fn lead_cost_is_a_sum(wins: Wins, order: [Size], subset: Size, leader: Int) {
+  require wins.lists(order, subset)
+  decreases order.size
+  claim wins.lead_cost(subset, leader) == order.sum(item => wins.margin(item, leader))
+
+  if order.size > 0 {
+    tail_lists_the_rest(wins, order, subset)
+    lead_cost_is_a_sum(wins, order[1..], subset - (1 << order[0]), leader)
+    one_member_more(wins, subset, order[0], leader)
+  }
+}
+
+proof fn leading_a_list(wins: Wins, leader: Size, rest: [Size], subset: Size) {
+  require leader < wins.rows.size,
+    has_item(subset, leader),
+    wins.lists(rest, subset - (1 << leader))
+  claim wins.lists([leader] + rest, subset)
+  claim wins.cost([leader] + rest) == wins.lead_cost(subset, leader) + wins.cost(rest)
+
+  removing_a_member(subset, leader)
+  lead_cost_is_a_sum(wins, [leader] + rest, subset, leader)
+}
+
+proof fn no_order_costs_less(wins: Wins, least: [Int], order: [Size], subset: Size) {
+  require wins.is_solved(least), subset < least.size, wins.lists(order, subset)
+  decreases order.size
+  claim least[subset] <= wins.cost(order)
+
+  if order.size > 0 {
+    tail_lists_the_rest(wins, order, subset)
+    no_order_costs_less(wins, least, order[1..], subset - (1 << order[0]))
+    lead_cost_is_a_sum(wins, order, subset, order[0])
+  } else if subset > 0 {
+    lowest_member(subset, wins.rows.size)
+  }
+}
