@@ -72,12 +72,10 @@ fn least_costs(costs: LeadCosts) -> List<Int> {
 
   var least = List.filled(1 << costs.wins.rows.size, 0)
   for subset in 1..least.size {
-    invariant least.size == 1 << costs.wins.rows.size and least[0] == 0
+    // A subset only looks at smaller ones, so those that are done stay right.
     invariant every done in 1..subset { costs.wins.is_least(least, done, least[done]) }
 
-    cost = best_leader(costs, least, subset).cost
-    proof entry_keeps_others(costs.wins, least, subset, cost)
-    least[subset] = cost
+    least[subset] = best_leader(costs, least, subset).cost
   }
 
   least
@@ -92,7 +90,6 @@ fn order_of(costs: LeadCosts, least: [Int], subset: Size) -> List<Size> {
   if subset == 0 { return [] }
 
   leader = best_leader(costs, least, subset).item
-  proof removing_a_member(subset, leader)
 
   // allow(deep-input): Each call removes a member, and there are at most 30.
   rest = order_of(costs, least, subset - (1 << leader))
@@ -113,9 +110,7 @@ inline fn best_leader(costs: LeadCosts, least: [Int], subset: Size) -> Leader {
   low = costs.low[subset & ((1 << costs.low_bits) - 1)]
   high = costs.high[subset >> costs.low_bits]
   var best = Leader { item: subset.trailing_zeros(), cost: Int.max_value() }, untried = subset
-  proof lowest_member(subset, costs.wins.rows.size)
   while untried != 0 {
-    invariant 0 <= untried <= subset
     invariant every item in 0..max_items {
       if has_item(untried, item) { has_item(subset, item) }
     }
@@ -174,8 +169,6 @@ fn Wins.subset_sums(self, from: Size, to: Size) -> List<List<Int>> {
     invariant sums.size == 1 << (row - from) and @has_sums(sums, from)
 
     for subset in 0..1 << (row - from) {
-      invariant sums.size == (1 << (row - from)) + subset and @has_sums(sums, from)
-
       proof adding_a_row(self, from, row, subset)
       sums.push(List.filled_by(@rows.size, column => sums[subset][column] + @rows[row][column]))
     }

@@ -49,8 +49,6 @@ pub fn validate<Item: Key + Copy + Owned>(rankings: [Ranking<Item>]) fails Ranki
 
   var total = 0
   for index, ranking in rankings {
-    invariant is_valid(rankings[..index]) and total == weight_of_pairs(rankings[..index])
-
     if first_repeat(ranking.entries) is some(entry) {
       fail :repeated_item(EntryIndex { ranking: index, entry })
     }

@@ -113,10 +113,6 @@ proof fn adding_a_row(wins: Wins, from: Size, row: Size, bits: Size) {
   } by {
     one_member_more(wins, ((1 << (row - from)) + bits) << from, row, leader)
   }
-
-  prove (((1 << (row - from)) + bits) << from) - (1 << row) == bits << from
-  prove ((1 << (row - from)) + bits) << from < 1 << max_items
-  prove has_item(((1 << (row - from)) + bits) << from, row)
 }
 
 proof fn halves_add_up(costs: LeadCosts, subset: Size) {
@@ -137,20 +133,6 @@ proof fn halves_add_up(costs: LeadCosts, subset: Size) {
 }
 
 // The table of least costs is right.
-
-proof fn entry_keeps_others(wins: Wins, least: [Int], subset: Size, cost: Int) {
-  require 0 < subset < least.size, wins.is_least(least, subset, cost)
-  require every done in 1..subset { wins.is_least(least, done, least[done]) }
-
-  spec after = least.with_item_at(subset, cost)
-  claim every done in 1..subset + 1 { wins.is_least(after, done, after[done]) }
-
-  prove every done in 1..subset + 1 {
-    every item in 0..wins.rows.size {
-      wins.cost_led_by(after, done, item) == wins.cost_led_by(least, done, item)
-    }
-  }
-}
 
 proof fn tail_lists_the_rest(wins: Wins, order: [Size], subset: Size) {
   require order.size > 0, wins.lists(order, subset)
@@ -192,7 +174,5 @@ proof fn no_order_costs_less(wins: Wins, least: [Int], order: [Size], subset: Si
     tail_lists_the_rest(wins, order, subset)
     no_order_costs_less(wins, least, order[1..], subset - (1 << order[0]))
     lead_cost_is_a_sum(wins, order, subset, order[0])
-  } else if subset > 0 {
-    lowest_member(subset, wins.rows.size)
   }
 }

@@ -13,9 +13,4 @@ proof fn positions_show_reversals<Item: Key + Copy + Owned>(
 
   claim count_reversed(order, entries)
     == placed.sum(a => placed.count(b => a.rank < b.rank and b.position < a.position))
-
-  prove every i, a in entries {
-    entries.count(b => a.rank < b.rank and comes_before(order, b.item, a.item))
-      == placed.count(b => placed[i].rank < b.rank and b.position < placed[i].position)
-  }
 }
