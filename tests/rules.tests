@@ -24,6 +24,11 @@ test "each item is placed once, and the totals are exact" (seed: u64) {
   expect found.is_optimal() == found.contested.is_empty()
 }
 
+test "however little effort is spent, no move of one item improves the consensus" (seed: u64) {
+  rankings = model.random_rankings(seed, 20)
+  expect not model.has_better_move(consensus.find(rankings, hasty_options(seed)).order, rankings)
+}
+
 test "small tangles give an optimal order" (seed: u64) {
   rankings = model.random_rankings(seed, 6)
   found = consensus.find(rankings)
