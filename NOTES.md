@@ -15,3 +15,8 @@
 7. An order can only beat the consensus by rearranging a contested region, and by no more than that region's gap.
 
 ## Other rules
+- Among equally good orders, which one is returned can depend on the order in which items are first mentioned. Two neighbors in the consensus may never have been compared.
+- A ranking with weight 0 has no say, but its items are placed and its distance is measured.
+- No rankings, or only empty ones, give an empty order, which is optimal.
+- Even with an effort of 0, no move of a single item improves the consensus.
+- A weight or an option outside its range is the caller's mistake, and panics. `Weight.of(n)` tests a number from outside.

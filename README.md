@@ -1,2 +1,74 @@
 # consensus
-Finds an overall order that disagrees least with many partial rankings. SPEC.md describes it, and NOTES.md lists its rules.
+Finds an overall order that disagrees least with many weighted, partial rankings (a Kemeny consensus). It solves small tangles of circular preferences exactly. For larger ones it gives a good order, a lower bound, and the regions where a better order may still exist.
+
+Add it to a Stet program with `stet add PATH_TO_THIS_FOLDER local/consensus`.
+
+```stet
+import local/consensus { Ranking }
+
+fn main() {
+  found = consensus.find([
+    Ranking<Text>.of(["apple", "cherry", "pecan"], weight: 3),
+    Ranking<Text>.of(["pecan", "lemon"], weight: 2),
+    Ranking<Text>.of_tiers([["lemon", "plum"], ["cherry"]]),  // Lemon and plum are tied.
+  ])
+
+  Console.print(found.order.join(", "))  // apple, plum, cherry, pecan, lemon
+  Console.print("{found.disagreement}, optimal: {found.is_optimal()}")  // 1, optimal: true
+  Console.print("{found.distances.map(distance => distance.reversed_pairs)}")  // [0, 0, 1]
+}
+```
+
+demo/main.stet is a longer example. An item can be of any type that can be a Map's key.
+
+## What goes in and comes out
+A ranking prefers a to b only if it has both and ranks a better. An order's **disagreement** adds up the weight of each such preference that it reverses. Weights are whole numbers from 0 up. If you have ranks as numbers, build a `Ranking { entries, weight }` from `Entry { item, rank }`, where lower is better.
+
+`find(rankings, options)` returns:
+
+| | |
+|-|-|
+| `order` | Every ranked item, best first. An item that a majority prefers to every other is first. |
+| `disagreement` | The order's exact total. |
+| `lower_bound` | No order has a smaller total. |
+| `is_optimal()` | Whether those two are equal. If they aren't, the order may still be a best one. |
+| `distances` | For each ranking, its `ranked_pairs`, `reversed_pairs`, weighted `cost` and `fraction()` reversed. |
+| `tangles` | The stretches of the order whose majorities go in circles, solved or not. |
+| `contested` | The parts of those where a better order isn't ruled out. Another order can only gain by rearranging such a region, and by no more than its `gap`. |
+| `items_in(region)` | The items of a tangle or a contested region. |
+
+It fails if a ranking names an item twice, or if the weight of all the pairs in all the rankings doesn't fit in an Int.
+
+| `Options` | Default | |
+|-|-|-|
+| `exact_limit` | 20 | Tangles of up to this many items are solved exactly. Each item more doubles the time and memory, and the most is 30, which takes 40 s and 8 GiB. |
+| `effort` | 100 | How many passes to spend on improving a larger tangle, and up to as many again on its bound. |
+
+`score(order, rankings)` gives the disagreement and distances of an order of your own.
+
+## How it works, and how fast
+It totals a margin for each pair (majorities.stet) and splits the items into independent blocks (blocks.stet). A small block is solved over its subsets (exact.stet). A large one is improved by moving items, with simulated annealing (moves.stet), and bounded by sharing the margins among circles (bound.stet). The total is then counted afresh from the rankings (scoring.stet).
+
+Time and memory grow with the pairs that are compared, so a ranking of k items costs k², and items that never meet cost nothing. These times are on one core, with the default options:
+
+| Items | Rankings | Time | Gap to the bound |
+|-|-|-|-|
+| 20 | 9 complete, at random | 0.02 s | none |
+| 1,000 | 9 complete, in near agreement | 0.1 s | 0.01% |
+| 1,000 | 9 complete, at random | 1.3 s | 0.9% |
+| 5,000 | 9 complete, in one tangle | 28 s, and 1.2 GB | 0.1% |
+| 100,000 | 100,000 of five similar items | 0.8 s | 0.02% |
+| 10,000 | 100,000 noisy matches of two | 0.8 s | 63% |
+
+As the last row shows, the bound is weak for one huge tangle in which few pairs were compared, and nearly all of it is then reported as contested.
+
+## What's proved
+- The disagreement and each distance's counts and cost are exact, from both `find` and `score`.
+- Rankings are refused for the two reasons above and no others. `score` also refuses exactly those orders that repeat an item or leave out a ranked one.
+- Given a block's table of margins, the subset solver returns each item once, in an order that no other beats.
+
+The proofs cover calls that return. Each is checked with Int or Text as the item, and not for every type.
+
+**Checked on every call:** the consensus has every ranked item exactly once.
+
+**Only tested,** against a plain model that tries every order: totaling the margins and filling that table, the split into blocks, the moves, the lower bound and the contested regions. So it's tested, and not proved from end to end, that a result called optimal can't be beaten, that a majority winner comes first, and that leaving an item out doesn't sway the order. That no total overflows is tested too, and an overflow would panic and not give a wrong number.
