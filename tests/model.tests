@@ -79,3 +79,62 @@ pub fn has_better_move(order: [Int], rankings: [Ranking<Int>]) -> Bool {
 
   false
 }
+
+// The same as `least_disagreement`, for up to about 15 items. It tries each item in the last place
+// of each subset, where the package tries each in the first.
+pub fn least_by_subsets(rankings: [Ranking<Int>]) -> Int {
+  items = items_of(rankings)
+  supports = items.map(winner => items.map(loser => support(rankings, winner, loser)))
+  var least: List<Int> = [0]
+  for subset in 1..1 << items.size {
+    members = List.filled_by(items.size, i => i).filter(i => ((subset >> i) & 1) == 1)
+    costs = members.map(last => least[subset - (1 << last)] + members.sum(i => supports[last][i]))
+    least.push(costs.min() else panic("the subset has a member"))
+  }
+
+  least[least.size - 1]
+}
+
+// The items that a chain of majorities leads to from this one, which is among them.
+fn beaten_by(rankings: [Ranking<Int>], first: Int) -> List<Int> {
+  items = items_of(rankings)
+  var reached: List<Int> = [first], next = 0
+  while next < reached.size {
+    for item in items {
+      if support(rankings, reached[next], item) > support(rankings, item, reached[next]) {
+        reached.push_unique(item)
+      }
+    }
+
+    next += 1
+  }
+
+  reached
+}
+
+// The groups of two or more items that all beat each other by chains of majorities, sorted.
+pub fn tangles(rankings: [Ranking<Int>]) -> List<List<Int>> {
+  beaten = Map.of(items_of(rankings), item => (item, beaten_by(rankings, item)))
+  var groups = List<List<Int>>()
+  for item, losers in beaten {
+    group = losers.filter(loser => beaten[loser].has(item)).sorted()
+    if group.size > 1 { groups.push_unique(group) }
+  }
+
+  groups.sorted()
+}
+
+// A match for each pair of the items in `0..item_count`, with a random winner and weight. That's
+// nearly always one tangle, and a hard one.
+pub fn random_matches(seed: u64, item_count: Size) -> List<Ranking<Int>> {
+  var rng = random.new(seed), matches = List<Ranking<Int>>()
+  for a in 0..item_count {
+    for b in 0..a {
+      matches.push(
+        Ranking<Int>.of(if rng.chance(0.5) { [a, b] } else { [b, a] }, rng.between(1, 9))
+      )
+    }
+  }
+
+  matches
+}

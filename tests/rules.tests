@@ -35,6 +35,13 @@ test "small tangles give an optimal order" (seed: u64) {
   expect found.is_optimal() and found.disagreement == model.least_disagreement(rankings)
 }
 
+test "the tangles are exactly the groups whose majorities go in circles" (seed: u64) {
+  rankings = model.random_rankings(seed, 12)
+  found = consensus.find(rankings, hasty_options(seed))
+  expect found.tangles.map(tangle => found.items_in(tangle).sorted()).sorted()
+    == model.tangles(rankings)
+}
+
 test "a large tangle's bound and total lie on either side of the exact answer" (seed: u64) {
   rankings = model.random_rankings(seed, 12)
   least = consensus.find(rankings).disagreement
