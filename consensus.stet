@@ -56,6 +56,10 @@ pub fn find<Item: Key + Copy + Owned>(
   claim succeeds == input.is_valid(rankings)
   claim if succeeds { scoring.has_each_once(result.order, rankings) }
   claim if succeeds {
+    every item in result.order { input.is_ranked(rankings, item) }
+  }
+
+  claim if succeeds {
     scoring.is_exact(result.disagreement, result.distances, result.order, rankings)
   }
 

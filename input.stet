@@ -78,3 +78,9 @@ pub spec fn is_valid<Item: Key + Copy + Owned>(rankings: [Ranking<Item>]) -> Boo
 spec fn weight_of_pairs<Item: Key + Copy + Owned>(rankings: [Ranking<Item>]) -> Int {
   rankings.sum(ranking => ranking.weight * (ranking.entries.size * (ranking.entries.size - 1) / 2))
 }
+
+pub spec fn is_ranked<Item: Key + Copy + Owned>(rankings: [Ranking<Item>], item: Item) -> Bool {
+  any ranking in rankings {
+    any entry in ranking.entries { entry.item == item }
+  }
+}

@@ -4,7 +4,9 @@
 // it can choose is whether to overrule the majority, and so pay the margin as well. The solver
 // therefore only works with margins, and a pair that's tied or was never compared isn't stored.
 
-import ./input { Ranking }
+part proofs/majorities
+
+import ./input { Entry, Ranking }
 
 // An item's margin over an opponent is the weight that prefers it, less the weight that prefers the
 // opponent. It's never 0.
@@ -42,6 +44,8 @@ pub data Tally<Item: Key + Copy + Owned> {
 
 // The rankings have to have passed `input.validate`.
 pub fn tally<Item: Key + Copy + Owned>(rankings: [Ranking<Item>]) -> Tally<Item> {
+  claim every item in result.items { input.is_ranked(rankings, item) }
+
   (items, numbered) = number_items(rankings)
   var row = Row.new(items.size), contests = List<List<Contest>>(), unavoidable = 0
   for item, mentions in mentions_by_item(numbered, items.size) {
@@ -64,18 +68,52 @@ pub fn tally<Item: Key + Copy + Owned>(rankings: [Ranking<Item>]) -> Tally<Item>
 fn number_items<Item: Key + Copy + Owned>(
   rankings: [Ranking<Item>],
 ) -> (List<Item>, List<Ranking<Size>>) {
-  var numbers = Map<Item, Size>(), numbered = List<Ranking<Size>>()
-  for ranking in rankings {
-    var entries = List<input.Entry<Size>>()
-    for entry in ranking.entries {
-      number = numbers.get_or_insert(entry.item, numbers.size)
-      entries.push(input.Entry { item: number, rank: entry.rank })
-    }
+  claim result.0.all_distinct(item => item)
+  claim every item in result.0 { input.is_ranked(rankings, item) }
+  claim are_numbered(result.1, rankings, result.0)
 
+  var numbering = Numbering<Item> {}, numbered = List<Ranking<Size>>()
+  for index, ranking in rankings {
+    invariant every item in numbering.items { input.is_ranked(rankings, item) }
+    invariant are_numbered(numbered, rankings[..index], numbering.items)
+
+    entries = numbering.number_all(ranking.entries)
     numbered.push(Ranking { entries, weight: ranking.weight })
   }
 
-  (numbers.keys(), numbered)
+  (numbering.items, numbered)
+}
+
+// Gives each new item the next number.
+type Numbering<Item: Key + Copy + Owned> {
+  items: List<Item> = [],
+  numbers: Map<Item, Size> = Map(),
+}
+  claim every number, item in @items { @numbers.get(item) == number }
+  claim every item, number in @numbers { @items.get(number) == item }
+
+fn Numbering.number_all(edit self, entries: [Entry<Item>]) -> List<Entry<Size>> {
+  claim (old @items).is_prefix_of(@items) and is_numbered(result, entries, @items)
+  claim every item in @items[old @items.size..] { entries.any(entry => entry.item == item) }
+
+  var numbered = List<Entry<Size>>()
+  for index, entry in entries {
+    invariant (old @items).is_prefix_of(@items) and is_numbered(numbered, entries[..index], @items)
+    invariant every item in @items[old @items.size..] { entries.any(each => each.item == item) }
+
+    numbered.push(Entry { item: @number(entry.item), rank: entry.rank })
+  }
+
+  numbered
+}
+
+fn Numbering.number(edit self, item: Item) -> Size {
+  claim @items.get(result) == item
+  claim @items == old @items or @items == old @items + [item]
+
+  number = @numbers.get_or_insert(item, @items.size)
+  if number == @items.size { @items.push(item) }
+  number
 }
 
 // A ranking that has an item, and the rank that it gives it.
