@@ -75,12 +75,57 @@ pub spec fn is_valid<Item: Key + Copy + Owned>(rankings: [Ranking<Item>]) -> Boo
     and every ranking in rankings { ranking.entries.all_distinct(entry => entry.item) }
 }
 
-spec fn weight_of_pairs<Item: Key + Copy + Owned>(rankings: [Ranking<Item>]) -> Int {
+pub spec fn weight_of_pairs<Item: Key + Copy + Owned>(rankings: [Ranking<Item>]) -> Int {
   rankings.sum(ranking => ranking.weight * (ranking.entries.size * (ranking.entries.size - 1) / 2))
 }
 
 pub spec fn is_ranked<Item: Key + Copy + Owned>(rankings: [Ranking<Item>], item: Item) -> Bool {
   any ranking in rankings {
     any entry in ranking.entries { entry.item == item }
+  }
+}
+
+// The weight of the rankings that have both items and prefer the first.
+pub spec fn support<Item: Key + Copy + Owned>(
+  rankings: [Ranking<Item>],
+  winner: Item,
+  loser: Item,
+) -> Int {
+  claim result >= 0
+
+  rankings.sum(ranking => if prefers(ranking.entries, winner, loser) { ranking.weight } else { 0 })
+}
+
+pub spec fn prefers<Item: Key + Copy + Owned>(
+  entries: [Entry<Item>],
+  winner: Item,
+  loser: Item,
+) -> Bool {
+  any a in entries {
+    any b in entries { a.item == winner and b.item == loser and a.rank < b.rank }
+  }
+}
+
+pub spec fn count_ranked<Item: Key + Copy + Owned>(entries: [Entry<Item>]) -> Int {
+  entries.sum(a => entries.count(b => a.rank < b.rank))
+}
+
+// A ranking has at most one preference for each pair.
+pub proof fn few_pairs_are_ranked<Item: Key + Copy + Owned>(entries: [Entry<Item>]) {
+  decreases entries.size
+  claim 0 <= count_ranked(entries) <= entries.size * (entries.size - 1) / 2
+
+  if entries.last() is some(last) {
+    rest = entries[..entries.size - 1]
+    few_pairs_are_ranked(rest)
+    prove every a in entries {
+      entries.count(b => a.rank < b.rank)
+        == rest.count(b => a.rank < b.rank) + Int(a.rank < last.rank)
+    }
+
+    prove rest.sum(a => entries.count(b => a.rank < b.rank))
+      == count_ranked(rest) + rest.count(a => a.rank < last.rank)
+    prove rest.count(a => a.rank < last.rank) + rest.count(b => last.rank < b.rank) <= rest.size
+    prove count_ranked(entries) <= count_ranked(rest) + rest.size
   }
 }

@@ -7,6 +7,7 @@
 part proofs/majorities
 
 import ./input { Entry, Ranking }
+import ./sums
 
 // An item's margin over an opponent is the weight that prefers it, less the weight that prefers the
 // opponent. It's never 0.
@@ -42,27 +43,36 @@ pub data Tally<Item: Key + Copy + Owned> {
   unavoidable: Int,
 }
 
-// The rankings have to have passed `input.validate`.
 pub fn tally<Item: Key + Copy + Owned>(rankings: [Ranking<Item>]) -> Tally<Item> {
+  proved require input.is_valid(rankings)
   claim every item in result.items { input.is_ranked(rankings, item) }
 
   (items, numbered) = number_items(rankings)
-  var row = Row.new(items.size), contests = List<List<Contest>>(), unavoidable = 0
-  for item, mentions in mentions_by_item(numbered, items.size) {
-    for mention in mentions { row.add(numbered[mention.ranking], mention.rank) }
+  proof numbering_keeps_validity(numbered, rankings, items)
+  (majorities, unavoidable) = count_votes(numbered, items.size)
+  Tally { items, majorities, unavoidable }
+}
 
-    var own = List<Contest>()
-    row.drain((opponent, votes) => {
-      if opponent < item { unavoidable += min(votes.won, votes.lost) }
-      if votes.won != votes.lost {
-        own.push(Contest { opponent, margin: votes.won - votes.lost })
-      }
-    })
+// Returns the majorities, and the weight that's unavoidable.
+fn count_votes(rankings: [Ranking<Size>], item_count: Size) -> (Majorities, Int) {
+  proved require can_be_counted(rankings, item_count)
+  claim result.0.contests.size == item_count and are_rows(result.0.contests, rankings, item_count)
+  claim result.1 == range_list(0, item_count).sum(item => smaller_sides(rankings, item, item_count))
 
+  var row = Row.new(item_count), contests = List<List<Contest>>(), unavoidable = 0
+  for item, mentions in mentions_by_item(rankings, item_count) {
+    invariant row.votes.size == item_count and row.met.is_empty()
+    invariant contests.size == item and are_rows(contests, rankings, item_count)
+    invariant unavoidable
+      == range_list(0, item).sum(done => smaller_sides(rankings, done, item_count))
+
+    row.fill(item, mentions, rankings)
+    (own, smaller) = row.drain(item, proof_only(rankings))
     contests.push(own)
+    unavoidable += smaller
   }
 
-  Tally { items, majorities: Majorities { contests }, unavoidable }
+  (Majorities { contests }, unavoidable)
 }
 
 fn number_items<Item: Key + Copy + Owned>(
@@ -120,10 +130,27 @@ fn Numbering.number(edit self, item: Item) -> Size {
 data Mention { ranking: Size, rank: Int }
 
 fn mentions_by_item(rankings: [Ranking<Size>], item_count: Size) -> List<List<Mention>> {
+  proved require can_be_counted(rankings, item_count)
+  claim result.size == item_count
+  claim every item in 0..item_count { are_mentions(result[item], rankings, item, rankings.size) }
+
   var mentions = List.filled(item_count, List<Mention>())
   for index, ranking in rankings {
+    invariant mentions.size == item_count
+    invariant every item in 0..item_count { are_mentions(mentions[item], rankings, item, index) }
+
     if ranking.weight == 0 { continue }
-    for entry in ranking.entries {
+    for done, entry in ranking.entries {
+      invariant mentions.size == item_count
+      invariant every item in 0..item_count {
+        are_mentions(
+          mentions[item],
+          rankings,
+          item,
+          index + Int(ranking.entries[..done].any(each => each.item == item)),
+        )
+      }
+
       mentions[entry.item].push(Mention { ranking: index, rank: entry.rank })
     }
   }
@@ -136,12 +163,48 @@ data Votes { won: Int = 0, lost: Int = 0, is_met: Bool = false }
 // One item's votes against each opponent. It's reused for every item, and remembers which opponents
 // were met, so that emptying it takes no longer than filling it did.
 type Row { votes: List<Votes>, met: List<Size> }
+  claim @met.all_distinct(opponent => opponent)
+  claim every opponent in @met { opponent < @votes.size and @votes[opponent].is_met }
+  claim every opponent, votes in @votes { votes == Votes {} or @met.has(opponent) }
 
 fn Row.new(item_count: Size) -> Row { Row { votes: List.filled(item_count, Votes {}), met: [] } }
 
+// Totals an item's votes in all the rankings that mention it.
+fn Row.fill(edit self, _item: Size, mentions: [Mention], rankings: [Ranking<Size>]) {
+  proved require @met.is_empty() and can_be_counted(rankings, @votes.size) and _item < @votes.size
+  proved require are_mentions(mentions, rankings, _item, rankings.size)
+  claim @votes.size == old @votes.size and has_votes(@votes, rankings, _item)
+
+  for done, mention in mentions {
+    invariant @votes.size == old @votes.size
+    invariant every opponent, votes in @votes {
+      votes.won == votes_in(mentions[..done], rankings, _item, opponent)
+        and votes.lost == votes_in(mentions[..done], rankings, opponent, _item)
+    }
+
+    proof rank_shows_preferences(rankings[mention.ranking].entries, _item, mention.rank)
+    @add(rankings[mention.ranking], mention.rank)
+  }
+
+  prove every opponent in 0..@votes.size {
+    votes_in(mentions, rankings, _item, opponent) == votes_for(rankings, _item, opponent)
+      and votes_in(mentions, rankings, opponent, _item) == votes_for(rankings, opponent, _item)
+  } by {
+    mentions_have_all_votes(mentions, rankings, _item, _item, opponent)
+    mentions_have_all_votes(mentions, rankings, _item, opponent, _item)
+  }
+}
+
 // Adds the votes of a ranking that gives the row's item this rank.
 fn Row.add(edit self, ranking: Ranking<Size>, rank: Int) {
-  for entry in ranking.entries {
+  proved require are_entries(ranking.entries, @votes.size)
+  claim @votes.size == old @votes.size
+  claim has_added(@votes, old @votes, ranking.entries, rank, ranking.weight)
+
+  for done, entry in ranking.entries {
+    invariant @votes.size == old @votes.size
+    invariant has_added(@votes, old @votes, ranking.entries[..done], rank, ranking.weight)
+
     edit votes = @votes[entry.item]
     votes.won += ranking.weight * Int(rank < entry.rank)
     votes.lost += ranking.weight * Int(rank > entry.rank)
@@ -150,7 +213,48 @@ fn Row.add(edit self, ranking: Ranking<Size>, rank: Int) {
   }
 }
 
-fn Row.drain(edit self, visit: fn(Size, Votes)) {
-  for opponent in @met { visit(opponent, replace(edit @votes[opponent], Votes {})) }
+// Empties the row. Returns the item's contests, and the weight of the smaller sides of its pairs
+// with earlier items.
+fn Row.drain(edit self, item: Size, _rankings: ProofOnly<[Ranking<Size>]>) -> (List<Contest>, Int) {
+  proved require has_votes(@votes, _rankings, item)
+  claim @votes.size == old @votes.size and @met.is_empty()
+  claim is_row(result.0, _rankings, item, @votes.size)
+  claim result.1 == smaller_sides(_rankings, item, @votes.size)
+
+  var contests = List<Contest>(), smaller = 0
+  for done, opponent in @met {
+    invariant @votes.size == old @votes.size
+    invariant every other, votes in @votes {
+      votes == if @met[..done].has(other) { Votes {} } else { (old @votes)[other] }
+    }
+
+    invariant contests.all_distinct(contest => contest.opponent)
+    invariant every contest in contests {
+      @met[..done].has(contest.opponent)
+        and contest.margin == margin(_rankings, item, contest.opponent)
+        and contest.margin != 0
+    }
+
+    invariant every other in @met[..done] {
+      margin(_rankings, item, other) == 0 or contests.any(contest => contest.opponent == other)
+    }
+
+    invariant smaller == @met[..done].sum(other => smaller_side(_rankings, item, other))
+
+    votes = replace(edit @votes[opponent], Votes {})
+    if opponent < item { smaller += min(votes.won, votes.lost) }
+    if votes.won != votes.lost {
+      contests.push(Contest { opponent, margin: votes.won - votes.lost })
+    }
+  }
+
+  proof sums.by_key(
+    @met,
+    other => other,
+    @votes.size,
+    other => smaller_side(_rankings, item, other),
+    other => smaller_side(_rankings, item, other),
+  )
   @met.clear()
+  (contests, smaller)
 }
