@@ -7,19 +7,56 @@
 part proofs/majorities
 
 import ./input { Entry, Ranking }
+import ./places { Places }
+import ./scoring
 import ./sums
 
 // An item's margin over an opponent is the weight that prefers it, less the weight that prefers the
 // opponent. It's never 0.
-pub data Contest { opponent: Size, margin: Int }
+pub data Contest { opponent: Size, margin: Margin }
+
+pub type Margin = Int where it > Int.min_value()
 
 // The items are numbered from 0, and `contests[item]` lists those of one item. Each pair is there
 // from both sides, with opposite margins.
 pub data Majorities { contests: List<List<Contest>> }
 
+// Each opponent is another of the items, and no total of the margins can overflow.
+pub spec fn are_sound(rows: [List<Contest>]) -> Bool {
+  rows.sum(row => total_won(row)) <= Int.max_value() and every item, row in rows {
+    total_at_stake(row) <= Int.max_value()
+      and every contest in row { contest.opponent < rows.size and contest.opponent != item }
+  }
+}
+
+pub spec fn total_won(row: [Contest]) -> Int {
+  claim result >= 0
+
+  row.sum(contest => max(contest.margin, 0))
+}
+
+pub spec fn total_at_stake(row: [Contest]) -> Int { row.sum(contest => contest.margin.abs()) }
+
 pub fn Majorities.item_count(self) -> Size { @contests.size }
 
 pub fn Majorities.contest_count(self) -> Int { @contests.sum(contests => contests.size) }
+
+// The total margin of the majorities whose winner isn't placed ahead of their loser.
+pub spec fn Majorities.cost(self, placed: Places) -> Int {
+  range_list(0, @contests.size).sum(item => @cost_of(placed, item))
+}
+
+// The part of that in which one item is the winner.
+pub spec fn Majorities.cost_of(self, placed: Places, item: Int) -> Int {
+  claim result >= 0
+
+  if item < 0 or item >= @contests.size { return 0 }
+  @contests[item].sum(contest => overruled(placed, item, contest))
+}
+
+pub spec fn overruled(placed: Places, item: Int, contest: Contest) -> Int {
+  if placed.of(contest.opponent) <= placed.of(item) { max(contest.margin, 0) } else { 0 }
+}
 
 // The total margin of the majorities that an order of all the items goes against.
 pub fn Majorities.overruled_by(self, order: [Size]) -> Int {
@@ -45,11 +82,30 @@ pub data Tally<Item: Key + Copy + Owned> {
 
 pub fn tally<Item: Key + Copy + Owned>(rankings: [Ranking<Item>]) -> Tally<Item> {
   proved require input.is_valid(rankings)
+  claim result.majorities.contests.size == result.items.size
+    and are_sound(result.majorities.contests)
+  claim scoring.has_each_once(result.items, rankings)
   claim every item in result.items { input.is_ranked(rankings, item) }
+  claim every order: List<Item> {
+    if scoring.has_each_once(order, rankings) {
+      scoring.disagreement(order, rankings)
+        == result.unavoidable + result.majorities.cost(places.within(order, result.items))
+    }
+  }
 
   (items, numbered) = number_items(rankings)
   proof numbering_keeps_validity(numbered, rankings, items)
   (majorities, unavoidable) = count_votes(numbered, items.size)
+  prove every order: List<Item> {
+    if scoring.has_each_once(order, rankings) {
+      scoring.disagreement(order, rankings)
+        == unavoidable + majorities.cost(places.within(order, items))
+    }
+  } by {
+    numbering_keeps_disagreement(numbered, rankings, items, order)
+    margins_show_disagreement(majorities, numbered, places.within(order, items))
+  }
+
   Tally { items, majorities, unavoidable }
 }
 
@@ -57,6 +113,7 @@ pub fn tally<Item: Key + Copy + Owned>(rankings: [Ranking<Item>]) -> Tally<Item>
 fn count_votes(rankings: [Ranking<Size>], item_count: Size) -> (Majorities, Int) {
   proved require can_be_counted(rankings, item_count)
   claim result.0.contests.size == item_count and are_rows(result.0.contests, rankings, item_count)
+  claim are_sound(result.0.contests)
   claim result.1 == range_list(0, item_count).sum(item => smaller_sides(rankings, item, item_count))
 
   var row = Row.new(item_count), contests = List<List<Contest>>(), unavoidable = 0
@@ -72,6 +129,7 @@ fn count_votes(rankings: [Ranking<Size>], item_count: Size) -> (Majorities, Int)
     unavoidable += smaller
   }
 
+  proof rows_are_sound(contests, rankings)
   (Majorities { contests }, unavoidable)
 }
 

@@ -125,6 +125,13 @@ pub spec fn count_reversed<Item: Key + Copy + Owned>(order: [Item], entries: [En
   entries.sum(a => entries.count(b => a.rank < b.rank and comes_before(order, b.item, a.item)))
 }
 
+pub spec fn disagreement<Item: Key + Copy + Owned>(
+  order: [Item],
+  rankings: [Ranking<Item>],
+) -> Int {
+  rankings.sum(ranking => ranking.weight * count_reversed(order, ranking.entries))
+}
+
 pub spec fn is_distance<Item: Key + Copy + Owned>(
   distance: Distance,
   order: [Item],

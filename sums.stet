@@ -132,3 +132,14 @@ pub proof fn added(
       == range_list(0, size).sum(b => first(a, b)) + range_list(0, size).sum(b => second(a, b))
   }
 }
+
+pub proof fn at_least_one_row(size: Int, row: Int, term: fn(Int, Int) -> Int) {
+  require 0 <= row < size
+  require every a in 0..size {
+    every b in 0..size { term(a, b) >= 0 }
+  }
+
+  claim range_list(0, size).sum(b => term(row, b)) <= over_pairs(size, term)
+
+  at_least_one_term(range_list(0, size), row, a => range_list(0, size).sum(b => term(a, b)))
+}

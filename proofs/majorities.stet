@@ -177,3 +177,271 @@ proof fn mentions_have_all_votes(
     index => vote_at(rankings, index, winner, loser),
   )
 }
+
+// What the rankings say against some places can be added up pair by pair.
+
+spec fn is_reversed(placed: Places, winner: Int, loser: Int) -> Bool {
+  placed.of(loser) <= placed.of(winner)
+}
+
+spec fn count_reversed(placed: Places, entries: [Entry<Size>]) -> Int {
+  entries.sum(a => entries.count(b => a.rank < b.rank and is_reversed(placed, a.item, b.item)))
+}
+
+spec fn disagreement(placed: Places, rankings: [Ranking<Size>]) -> Int {
+  rankings.sum(ranking => ranking.weight * count_reversed(placed, ranking.entries))
+}
+
+spec fn reversed_vote(placed: Places, ranking: Ranking<Size>, winner: Int, loser: Int) -> Int {
+  if is_reversed(placed, winner, loser) { vote(ranking, winner, loser) } else { 0 }
+}
+
+spec fn reversed_votes(placed: Places, rankings: [Ranking<Size>], winner: Int, loser: Int) -> Int {
+  if is_reversed(placed, winner, loser) { votes_for(rankings, winner, loser) } else { 0 }
+}
+
+proof fn one_entry_by_pairs(placed: Places, ranking: Ranking<Size>, a: Entry<Size>, size: Int) {
+  require are_entries(ranking.entries, size), ranking.entries.has(a)
+  claim range_list(0, size).sum(b => reversed_vote(placed, ranking, a.item, b))
+    == ranking.weight
+      * ranking.entries.count(b => a.rank < b.rank and is_reversed(placed, a.item, b.item))
+
+  sums.by_key(
+    ranking.entries,
+    b => b.item,
+    size,
+    b => if a.rank < b.rank and is_reversed(placed, a.item, b.item) { ranking.weight } else { 0 },
+    b => reversed_vote(placed, ranking, a.item, b),
+  )
+}
+
+proof fn one_ranking_by_pairs(placed: Places, ranking: Ranking<Size>, size: Int) {
+  require are_entries(ranking.entries, size)
+  claim sums.over_pairs(size, (a, b) => reversed_vote(placed, ranking, a, b))
+    == ranking.weight * count_reversed(placed, ranking.entries)
+
+  prove every a in ranking.entries {
+    range_list(0, size).sum(b => reversed_vote(placed, ranking, a.item, b))
+      == ranking.weight
+        * ranking.entries.count(b => a.rank < b.rank and is_reversed(placed, a.item, b.item))
+  } by {
+    one_entry_by_pairs(placed, ranking, a, size)
+  }
+
+  sums.by_key(
+    ranking.entries,
+    a => a.item,
+    size,
+    a => ranking.weight
+      * ranking.entries.count(b => a.rank < b.rank and is_reversed(placed, a.item, b.item)),
+    a => range_list(0, size).sum(b => reversed_vote(placed, ranking, a, b)),
+  )
+}
+
+proof fn disagreement_by_pairs(placed: Places, rankings: [Ranking<Size>], size: Int) {
+  require every ranking in rankings { are_entries(ranking.entries, size) }
+  decreases rankings.size
+  claim disagreement(placed, rankings)
+    == sums.over_pairs(size, (a, b) => reversed_votes(placed, rankings, a, b))
+
+  if rankings.last() is some(last) {
+    rest = rankings[..rankings.size - 1]
+    disagreement_by_pairs(placed, rest, size)
+    one_ranking_by_pairs(placed, last, size)
+    sums.added(
+      size,
+      (a, b) => reversed_votes(placed, rest, a, b),
+      (a, b) => reversed_vote(placed, last, a, b),
+      (a, b) => reversed_votes(placed, rankings, a, b),
+    )
+  }
+}
+
+spec fn overruled_margin(
+  placed: Places,
+  rankings: [Ranking<Size>],
+  winner: Int,
+  loser: Int,
+) -> Int {
+  if is_reversed(placed, winner, loser) { max(margin(rankings, winner, loser), 0) } else { 0 }
+}
+
+proof fn cost_by_pairs(whole: Majorities, rankings: [Ranking<Size>], placed: Places) {
+  spec size = whole.contests.size
+
+  require are_rows(whole.contests, rankings, size)
+
+  claim whole.cost(placed)
+    == sums.over_pairs(size, (a, b) => overruled_margin(placed, rankings, a, b))
+
+  prove every a in 0..size {
+    whole.cost_of(placed, a)
+      == range_list(0, size).sum(b => overruled_margin(placed, rankings, a, b))
+  } by {
+    sums.by_key(
+      whole.contests[a],
+      contest => contest.opponent,
+      size,
+      contest => overruled(placed, a, contest),
+      b => overruled_margin(placed, rankings, a, b),
+    )
+  }
+}
+
+// Each pair costs its smaller side, and its margin too if that's overruled.
+proof fn margins_show_disagreement(whole: Majorities, rankings: [Ranking<Size>], placed: Places) {
+  spec size = whole.contests.size
+
+  require can_be_counted(rankings, size),
+    are_rows(whole.contests, rankings, size),
+    placed.are_distinct(size)
+
+  claim disagreement(placed, rankings)
+    == range_list(0, size).sum(item => smaller_sides(rankings, item, size)) + whole.cost(placed)
+
+  disagreement_by_pairs(placed, rankings, size)
+  cost_by_pairs(whole, rankings, placed)
+  prove every a in 0..size { votes_for(rankings, a, a) == 0 } by {
+    nothing_beats_itself(rankings, size, a)
+  }
+
+  sums.added(
+    size,
+    (a, b) => smaller_side(rankings, a, b),
+    (a, b) => overruled_margin(placed, rankings, a, b),
+    (a, b) => smaller_side(rankings, a, b) + overruled_margin(placed, rankings, a, b),
+  )
+  sums.pair_by_pair(
+    size,
+    (a, b) => reversed_votes(placed, rankings, a, b),
+    (a, b) => smaller_side(rankings, a, b) + overruled_margin(placed, rankings, a, b),
+  )
+  sums.pair_by_pair(
+    size,
+    (a, b) => smaller_side(rankings, a, b) + overruled_margin(placed, rankings, a, b),
+    (a, b) => reversed_votes(placed, rankings, a, b),
+  )
+}
+
+proof fn nothing_beats_itself(rankings: [Ranking<Size>], size: Int, item: Int) {
+  require can_be_counted(rankings, size)
+  claim votes_for(rankings, item, item) == 0
+
+  prove every ranking in rankings { vote(ranking, item, item) == 0 }
+}
+
+proof fn numbering_keeps_disagreement<Item: Key + Copy + Owned>(
+  numbered: [Ranking<Size>],
+  rankings: [Ranking<Item>],
+  items: [Item],
+  order: [Item],
+) {
+  require are_numbered(numbered, rankings, items), scoring.has_each_once(order, rankings)
+  require input.is_valid(rankings)
+  require items.all_distinct(item => item), every item in items { input.is_ranked(rankings, item) }
+
+  spec placed = places.within(order, items)
+  claim placed.are_distinct(items.size)
+  claim disagreement(placed, numbered) == scoring.disagreement(order, rankings)
+
+  prove every item in items { order.has(item) }
+  prove every i in 0..rankings.size {
+    count_reversed(placed, numbered[i].entries)
+      == scoring.count_reversed(order, rankings[i].entries)
+  } by {
+    numbering_keeps_reversals(numbered[i].entries, rankings[i].entries, items, order, placed)
+  }
+}
+
+proof fn numbering_keeps_reversals<Item: Key + Copy + Owned>(
+  numbered: [Entry<Size>],
+  entries: [Entry<Item>],
+  items: [Item],
+  order: [Item],
+  placed: Places,
+) {
+  require is_numbered(numbered, entries, items), entries.all_distinct(entry => entry.item)
+  require every number, item in items { order.find(item) == placed.of(number) }
+  claim count_reversed(placed, numbered) == scoring.count_reversed(order, entries)
+
+  prove every i in 0..entries.size {
+    every j in 0..entries.size {
+      (numbered[i].rank < numbered[j].rank
+          and is_reversed(placed, numbered[i].item, numbered[j].item))
+        == (entries[i].rank < entries[j].rank
+          and scoring.comes_before(order, entries[j].item, entries[i].item))
+    }
+  }
+}
+
+// No total overflows.
+
+proof fn all_votes_fit(rankings: [Ranking<Size>], size: Int) {
+  require can_be_counted(rankings, size)
+  claim sums.over_pairs(size, (a, b) => votes_for(rankings, a, b)) <= Int.max_value()
+
+  // Items that all share one place reverse every preference.
+  tied = Places { by_item: [] }
+  disagreement_by_pairs(tied, rankings, size)
+  sums.term_by_term(
+    size,
+    (a, b) => votes_for(rankings, a, b),
+    (a, b) => reversed_votes(tied, rankings, a, b),
+  )
+  prove every ranking in rankings {
+    ranking.weight * count_reversed(tied, ranking.entries)
+      <= ranking.weight * (ranking.entries.size * (ranking.entries.size - 1) / 2)
+  } by {
+    input.few_pairs_are_ranked(ranking.entries)
+    prove count_reversed(tied, ranking.entries) == input.count_ranked(ranking.entries)
+  }
+}
+
+proof fn one_row_fits(row: [Contest], rankings: [Ranking<Size>], item: Int, size: Int) {
+  require can_be_counted(rankings, size), 0 <= item < size, is_row(row, rankings, item, size)
+  claim total_at_stake(row) <= Int.max_value()
+  claim total_won(row) <= range_list(0, size).sum(b => votes_for(rankings, item, b))
+
+  sums.by_key(
+    row,
+    contest => contest.opponent,
+    size,
+    contest => max(contest.margin, 0),
+    b => max(margin(rankings, item, b), 0),
+  )
+  sums.by_key(
+    row,
+    contest => contest.opponent,
+    size,
+    contest => contest.margin.abs(),
+    b => margin(rankings, item, b).abs(),
+  )
+  all_votes_fit(rankings, size)
+  sums.at_least_one_row(size, item, (a, b) => if a == item {
+    margin(rankings, a, b).abs()
+  } else {
+    0
+  })
+
+  sums.pair_by_pair(
+    size,
+    (a, b) => if a == item { margin(rankings, a, b).abs() } else { 0 },
+    (a, b) => votes_for(rankings, a, b),
+  )
+}
+
+proof fn rows_are_sound(rows: [List<Contest>], rankings: [Ranking<Size>]) {
+  require can_be_counted(rankings, rows.size), are_rows(rows, rankings, rows.size)
+  claim are_sound(rows)
+
+  all_votes_fit(rankings, rows.size)
+  prove every item in 0..rows.size {
+    total_at_stake(rows[item]) <= Int.max_value()
+      and total_won(rows[item]) <= range_list(0, rows.size).sum(b => votes_for(rankings, item, b))
+  } by {
+    one_row_fits(rows[item], rankings, item, rows.size)
+  }
+
+  prove rows.sum(row => total_won(row))
+    <= sums.over_pairs(rows.size, (a, b) => votes_for(rankings, a, b))
+}
