@@ -25,3 +25,12 @@ test "whatever the order inside the blocks, no majority between them is overrule
     block.majorities.overruled_by(List.filled_by(block.members.size, member => member))
   })
 }
+
+test "the check refuses groups that are out of line, or that hold an item that nothing there beats" {
+  lists: List<List<Int>> = [[0, 1], [1, 2], [2, 3], [3, 1]]
+  whole = tally(lists.map(list => Ranking<Int>.of(list))).majorities
+  expect Grouping.of([0, 1, 1, 1], 2).check(whole)
+  expect not Grouping.of([1, 0, 0, 0], 2).check(whole)
+  expect not Grouping.of([0, 1, 2, 3], 4).check(whole)
+  expect not Grouping.of([0, 0, 0, 0], 1).check(whole)
+}

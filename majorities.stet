@@ -19,7 +19,8 @@ pub type Margin = Int where it > Int.min_value()
 
 // The items are numbered from 0, and `contests[item]` lists those of one item. Each pair is there
 // from both sides, with opposite margins.
-pub data Majorities { contests: List<List<Contest>> }
+pub type Majorities { pub readonly contests: List<List<Contest>> }
+  claim are_sound(@contests)
 
 // Each opponent is another of the items, and no total of the margins can overflow.
 pub spec fn are_sound(rows: [List<Contest>]) -> Bool {
@@ -36,6 +37,14 @@ pub spec fn total_won(row: [Contest]) -> Int {
 }
 
 pub spec fn total_at_stake(row: [Contest]) -> Int { row.sum(contest => contest.margin.abs()) }
+
+pub fn Majorities.of(take contests: List<List<Contest>>) -> Majorities {
+  proved require are_sound(contests)
+
+  Majorities { contests }
+}
+
+pub fn Majorities.into_contests(take self) -> List<List<Contest>> { take @contests }
 
 pub fn Majorities.item_count(self) -> Size { @contests.size }
 
@@ -56,6 +65,12 @@ pub spec fn Majorities.cost_of(self, placed: Places, item: Int) -> Int {
 
 pub spec fn overruled(placed: Places, item: Int, contest: Contest) -> Int {
   if placed.of(contest.opponent) <= placed.of(item) { max(contest.margin, 0) } else { 0 }
+}
+
+pub spec fn Majorities.won_by(self, item: Int) -> Int {
+  claim result >= 0
+
+  if 0 <= item < @contests.size { total_won(@contests[item]) } else { 0 }
 }
 
 // The total margin of the majorities that an order of all the items goes against.
@@ -83,7 +98,6 @@ pub data Tally<Item: Key + Copy + Owned> {
 pub fn tally<Item: Key + Copy + Owned>(rankings: [Ranking<Item>]) -> Tally<Item> {
   proved require input.is_valid(rankings)
   claim result.majorities.contests.size == result.items.size
-    and are_sound(result.majorities.contests)
   claim scoring.has_each_once(result.items, rankings)
   claim every item in result.items { input.is_ranked(rankings, item) }
   claim every order: List<Item> {
@@ -113,7 +127,6 @@ pub fn tally<Item: Key + Copy + Owned>(rankings: [Ranking<Item>]) -> Tally<Item>
 fn count_votes(rankings: [Ranking<Size>], item_count: Size) -> (Majorities, Int) {
   proved require can_be_counted(rankings, item_count)
   claim result.0.contests.size == item_count and are_rows(result.0.contests, rankings, item_count)
-  claim are_sound(result.0.contests)
   claim result.1 == range_list(0, item_count).sum(item => smaller_sides(rankings, item, item_count))
 
   var row = Row.new(item_count), contests = List<List<Contest>>(), unavoidable = 0
