@@ -7,6 +7,8 @@
 part proofs/exact
 
 import ./majorities { Majorities }
+import ./places { Places }
+import ./sums
 
 // The table takes 8 bytes for each subset, which is 8 GiB at this size.
 pub const max_items = 30
@@ -14,18 +16,41 @@ pub const max_items = 30
 // Returns an order that overrules the least total margin.
 pub fn best_order(block: Majorities) -> List<Size> {
   require block.item_count() <= max_items
+  claim places.is_order(result, block.contests.size)
+  claim every placed: Places { block.cost(places.of_order(result)) <= block.cost(placed) }
 
-  var rows = List.filled(block.item_count(), List.filled(block.item_count(), 0))
-  for item, contests in block.contests {
-    for contest in contests { rows[item][contest.opponent] = max(contest.margin, 0) }
+  wins = Wins.of(block)
+  order = wins.best_order()
+  proof places.full_lists_are_orders(order, block.contests.size)
+  prove every placed: Places { block.cost(places.of_order(order)) <= block.cost(placed) } by {
+    places.positions_follow_order(order)
+    table_shows_cost(wins, block, places.of_order(order), order)
+    table_shows_cost(wins, block, placed, placed.sorted(block.contests.size))
+    prove wins.is_order(placed.sorted(block.contests.size))
   }
 
-  Wins { rows }.best_order()
+  order
 }
 
 // `rows[a][b]` is the margin by which a beats b, or 0 if it doesn't.
 type Wins { rows: List<List<Int>> }
   where rows.size <= max_items, every row in rows { row.size == rows.size }
+
+fn Wins.of(block: Majorities) -> Wins {
+  require block.item_count() <= max_items
+  claim result.is_table_of(block)
+
+  Wins { rows: block.contests.map(contests => margins_won(contests, block.item_count())) }
+}
+
+fn margins_won(contests: [majorities.Contest], item_count: Size) -> List<Int> {
+  claim result.size == item_count
+  claim every loser, margin in result { margin == won_over(contests, loser) }
+
+  List.filled_by(item_count, loser => {
+    contests.sum(contest => if contest.opponent == loser { max(contest.margin, 0) } else { 0 })
+  })
+}
 
 // The cost of an order: each item pays the margins by which those after it beat it.
 spec fn Wins.cost(self, order: [Size]) -> Int {

@@ -75,16 +75,38 @@ pub spec fn Majorities.won_by(self, item: Int) -> Int {
 
 // The total margin of the majorities that an order of all the items goes against.
 pub fn Majorities.overruled_by(self, order: [Size]) -> Int {
+  proved require places.is_order(order, @contests.size)
+  spec placed = places.of_order(order)
+  claim result == @cost(placed)
+
+  proof places.positions_follow_order(order)
   var is_placed = List.filled(@item_count(), false), total = 0
-  for item in order {
-    for contest in @contests[item] {
-      if contest.margin > 0 and is_placed[contest.opponent] { total += contest.margin }
-    }
+  for position, item in order {
+    invariant is_placed.size == order.size
+    invariant every other in 0..order.size { is_placed[other] == (placed.of(other) < position) }
+    invariant total == order[..position].sum(done => @cost_of(placed, done))
+
+    total += @contests[item].sum(contest => if is_placed[contest.opponent] {
+      max(contest.margin, 0)
+    } else {
+      0
+    })
 
     is_placed[item] = true
   }
 
+  proof sums.in_any_order(order, item => @cost_of(placed, item))
   total
+}
+
+pub proof fn only_the_order_matters(whole: Majorities, placed: Places, order: [Size]) {
+  require places.is_order(order, whole.contests.size), placed.follows(order)
+  claim whole.cost(placed) == whole.cost(places.of_order(order))
+
+  places.same_comparisons(placed, order)
+  prove every item in 0..order.size {
+    whole.cost_of(placed, item) == whole.cost_of(places.of_order(order), item)
+  }
 }
 
 pub data Tally<Item: Key + Copy + Owned> {

@@ -2,9 +2,12 @@
 
 import random
 import ./majorities { Contest, Majorities }
+import ./places
 
 // Returns an order that no move of a single item improves.
 pub fn good_order(block: Majorities) -> List<Size> {
+  claim places.is_order(result, block.contests.size)
+
   var line = Line.of(greedy_order(block))
   line.settle(block)
   line.order()
@@ -15,6 +18,9 @@ pub fn good_order(block: Majorities) -> List<Size> {
 // given order unless that leads to a better one.
 pub fn anneal(block: Majorities, take order: List<Size>, passes: Size) -> List<Size> {
   require block.contest_count() > 0
+  proved require places.is_order(order, block.contests.size)
+  claim places.is_order(result, block.contests.size)
+  claim block.cost(places.of_order(result)) <= block.cost(places.of_order(old order))
 
   var line = Line.of(order), rng = random.new(1)
   hottest = starting_heat * typical_margin(block)
@@ -47,26 +53,72 @@ fn typical_margin(block: Majorities) -> F64 {
 // A first guess, which keeps taking the item that costs least to put ahead of all that remain. That
 // follows a long chain of majorities to its end, which moves of single items can't do.
 fn greedy_order(block: Majorities) -> List<Size> {
+  claim places.is_order(result, block.contests.size)
+
   var costs: List<Int?> = block.contests.map(contests => some(cost_of_leading(contests)))
-  var waiting = Heap<(Int, Size)>(), order = List<Size>()
+  var waiting = Queue {}, order = List<Size>()
   for item, contests in block.contests {
-    waiting.push((cost_of_leading(contests), item), is_cheaper)
+    invariant every other: Size { waiting.has(other) == (other < item) }
+
+    waiting.push(item, cost_of_leading(contests))
   }
 
   // An item is pushed again whenever its cost falls, and has no cost once it's been taken.
-  while order.size < costs.size and waiting.pop(is_cheaper) is some((_, item)) {
+  while order.size < costs.size and waiting.pop() is some(item) {
+    invariant costs.size == block.contests.size and is_progress(order, costs, waiting)
+
     if costs[item].take() is none { continue }
 
     order.push(item)
     for contest in block.contests[item] {
+      invariant costs.size == block.contests.size and is_progress(order, costs, waiting)
+
       if contest.margin > 0 and edit costs[contest.opponent] is some(cost) {
         cost -= contest.margin
-        waiting.push((cost, contest.opponent), is_cheaper)
+        waiting.push(contest.opponent, cost)
       }
     }
   }
 
+  proof places.full_lists_are_orders(order, costs.size)
   order
+}
+
+// Whether each item has either been taken once, or has a cost and is waiting.
+spec fn is_progress(order: [Size], costs: [Int?], waiting: Queue) -> Bool {
+  order.all_distinct(item => item)
+    and (every item in order { item < costs.size and costs[item] is none })
+    and (every item in 0..costs.size {
+      if costs[item] is none { order.has(item) } else { waiting.has(item) }
+    })
+    and every item: Size {
+      if waiting.has(item) { item < costs.size }
+    }
+}
+
+// Items with their costs, cheapest first.
+type Queue { heap: Heap<(Int, Size)> = Heap() }
+
+spec fn Queue.has(self, item: Int) -> Bool {
+  any entry in @heap.items() { entry.1 == item }
+}
+
+fn Queue.push(edit self, item: Size, cost: Int) {
+  claim every other: Size { @has(other) == (other == item or (old self).has(other)) }
+
+  @heap.push((cost, item), is_cheaper)
+  proof permutation_has_same_items(@heap.items(), old @heap.items() + [(cost, item)])
+}
+
+fn Queue.pop(edit self) -> Size? {
+  claim every other: Size { (old self).has(other) == (result == other or @has(other)) }
+  claim if result is none {
+    every other: Size { not @has(other) }
+  }
+
+  entry = try @heap.pop(is_cheaper)
+  proof permutation_has_same_items(@heap.items() + [entry], old @heap.items())
+  entry.1
 }
 
 fn is_cheaper(a: (Int, Size), b: (Int, Size)) -> Bool { a < b }
@@ -88,6 +140,8 @@ data Slot { from: Int, to: Int, cost: Int }
 
 // Spreads the items evenly.
 fn Line.of(order: [Size]) -> Line {
+  claim result.points.size == order.size
+
   var points = List.filled(order.size, 0)
   for position, item in order {
     points[item] = (position + 1) * (line_end / (order.size + 1))
@@ -97,6 +151,8 @@ fn Line.of(order: [Size]) -> Line {
 }
 
 fn Line.order(self) -> List<Size> {
+  claim places.is_order(result, @points.size)
+
   var items: List<Size> = List.filled_by(@points.size, item => item)
   items.sort_by_int(item => @points[item])
   items
@@ -121,6 +177,8 @@ fn Line.slots(self, contests: [Contest]) -> List<Slot> {
 // Moves items to their best slots until none can do better. Moves can use up the room between two
 // points, so each pass spreads them out again, and the last pass therefore sees every slot.
 fn Line.settle(edit self, block: Majorities) {
+  claim @points.size == old @points.size
+
   var has_moved = true
   while has_moved {
     self = Line.of(@order())

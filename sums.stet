@@ -1,5 +1,7 @@
 // Lemmas about sums, which the proofs of several modules use.
 
+import ./places
+
 // Adds up a term for each pair of the numbers in `0..size`, taken both ways and with itself.
 pub spec fn over_pairs(size: Int, term: fn(Int, Int) -> Int) -> Int {
   range_list(0, size).sum(a => range_list(0, size).sum(b => term(a, b)))
@@ -30,6 +32,13 @@ pub proof fn by_key<T: Exact>(
   }
 
   grouped(xs, key, size, of_item, of_key)
+}
+
+pub proof fn in_any_order(order: [Size], term: fn(Int) -> Int) {
+  require places.is_order(order, order.size)
+  claim order.sum(item => term(item)) == range_list(0, order.size).sum(term)
+
+  by_key(order, item => item, order.size, item => term(item), term)
 }
 
 // A sum can be taken a key at a time.

@@ -176,3 +176,93 @@ proof fn no_order_costs_less(wins: Wins, least: [Int], order: [Size], subset: Si
     lead_cost_is_a_sum(wins, order, subset, order[0])
   }
 }
+
+// The table stands for the block.
+
+spec fn won_over(contests: [majorities.Contest], loser: Int) -> Int {
+  claim result >= 0
+
+  contests.sum(contest => if contest.opponent == loser { max(contest.margin, 0) } else { 0 })
+}
+
+spec fn Wins.is_table_of(self, block: Majorities) -> Bool {
+  @rows.size == block.contests.size and every winner in 0..@rows.size {
+    every loser in 0..@rows.size {
+      @rows[winner][loser] == won_over(block.contests[winner], loser)
+    }
+  }
+}
+
+spec fn Wins.overruled(self, placed: Places, winner: Int, loser: Int) -> Int {
+  if placed.of(loser) <= placed.of(winner) { @margin(winner, loser) } else { 0 }
+}
+
+// What's overruled among some of the items.
+spec fn Wins.cost_among(self, placed: Places, items: [Size]) -> Int {
+  items.sum(winner => items.sum(loser => @overruled(placed, winner, loser)))
+}
+
+proof fn cost_follows_places(wins: Wins, placed: Places, order: [Size]) {
+  require placed.never_falls(order)
+  require every row in wins.rows {
+    every margin in row { margin >= 0 }
+  }
+
+  decreases order.size
+  claim wins.cost(order) <= wins.cost_among(placed, order)
+  claim if placed.follows(order) { wins.cost(order) == wins.cost_among(placed, order) }
+
+  if order.size > 0 {
+    first = order[0]
+    rest = order[1..]
+    cost_follows_places(wins, placed, rest)
+    prove every winner in order {
+      order.sum(loser => wins.overruled(placed, winner, loser))
+        == wins.margin(winner, first) + rest.sum(loser => wins.overruled(placed, winner, loser))
+    }
+
+    ahead = rest.sum(loser => wins.overruled(placed, first, loser))
+    prove ahead >= 0
+    prove if placed.follows(order) { ahead == 0 and placed.follows(rest) }
+    prove wins.cost_among(placed, order)
+      == order.sum(item => wins.margin(item, first))
+        + order.sum(winner => rest.sum(loser => wins.overruled(placed, winner, loser)))
+    prove order.sum(winner => rest.sum(loser => wins.overruled(placed, winner, loser)))
+      == ahead + wins.cost_among(placed, rest)
+  }
+}
+
+proof fn row_shows_cost(
+  wins: Wins,
+  block: Majorities,
+  placed: Places,
+  order: [Size],
+  winner: Size,
+) {
+  require wins.is_table_of(block), places.is_order(order, wins.rows.size), winner < order.size
+  claim order.sum(loser => wins.overruled(placed, winner, loser)) == block.cost_of(placed, winner)
+
+  sums.in_any_order(order, loser => wins.overruled(placed, winner, loser))
+  sums.grouped(
+    block.contests[winner],
+    contest => contest.opponent,
+    order.size,
+    contest => majorities.overruled(placed, winner, contest),
+    loser => wins.overruled(placed, winner, loser),
+  )
+}
+
+proof fn table_shows_cost(wins: Wins, block: Majorities, placed: Places, order: [Size]) {
+  require wins.is_table_of(block), places.is_order(order, wins.rows.size), placed.never_falls(order)
+  claim wins.cost(order) <= block.cost(placed)
+  claim if placed.follows(order) { wins.cost(order) == block.cost(placed) }
+
+  cost_follows_places(wins, placed, order)
+  prove every winner in order {
+    order.sum(loser => wins.overruled(placed, winner, loser)) == block.cost_of(placed, winner)
+  } by {
+    row_shows_cost(wins, block, placed, order, winner)
+  }
+
+  sums.in_any_order(order, winner => block.cost_of(placed, winner))
+}
