@@ -13,6 +13,13 @@ pub spec fn Places.follows(self, order: [Size]) -> Bool {
   }
 }
 
+// Whether the items `from..to` are placed in the order of their numbers.
+pub spec fn Places.rises(self, from: Int, to: Int) -> Bool {
+  every later in from..to {
+    every earlier in from..later { @of(earlier) < @of(later) }
+  }
+}
+
 // The places of some of the items, which are numbered by their index in `members`.
 pub spec fn Places.among(self, members: [Size]) -> Places {
   claim every index, member in members { result.of(index) == @of(member) }

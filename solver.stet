@@ -5,6 +5,7 @@ import ./bound { Bound, Region }
 import ./exact
 import ./majorities { Majorities }
 import ./moves
+import ./places
 
 // Each item more doubles the time and memory. 20 items take 8 MiB, and 30 take 8 GiB.
 pub type ExactLimit = Int where 0 <= it <= exact.max_items
@@ -53,6 +54,9 @@ pub fn solve(take whole: Majorities, options: Options) -> Solution {
 }
 
 fn solve_block(block: Majorities, options: Options) -> (List<Size>, Bound) {
+  claim places.is_order(result.0, block.contests.size) and result.1.holds(block, result.0)
+  claim if block.contests.size <= max(options.exact_limit, 1) { result.1.contested.is_empty() }
+
   if block.item_count() == 1 or block.item_count() <= options.exact_limit {
     order = exact.best_order(block)
     return (order, Bound { least_overruled: block.overruled_by(order), contested: [] })
