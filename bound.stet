@@ -43,6 +43,8 @@ pub spec fn total_gap(regions: [Region]) -> Int { regions.sum(region => region.g
 
 // The gaps of the regions that stay in order if each position's item is given a new place.
 pub spec fn gaps_kept(regions: [Region], placed: Places) -> Int {
+  claim if (every region in regions { region.gap >= 0 }) { result >= 0 }
+
   regions.sum(region => gap_kept(region, placed))
 }
 

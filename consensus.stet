@@ -63,6 +63,17 @@ pub fn find<Item: Key + Copy + Owned>(
     scoring.is_exact(result.disagreement, result.distances, result.order, rankings)
   }
 
+  // No order disagrees less than the lower bound, so one that's called optimal can't be beaten.
+  claim if succeeds {
+    every other: List<Item> {
+      if scoring.has_each_once(other, rankings) {
+        scoring.disagreement(other, rankings) >= result.lower_bound
+          and (not result.is_optimal()
+            or scoring.disagreement(other, rankings) >= result.disagreement)
+      }
+    }
+  }
+
   input.validate(rankings)
   majorities.Tally { items, majorities: whole, unavoidable } = take majorities.tally(rankings)
   solution = solver.solve(whole, options)
@@ -74,10 +85,10 @@ pub fn find<Item: Key + Copy + Owned>(
   Consensus {
     order,
     disagreement: counted.disagreement,
-    lower_bound: unavoidable + solution.least_overruled,
+    lower_bound: unavoidable + solution.bound.least_overruled,
     distances: counted.distances,
     tangles: solution.tangles,
-    contested: solution.contested,
+    contested: solution.bound.contested,
   }
 }
 

@@ -1,11 +1,13 @@
 // Orders each block in the way that suits its size, and joins the results.
 
-import ./blocks
+part proofs/solver
+
+import ./blocks { Block }
 import ./bound { Bound, Region }
 import ./exact
 import ./majorities { Majorities }
 import ./moves
-import ./places
+import ./places { Places }
 
 // Each item more doubles the time and memory. 20 items take 8 MiB, and 30 take 8 GiB.
 pub type ExactLimit = Int where 0 <= it <= exact.max_items
@@ -20,37 +22,52 @@ pub data Options {
   effort: Effort = 100,
 }
 
-// `order` has the items' numbers, and no order overrules less margin than `least_overruled`.
+// `order` has the items' numbers.
 pub data Solution {
   order: List<Size> = [],
-  least_overruled: Int = 0,
+  bound: Bound = Bound { least_overruled: 0, contested: [] },
   tangles: List<Region> = [],
-  contested: List<Region> = [],
 }
 
 pub fn solve(take whole: Majorities, options: Options) -> Solution {
+  claim places.is_order(result.order, (old whole).contests.size)
+  claim result.bound.holds(old whole, result.order)
+
+  spec original = whole
+  all = blocks.split(whole)
   var solution = Solution {}
-  for block in blocks.split(whole) {
+  for done, block in all {
+    invariant solution.solves(all[..done])
+
     (order, found) = solve_block(block.majorities, options)
-    start = solution.order.size
-    for index in order { solution.order.push(block.members[index]) }
-    solution.least_overruled += found.least_overruled
-
-    if order.size > 1 {
-      gap = found.contested.sum(region => region.gap)
-      solution.tangles.push(Region { start, end: start + order.size, gap })
-    }
-
-    for region in found.contested {
-      solution.contested.push(Region {
-        ..region,
-        start: start + region.start,
-        end: start + region.end,
-      })
-    }
+    spec before = solution
+    solution.append(block.members, order, found)
+    proof solving_one_more(before, solution, all[..done], block, order, found)
+    prove all[..done] + [block] == all[..done + 1]
   }
 
+  proof places.full_lists_are_orders(solution.order, original.contests.size)
+  proof places.positions_follow_order(solution.order)
   solution
+}
+
+// Adds the next block, given an order of its members' indexes and a bound for that.
+fn Solution.append(edit self, members: [Size], order: [Size], found: Bound) {
+  proved require places.is_order(order, members.size)
+  proved require bound.are_in_order(found.contested, order.size)
+  claim @extends(old self, members, order, found)
+
+  start = @order.size
+  @order.append(order.map(index => members[index]))
+  @bound.least_overruled += found.least_overruled
+  @bound.contested.append(found.contested.map(region => {
+    Region { ..region, start: start + region.start, end: start + region.end }
+  }))
+
+  if order.size > 1 {
+    gap = found.contested.sum(region => region.gap)
+    @tangles.push(Region { start, end: @order.size, gap })
+  }
 }
 
 fn solve_block(block: Majorities, options: Options) -> (List<Size>, Bound) {

@@ -1,0 +1,186 @@
+// The terms and lemmas behind the claim that the blocks' bounds add up to one for the whole.
+
+part of solver
+
+spec fn are_shifted(shifted: [Region], regions: [Region], by: Int) -> Bool {
+  shifted.size == regions.size and every i in 0..regions.size {
+    shifted[i].start == by + regions[i].start
+      and shifted[i].end == by + regions[i].end
+      and shifted[i].gap == regions[i].gap
+  }
+}
+
+spec fn Solution.extends(
+  self,
+  before: Solution,
+  members: [Size],
+  order: [Size],
+  found: Bound,
+) -> Bool {
+  @order == before.order + order.map(index => members.get(index) else 0)
+    and @bound.least_overruled == before.bound.least_overruled + found.least_overruled
+    and before.bound.contested.is_prefix_of(@bound.contested)
+    and are_shifted(
+      @bound.contested[before.bound.contested.size..],
+      found.contested,
+      before.order.size,
+    )
+}
+
+spec fn lists_members(order: [Size], done: [Block]) -> Bool {
+  order.all_distinct(item => item)
+    and (every item in order {
+      any block in done { block.members.has(item) }
+    })
+    and every block in done {
+      every member in block.members { order.has(member) }
+    }
+}
+
+// What `Bound.holds` says, for the costs inside the blocks that are done.
+spec fn Solution.holds_at(self, done: [Block], placed: Places) -> Bool {
+  cost = blocks.cost_inside(done, placed)
+  cost >= @bound.least_overruled + bound.gaps_kept(@bound.contested, placed.among(@order))
+    and (not placed.follows(@order)
+      or (blocks.are_in_line(done, placed)
+        and cost == @bound.least_overruled + bound.total_gap(@bound.contested)))
+}
+
+spec fn Solution.solves(self, done: [Block]) -> Bool {
+  lists_members(@order, done)
+    and bound.are_in_order(@bound.contested, @order.size)
+    and @bound.least_overruled >= 0
+    and every placed: Places { @holds_at(done, placed) }
+}
+
+spec fn can_come_next(block: Block, done: [Block]) -> Bool {
+  block.members.size == block.majorities.contests.size
+    and block.members.all_distinct(member => member)
+    and every earlier in done {
+      every member in block.members { not earlier.members.has(member) }
+    }
+}
+
+proof fn shifting_keeps_gaps(
+  shifted: [Region],
+  regions: [Region],
+  by: Int,
+  size: Int,
+  outer: Places,
+  inner: Places,
+) {
+  require are_shifted(shifted, regions, by), bound.are_in_order(regions, size)
+  require every position in 0..size { outer.of(by + position) == inner.of(position) }
+  claim bound.gaps_kept(shifted, outer) == bound.gaps_kept(regions, inner)
+  claim bound.total_gap(shifted) == bound.total_gap(regions)
+
+  prove every position in by..by + size { outer.of(position) == inner.of(position - by) }
+  prove every i in 0..regions.size {
+    bound.gap_kept(shifted[i], outer) == bound.gap_kept(regions[i], inner)
+  }
+}
+
+proof fn gaps_add_up(
+  before: Solution,
+  after: Solution,
+  members: [Size],
+  order: [Size],
+  found: Bound,
+  placed: Places,
+) {
+  require after.extends(before, members, order, found), places.is_order(order, members.size)
+  require bound.are_in_order(before.bound.contested, before.order.size),
+    bound.are_in_order(found.contested, order.size)
+  claim bound.gaps_kept(after.bound.contested, placed.among(after.order))
+    == bound.gaps_kept(before.bound.contested, placed.among(before.order))
+      + bound.gaps_kept(found.contested, placed.among(members).among(order))
+  claim bound.total_gap(after.bound.contested)
+    == bound.total_gap(before.bound.contested) + bound.total_gap(found.contested)
+
+  earlier = before.bound.contested
+  added = after.bound.contested[earlier.size..]
+  prove after.bound.contested == earlier + added
+  shifting_keeps_gaps(
+    earlier,
+    earlier,
+    0,
+    before.order.size,
+    placed.among(after.order),
+    placed.among(before.order),
+  )
+  shifting_keeps_gaps(
+    added,
+    found.contested,
+    before.order.size,
+    order.size,
+    placed.among(after.order),
+    placed.among(members).among(order),
+  )
+}
+
+proof fn listing_one_more(
+  listed: [Size],
+  done: [Block],
+  block: Block,
+  order: [Size],
+  longer: [Size],
+) {
+  require lists_members(listed, done),
+    can_come_next(block, done),
+    places.is_order(order, block.members.size)
+
+  spec added = order.map(index => block.members.get(index) else 0)
+
+  require longer == listed + added
+
+  claim lists_members(longer, done + [block])
+  claim every placed: Places {
+    if placed.follows(longer) {
+      placed.follows(listed)
+        and placed.among(block.members).follows(order)
+        and (not blocks.are_in_line(done, placed) or blocks.are_in_line(done + [block], placed))
+    }
+  } by {
+    prove every i in 0..listed.size { longer[i] == listed[i] }
+    prove every i in 0..order.size { longer[listed.size + i] == block.members[order[i]] }
+    prove if placed.follows(longer) {
+      every a in listed {
+        every b in added { placed.of(a) < placed.of(b) }
+      }
+    }
+  }
+
+  prove every member in block.members { added.has(member) }
+  prove every item in added { block.members.has(item) and not listed.has(item) }
+  prove added.all_distinct(item => item)
+}
+
+proof fn solving_one_more(
+  before: Solution,
+  after: Solution,
+  done: [Block],
+  block: Block,
+  order: [Size],
+  found: Bound,
+) {
+  require before.solves(done),
+    can_come_next(block, done),
+    after.extends(before, block.members, order, found)
+  require places.is_order(order, block.members.size), found.holds(block.majorities, order)
+  claim after.solves(done + [block])
+
+  listing_one_more(before.order, done, block, order, after.order)
+  prove bound.are_in_order(after.bound.contested, after.order.size)
+  prove every placed: Places { after.holds_at(done + [block], placed) } by {
+    inside = placed.among(block.members)
+    prove before.holds_at(done, placed)
+    prove blocks.cost_inside(done + [block], placed)
+      == blocks.cost_inside(done, placed) + block.majorities.cost(inside)
+    prove block.majorities.cost(inside)
+      >= found.least_overruled + bound.gaps_kept(found.contested, inside.among(order))
+    gaps_add_up(before, after, block.members, order, found, placed)
+    if placed.follows(after.order) {
+      majorities.only_the_order_matters(block.majorities, inside, order)
+    }
+  }
+}
