@@ -26,6 +26,11 @@ pub fn split(take whole: Majorities) -> List<Block> {
     if are_in_line(result, placed) { (old whole).cost(placed) == cost_inside(result, placed) }
   }
 
+  // An item that beats every other is then ahead of them all.
+  claim every placed: Places {
+    if are_in_line(result, placed) { puts_a_winner_first(placed, old whole) }
+  }
+
   spec original = whole
   grouping = Grouping.by_circles(whole)
   var rows = whole.into_contests(), blocks = List<Block>()
@@ -45,6 +50,12 @@ pub fn split(take whole: Majorities) -> List<Block> {
       and (not are_in_line(blocks, placed) or original.cost(placed) == cost_inside(blocks, placed))
   } by {
     split_loses_nothing(grouping, original, blocks, placed)
+  }
+
+  prove every placed: Places {
+    if are_in_line(blocks, placed) { puts_a_winner_first(placed, original) }
+  } by {
+    a_winner_leads(grouping, original, blocks, placed)
   }
 
   blocks
@@ -176,6 +187,14 @@ pub spec fn are_in_line(blocks: [Block], placed: Places) -> Bool {
       every a in blocks[earlier].members {
         every b in blocks[later].members { placed.of(a) < placed.of(b) }
       }
+    }
+  }
+}
+
+pub spec fn puts_a_winner_first(placed: Places, whole: Majorities) -> Bool {
+  every item in 0..whole.contests.size {
+    every other in 0..whole.contests.size {
+      if whole.is_winner(item) and other != item { placed.of(item) < placed.of(other) }
     }
   }
 }

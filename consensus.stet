@@ -74,6 +74,13 @@ pub fn find<Item: Key + Copy + Owned>(
     }
   }
 
+  // An item that a majority prefers to every other comes first.
+  claim if succeeds {
+    every item: Item {
+      if input.beats_every_other(rankings, item) { result.order.first() == item }
+    }
+  }
+
   input.validate(rankings)
   majorities.Tally { items, majorities: whole, unavoidable } = take majorities.tally(rankings)
   solution = solver.solve(whole, options)

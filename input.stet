@@ -85,6 +85,20 @@ pub spec fn is_ranked<Item: Key + Copy + Owned>(rankings: [Ranking<Item>], item:
   }
 }
 
+// Whether an item is ranked, and more weight prefers it to each other item than the other way
+// round.
+pub spec fn beats_every_other<Item: Key + Copy + Owned>(
+  rankings: [Ranking<Item>],
+  item: Item,
+) -> Bool {
+  is_ranked(rankings, item) and every ranking in rankings {
+    every other in ranking.entries {
+      other.item == item
+        or support(rankings, item, other.item) > support(rankings, other.item, item)
+    }
+  }
+}
+
 // The weight of the rankings that have both items and prefer the first.
 pub spec fn support<Item: Key + Copy + Owned>(
   rankings: [Ranking<Item>],

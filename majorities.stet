@@ -73,6 +73,15 @@ pub spec fn Majorities.won_by(self, item: Int) -> Int {
   if 0 <= item < @contests.size { total_won(@contests[item]) } else { 0 }
 }
 
+// Whether an item has a majority over each of the others.
+pub spec fn Majorities.is_winner(self, item: Int) -> Bool {
+  0 <= item < @contests.size
+    and (every contest in @contests[item] { contest.margin > 0 })
+    and every other in 0..@contests.size {
+      other == item or any contest in @contests[item] { contest.opponent == other }
+    }
+}
+
 // The total margin of the majorities that an order of all the items goes against.
 pub fn Majorities.overruled_by(self, order: [Size]) -> Int {
   proved require places.is_order(order, @contests.size)
@@ -129,6 +138,10 @@ pub fn tally<Item: Key + Copy + Owned>(rankings: [Ranking<Item>]) -> Tally<Item>
     }
   }
 
+  claim every number, item in result.items {
+    if input.beats_every_other(rankings, item) { result.majorities.is_winner(number) }
+  }
+
   (items, numbered) = number_items(rankings)
   proof numbering_keeps_validity(numbered, rankings, items)
   (majorities, unavoidable) = count_votes(numbered, items.size)
@@ -140,6 +153,12 @@ pub fn tally<Item: Key + Copy + Owned>(rankings: [Ranking<Item>]) -> Tally<Item>
   } by {
     numbering_keeps_disagreement(numbered, rankings, items, order)
     margins_show_disagreement(majorities, numbered, places.within(order, items))
+  }
+
+  prove every number, item in items {
+    if input.beats_every_other(rankings, item) { majorities.is_winner(number) }
+  } by {
+    margins_show_a_winner(majorities, numbered, rankings, items, number)
   }
 
   Tally { items, majorities, unavoidable }

@@ -32,6 +32,9 @@ pub data Solution {
 pub fn solve(take whole: Majorities, options: Options) -> Solution {
   claim places.is_order(result.order, (old whole).contests.size)
   claim result.bound.holds(old whole, result.order)
+  claim every item in 0..result.order.size {
+    if (old whole).is_winner(item) { result.order[0] == item }
+  }
 
   spec original = whole
   all = blocks.split(whole)
@@ -48,6 +51,7 @@ pub fn solve(take whole: Majorities, options: Options) -> Solution {
 
   proof places.full_lists_are_orders(solution.order, original.contests.size)
   proof places.positions_follow_order(solution.order)
+  prove blocks.puts_a_winner_first(places.of_order(solution.order), original)
   solution
 }
 

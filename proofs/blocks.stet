@@ -222,3 +222,23 @@ proof fn split_loses_nothing(
     block_loses_nothing(grouping, whole, block, label, placed)
   }
 }
+
+// Nothing beats a winner, so it's alone in its group, and no group that it beats can be earlier.
+proof fn a_winner_leads(grouping: Grouping, whole: Majorities, blocks: [Block], placed: Places) {
+  require grouping.suits(whole),
+    blocks.size == grouping.groups.size,
+    grouping.has_blocks(blocks, whole)
+  require are_in_line(blocks, placed)
+  claim puts_a_winner_first(placed, whole)
+
+  prove every item, label in grouping.labels {
+    blocks[label].members[grouping.index_in_group[item]] == item
+  }
+
+  prove grouping.is_in_line(placed)
+  prove every item in 0..whole.contests.size {
+    every other in 0..whole.contests.size {
+      if whole.is_winner(item) and other != item { grouping.labels[item] < grouping.labels[other] }
+    }
+  }
+}

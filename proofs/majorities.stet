@@ -374,6 +374,44 @@ proof fn numbering_keeps_reversals<Item: Key + Copy + Owned>(
   }
 }
 
+// A winner in the rankings is a winner in the majorities.
+
+proof fn numbering_keeps_support<Item: Key + Copy + Owned>(
+  numbered: [Ranking<Size>],
+  rankings: [Ranking<Item>],
+  items: [Item],
+  winner: Int,
+  loser: Int,
+) {
+  require are_numbered(numbered, rankings, items), items.all_distinct(item => item)
+  require 0 <= winner < items.size, 0 <= loser < items.size
+  claim votes_for(numbered, winner, loser) == input.support(rankings, items[winner], items[loser])
+
+  prove every i in 0..rankings.size {
+    is_preferred(numbered[i].entries, winner, loser)
+      == input.prefers(rankings[i].entries, items[winner], items[loser])
+  }
+}
+
+proof fn margins_show_a_winner<Item: Key + Copy + Owned>(
+  whole: Majorities,
+  numbered: [Ranking<Size>],
+  rankings: [Ranking<Item>],
+  items: [Item],
+  winner: Int,
+) {
+  require are_numbered(numbered, rankings, items), items.all_distinct(item => item)
+  require every item in items { input.is_ranked(rankings, item) }
+  require whole.contests.size == items.size, are_rows(whole.contests, numbered, items.size)
+  require 0 <= winner < items.size, input.beats_every_other(rankings, items[winner])
+  claim whole.is_winner(winner)
+
+  prove every other in 0..items.size { other == winner or margin(numbered, winner, other) > 0 } by {
+    numbering_keeps_support(numbered, rankings, items, winner, other)
+    numbering_keeps_support(numbered, rankings, items, other, winner)
+  }
+}
+
 // No total overflows.
 
 proof fn all_votes_fit(rankings: [Ranking<Size>], size: Int) {
