@@ -2,9 +2,12 @@
 
 pub module
 
+part proofs/consensus
+
 import ./bound
 import ./input
 import ./majorities
+import ./places
 import ./scoring
 import ./solver
 
@@ -81,12 +84,56 @@ pub fn find<Item: Key + Copy + Owned>(
     }
   }
 
+  // The regions are separate stretches of the order, and their gaps account for all that's in
+  // doubt.
+  claim if succeeds {
+    bound.are_in_order(result.contested, result.order.size)
+      and result.disagreement - result.lower_bound == bound.total_gap(result.contested)
+      and solver.are_tangles(result.tangles, result.contested, result.order.size, options)
+  }
+
+  // If every tangle is small, the order is optimal.
+  claim if succeeds
+      and every tangle in result.tangles { tangle.end - tangle.start <= options.exact_limit } {
+    result.is_optimal()
+  }
+
+  // Another order only gains by rearranging contested regions, and by no more than their gaps.
+  claim if succeeds {
+    every other: List<Item> {
+      if scoring.has_each_once(other, rankings) {
+        result.disagreement - scoring.disagreement(other, rankings)
+          <= result.contested.sum(region => if is_rearranged(result.order, region, other) {
+            region.gap
+          } else {
+            0
+          })
+      }
+    }
+  }
+
   input.validate(rankings)
   majorities.Tally { items, majorities: whole, unavoidable } = take majorities.tally(rankings)
+  spec original = whole
   solution = solver.solve(whole, options)
   order = solution.order.map(number => items[number])
   counted = scoring.score(order, rankings) catch error {
     panic("the solver's order is invalid: {error}")
+  }
+
+  spec contested = solution.bound.contested
+  proof places_follow_numbers(order, solution.order, items)
+  proof majorities.only_the_order_matters(original, places.within(order, items), solution.order)
+  prove counted.disagreement == scoring.disagreement(order, rankings)
+  prove counted.disagreement
+    == unavoidable + solution.bound.least_overruled + bound.total_gap(contested)
+  prove every other: List<Item> {
+    if scoring.has_each_once(other, rankings) {
+      counted.disagreement - scoring.disagreement(other, rankings)
+        <= contested.sum(region => if is_rearranged(order, region, other) { region.gap } else { 0 })
+    }
+  } by {
+    gaps_are_kept_or_rearranged(order, solution.order, items, contested, other)
   }
 
   Consensus {
@@ -96,6 +143,17 @@ pub fn find<Item: Key + Copy + Owned>(
     distances: counted.distances,
     tangles: solution.tangles,
     contested: solution.bound.contested,
+  }
+}
+
+// Whether another order has some two of a region's items the other way around.
+spec fn is_rearranged<Item: Key + Copy + Owned>(
+  order: [Item],
+  region: Region,
+  other: [Item],
+) -> Bool {
+  any later in region.start..min(region.end, order.size) {
+    any earlier in region.start..later { scoring.comes_before(other, order[later], order[earlier]) }
   }
 }
 

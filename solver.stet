@@ -32,6 +32,7 @@ pub data Solution {
 pub fn solve(take whole: Majorities, options: Options) -> Solution {
   claim places.is_order(result.order, (old whole).contests.size)
   claim result.bound.holds(old whole, result.order)
+  claim are_tangles(result.tangles, result.bound.contested, result.order.size, options)
   claim every item in 0..result.order.size {
     if (old whole).is_winner(item) { result.order[0] == item }
   }
@@ -41,11 +42,13 @@ pub fn solve(take whole: Majorities, options: Options) -> Solution {
   var solution = Solution {}
   for done, block in all {
     invariant solution.solves(all[..done])
+    invariant are_tangles(solution.tangles, solution.bound.contested, solution.order.size, options)
 
     (order, found) = solve_block(block.majorities, options)
     spec before = solution
     solution.append(block.members, order, found)
     proof solving_one_more(before, solution, all[..done], block, order, found)
+    proof one_more_tangle(before, solution, block.members, order, found, options)
     prove all[..done] + [block] == all[..done + 1]
   }
 
@@ -55,11 +58,31 @@ pub fn solve(take whole: Majorities, options: Options) -> Solution {
   solution
 }
 
+// Whether the tangles are separate stretches of an order, which have all the contested regions and
+// their gaps, and only those that are too large to solve exactly have any.
+pub spec fn are_tangles(
+  tangles: [Region],
+  contested: [Region],
+  size: Int,
+  options: Options,
+) -> Bool {
+  (every tangle in tangles { tangle.start + 2 <= tangle.end <= size })
+    and (every i in 1..tangles.size { tangles[i - 1].end <= tangles[i].start })
+    and bound.total_gap(tangles) == bound.total_gap(contested)
+    and every region in contested {
+      any tangle in tangles {
+        tangle.start <= region.start
+          and region.end <= tangle.end
+          and tangle.end - tangle.start > options.exact_limit
+      }
+    }
+}
+
 // Adds the next block, given an order of its members' indexes and a bound for that.
 fn Solution.append(edit self, members: [Size], order: [Size], found: Bound) {
   proved require places.is_order(order, members.size)
   proved require bound.are_in_order(found.contested, order.size)
-  claim @extends(old self, members, order, found)
+  claim @extends(old self, members, order, found) and @notes_tangle(old self, found)
 
   start = @order.size
   @order.append(order.map(index => members[index]))

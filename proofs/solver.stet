@@ -184,3 +184,36 @@ proof fn solving_one_more(
     }
   }
 }
+
+// The tangles cover the contested regions.
+
+spec fn Solution.notes_tangle(self, before: Solution, found: Bound) -> Bool {
+  if @order.size - before.order.size <= 1 { return @tangles == before.tangles }
+  @tangles.last() is some(last)
+    and @tangles == before.tangles + [last]
+    and last.start == before.order.size
+    and last.end == @order.size
+    and last.gap == bound.total_gap(found.contested)
+}
+
+proof fn one_more_tangle(
+  before: Solution,
+  after: Solution,
+  members: [Size],
+  order: [Size],
+  found: Bound,
+  options: Options,
+) {
+  require after.extends(before, members, order, found), after.notes_tangle(before, found)
+  require bound.are_in_order(found.contested, order.size)
+  require found.contested.is_empty() or order.size > max(options.exact_limit, 1)
+  require are_tangles(before.tangles, before.bound.contested, before.order.size, options)
+  claim are_tangles(after.tangles, after.bound.contested, after.order.size, options)
+
+  added = after.bound.contested[before.bound.contested.size..]
+  prove after.bound.contested == before.bound.contested + added
+  prove bound.total_gap(added) == bound.total_gap(found.contested)
+  prove every region in added {
+    before.order.size <= region.start and region.end <= after.order.size
+  }
+}
