@@ -34,9 +34,22 @@ pub fn Ranking.of(items: [Item], weight: Weight = 1) -> Ranking<Item> {
 
 // Ranks groups of tied items, best group first.
 pub fn Ranking.of_tiers(tiers: [List<Item>], weight: Weight = 1) -> Ranking<Item> {
+  claim result.weight == weight
+  claim result.entries.map(entry => entry.item) == tiers.flat_map(tier => tier)
+  claim every entry in result.entries {
+    0 <= entry.rank < tiers.size and tiers[entry.rank].has(entry.item)
+  }
+
   var entries = List<Entry<Item>>()
   for rank, tier in tiers {
-    for item in tier { entries.push(Entry { item, rank }) }
+    invariant entries.map(entry => entry.item) == tiers[..rank].flat_map(each => each)
+
+    for done, item in tier {
+      invariant entries.map(entry => entry.item)
+        == tiers[..rank].flat_map(each => each) + tier[..done]
+
+      entries.push(Entry { item, rank })
+    }
   }
 
   Ranking { entries, weight }

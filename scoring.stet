@@ -152,3 +152,22 @@ pub spec fn is_exact<Item: Key + Copy + Owned>(
     and disagreement == distances.sum(distance => distance.cost)
     and every i, ranking in rankings { is_distance(distances[i], order, ranking) }
 }
+
+// Leaving an item out of a ranking counts neither for it nor against it: wherever an order puts
+// that item, it reverses as many of the ranking's pairs as it would without it.
+pub proof fn unranked_items_cost_nothing<Item: Key + Copy + Owned>(
+  ahead: [Item],
+  item: Item,
+  behind: [Item],
+  entries: [Entry<Item>],
+) {
+  require every entry in entries { entry.item != item }
+  claim count_reversed(ahead + [item] + behind, entries) == count_reversed(ahead + behind, entries)
+
+  prove every a in entries {
+    every b in entries {
+      comes_before(ahead + [item] + behind, a.item, b.item)
+        == comes_before(ahead + behind, a.item, b.item)
+    }
+  }
+}
