@@ -39,7 +39,11 @@ pub spec fn are_in_order(regions: [Region], end: Int) -> Bool {
     and every i in 1..regions.size { regions[i - 1].end <= regions[i].start }
 }
 
-pub spec fn total_gap(regions: [Region]) -> Int { regions.sum(region => region.gap) }
+pub spec fn total_gap(regions: [Region]) -> Int {
+  claim if (every region in regions { region.gap >= 0 }) { result >= 0 }
+
+  regions.sum(region => region.gap)
+}
 
 // The gaps of the regions that stay in order if each position's item is given a new place.
 pub spec fn gaps_kept(regions: [Region], placed: Places) -> Int {
@@ -60,7 +64,8 @@ pub fn bound(block: Majorities, order: [Size], steps_per_contest: Size) -> Bound
 
   var packing = Packing.of(block, order)
   spec full = packing
-  var search = Search.new(order.size, steps_per_contest * block.contest_count())
+  proof order_pays_its_upsets(full, block, order)
+  var search = Search.new(order.size, step_limit(block, steps_per_contest))
   var least_overruled = 0, max_between = 1
   while max_between < 2 * order.size {
     invariant search.is_idle(order.size) and packing.is_left_of(full, least_overruled)
@@ -75,7 +80,6 @@ pub fn bound(block: Majorities, order: [Size], steps_per_contest: Size) -> Bound
   }
 
   contested = packing.contested()
-  proof order_pays_its_upsets(full, block, order)
   prove every placed: Places {
     block.cost(placed) >= least_overruled + gaps_kept(contested, placed.among(order))
   } by {
@@ -84,6 +88,16 @@ pub fn bound(block: Majorities, order: [Size], steps_per_contest: Size) -> Bound
   }
 
   Bound { least_overruled, contested }
+}
+
+// A limit that an Int can't hold would take centuries to reach, so the largest Int is as good.
+fn step_limit(block: Majorities, steps_per_contest: Size) -> Int {
+  var steps = 0
+  for contests in block.contests {
+    steps = steps.saturating_add(steps_per_contest.saturating_mul(contests.size))
+  }
+
+  steps
 }
 
 // From here on, an item is known by its position in the order.
@@ -195,6 +209,7 @@ fn losses_in(followed: [List<Win>]) -> List<List<WinIndex>> {
 // items, a circle has at most `max_between`.
 fn Packing.take_circles(edit self, edit search: Search, winner: Size, max_between: Int) -> Int {
   proved require winner < @followed.size and search.is_idle(@followed.size)
+  proved require total_left(@upsets) <= Int.max_value()
   claim search.is_idle(@followed.size) and @is_left_of(old self, result)
 
   search.aim(@losses[winner], proof_only(@followed), winner)
@@ -280,6 +295,7 @@ fn take_along(
 
 // Joins the upsets that have some margin left into regions, wherever they overlap.
 fn Packing.contested(self) -> List<Region> {
+  proved require total_left(@upsets) <= Int.max_value()
   claim are_in_order(result, @upsets.size) and total_gap(result) == total_left(@upsets)
   claim every placed: Places { gaps_kept(result, placed) <= cost_in(@upsets, placed) }
 
@@ -299,6 +315,8 @@ fn Packing.contested(self) -> List<Region> {
       }
 
       if upset.left == 0 { continue }
+      prove total_left(@upsets[..winner]) + left_in(upsets) <= total_left(@upsets)
+      prove left_in(upsets[..done]) + upset.left <= left_in(upsets)
       join(edit regions, Region { start: upset.loser, end: winner + 1, gap: upset.left })
     }
   }
@@ -309,6 +327,7 @@ fn Packing.contested(self) -> List<Region> {
 // Adds a region at the end, along with any that it overlaps.
 fn join(edit regions: List<Region>, added: Region) {
   proved require are_in_order(regions, added.end) and added.start < added.end and added.gap > 0
+  proved require total_gap(regions) + added.gap <= Int.max_value()
   claim are_in_order(regions, added.end)
     and total_gap(regions) == total_gap(old regions) + added.gap
   claim every placed: Places {

@@ -2,6 +2,10 @@
 
 pub module
 
+// These cover every module of the package: no index or sum can fail, and every loop ends.
+must only panic explicitly
+must terminate
+
 part proofs/consensus
 
 import ./bound
@@ -117,9 +121,7 @@ pub fn find<Item: Key + Copy + Owned>(
   spec original = whole
   solution = solver.solve(whole, options)
   order = solution.order.map(number => items[number])
-  counted = scoring.score(order, rankings) catch error {
-    panic("the solver's order is invalid: {error}")
-  }
+  counted = scoring.score(order, rankings) catch _ { never }
 
   spec contested = solution.bound.contested
   proof places_follow_numbers(order, solution.order, items)

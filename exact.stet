@@ -38,18 +38,29 @@ type Wins { rows: List<List<Int>> }
 
 fn Wins.of(block: Majorities) -> Wins {
   require block.item_count() <= max_items
-  claim result.is_table_of(block)
+  claim result.is_table_of(block) and result.fits()
 
-  Wins { rows: block.contests.map(contests => margins_won(contests, block.item_count())) }
+  wins = Wins { rows: block.contests.map(contests => margins_won(contests, block.item_count())) }
+  proof table_fits(wins, block)
+  wins
 }
 
 fn margins_won(contests: [majorities.Contest], item_count: Size) -> List<Int> {
+  proved require majorities.total_won(contests) <= Int.max_value()
+  proved require every contest in contests { contest.opponent < item_count }
   claim result.size == item_count
   claim every loser, margin in result { margin == won_over(contests, loser) }
 
-  List.filled_by(item_count, loser => {
-    contests.sum(contest => if contest.opponent == loser { max(contest.margin, 0) } else { 0 })
-  })
+  var margins = List.filled(item_count, 0)
+  for done, contest in contests {
+    invariant margins.size == item_count
+    invariant every loser, margin in margins { margin == won_over(contests[..done], loser) }
+
+    proof sums.first_terms(contests, done, each => max(each.margin, 0))
+    margins[contest.opponent] += max(contest.margin, 0)
+  }
+
+  margins
 }
 
 // The cost of an order: each item pays the margins by which those after it beat it.
@@ -73,6 +84,7 @@ spec fn Wins.is_order(self, order: [Size]) -> Bool {
 }
 
 fn Wins.best_order(self) -> List<Size> {
+  proved require @fits()
   claim @is_order(result)
   claim every other: List<Size> {
     if @is_order(other) { @cost(result) <= @cost(other) }
@@ -99,6 +111,7 @@ fn least_costs(costs: LeadCosts) -> List<Int> {
   for subset in 1..least.size {
     // A subset only looks at smaller ones, so those that are done stay right.
     invariant every done in 1..subset { costs.wins.is_least(least, done, least[done]) }
+    invariant costs.wins.are_bounded(least, subset)
 
     least[subset] = best_leader(costs, least, subset).cost
   }
@@ -127,11 +140,14 @@ data Leader { item: Size, cost: Int }
 // Finds the member to put first, given the least cost of each smaller subset.
 inline fn best_leader(costs: LeadCosts, least: [Int], subset: Size) -> Leader {
   proved require 0 < subset < least.size and least.size == 1 << costs.wins.rows.size
+  proved require costs.wins.are_bounded(least, subset)
+  claim 0 <= result.cost <= costs.wins.most_cost(subset)
   claim result.item < costs.wins.rows.size and has_item(subset, result.item)
   claim result.cost == costs.wins.cost_led_by(least, subset, result.item)
   claim costs.wins.is_least(least, subset, result.cost)
 
   proof halves_add_up(costs, subset)
+  proof every_leader_fits(costs.wins, least, subset)
   low = costs.low[subset & ((1 << costs.low_bits) - 1)]
   high = costs.high[subset >> costs.low_bits]
   var best = Leader { item: subset.trailing_zeros(), cost: Int.max_value() }, untried = subset
@@ -167,11 +183,12 @@ inline fn best_leader(costs: LeadCosts, least: [Int], subset: Size) -> Leader {
 // so it's kept for the low and high bits separately, in two tables that are small enough to stay in
 // the cache. Each is indexed by those bits, and then by the item.
 type LeadCosts { wins: Wins, low_bits: Size, low: List<List<Int>>, high: List<List<Int>> }
-  claim @low_bits <= @wins.rows.size
+  claim @low_bits <= @wins.rows.size and @wins.fits()
   claim @low.size == 1 << @low_bits and @wins.has_sums(@low, 0)
   claim @high.size == 1 << (@wins.rows.size - @low_bits) and @wins.has_sums(@high, @low_bits)
 
 fn LeadCosts.of(wins: Wins) -> LeadCosts {
+  proved require wins.fits()
   claim result.wins == wins
 
   low_bits = wins.rows.size / 2
@@ -186,18 +203,27 @@ fn LeadCosts.of(wins: Wins) -> LeadCosts {
 // Adds up each subset of the rows `from..to`, column by column.
 fn Wins.subset_sums(self, from: Size, to: Size) -> List<List<Int>> {
   require from <= to <= @rows.size
+  proved require @fits()
   claim result.size == 1 << (to - from) and @has_sums(result, from)
 
-  var sums: List<List<Int>> = [List.filled(@rows.size, 0)]
+  var table: List<List<Int>> = [List.filled(@rows.size, 0)]
   proof no_members_cost_nothing(self)
   for row in from..to {
-    invariant sums.size == 1 << (row - from) and @has_sums(sums, from)
+    invariant table.size == 1 << (row - from) and @has_sums(table, from)
 
     for subset in 0..1 << (row - from) {
       proof adding_a_row(self, from, row, subset)
-      sums.push(List.filled_by(@rows.size, column => sums[subset][column] + @rows[row][column]))
+      proof lead_costs_fit(self, ((1 << (row - from)) + subset) << from)
+      table.push(added(table[subset], @rows[row]))
     }
   }
 
-  sums
+  table
+}
+
+fn added(a: [Int], b: [Int]) -> List<Int> {
+  proved require a.size == b.size and every i in 0..a.size { 0 <= a[i] + b[i] <= Int.max_value() }
+  claim result.size == a.size and every i in 0..a.size { result[i] == a[i] + b[i] }
+
+  List.filled_by(a.size, i => a[i] + b[i])
 }

@@ -59,6 +59,7 @@ pub fn Ranking.of_tiers(tiers: [List<Item>], weight: Weight = 1) -> Ranking<Item
 // the pairs in all the rankings, so once that's known to fit in an Int, none of them can overflow.
 pub fn validate<Item: Key + Copy + Owned>(rankings: [Ranking<Item>]) fails RankingError {
   claim succeeds == is_valid(rankings)
+  claim if succeeds { are_short(rankings) }
 
   var total = 0
   for index, ranking in rankings {
@@ -67,16 +68,20 @@ pub fn validate<Item: Key + Copy + Owned>(rankings: [Ranking<Item>]) fails Ranki
     }
 
     size = ranking.entries.size
-    weight = ranking.weight.checked_mul(size * (size - 1) / 2) else fail :weights_too_large
+    pairs = Int(i128(size) * (size - 1) / 2)
+    weight = ranking.weight.checked_mul(pairs) else fail :weights_too_large
     total = total.checked_add(weight) else fail :weights_too_large
   }
 }
 
 fn first_repeat<Item: Key + Copy + Owned>(entries: [Entry<Item>]) -> Size? {
   claim (result is none) == entries.all_distinct(entry => entry.item)
+  claim if result is none { entries.size <= 1 << 32 }
 
   var seen = Set<Item>()
   for index, entry in entries {
+    invariant seen.size == index
+
     if not seen.add(entry.item) { return index }
   }
 
@@ -86,6 +91,11 @@ fn first_repeat<Item: Key + Copy + Owned>(entries: [Entry<Item>]) -> Size? {
 pub spec fn is_valid<Item: Key + Copy + Owned>(rankings: [Ranking<Item>]) -> Bool {
   weight_of_pairs(rankings) <= Int.max_value()
     and every ranking in rankings { ranking.entries.all_distinct(entry => entry.item) }
+}
+
+// A Set only holds so many items, so even the pairs of a ranking with no weight fit in an Int.
+pub spec fn are_short<Item: Key + Copy + Owned>(rankings: [Ranking<Item>]) -> Bool {
+  every ranking in rankings { ranking.entries.size <= 1 << 32 }
 }
 
 pub spec fn weight_of_pairs<Item: Key + Copy + Owned>(rankings: [Ranking<Item>]) -> Int {

@@ -36,7 +36,11 @@ pub spec fn total_won(row: [Contest]) -> Int {
   row.sum(contest => max(contest.margin, 0))
 }
 
-pub spec fn total_at_stake(row: [Contest]) -> Int { row.sum(contest => contest.margin.abs()) }
+pub spec fn total_at_stake(row: [Contest]) -> Int {
+  claim result >= total_won(row)
+
+  row.sum(contest => contest.margin.abs())
+}
 
 pub fn Majorities.of(take contests: List<List<Contest>>) -> Majorities {
   proved require are_sound(contests)
@@ -48,16 +52,20 @@ pub fn Majorities.into_contests(take self) -> List<List<Contest>> { take @contes
 
 pub fn Majorities.item_count(self) -> Size { @contests.size }
 
-pub fn Majorities.contest_count(self) -> Int { @contests.sum(contests => contests.size) }
-
 // The total margin of the majorities whose winner isn't placed ahead of their loser.
 pub spec fn Majorities.cost(self, placed: Places) -> Int {
+  claim 0 <= result <= Int.max_value() by {
+    prove range_list(0, @contests.size).sum(item => @won_by(item))
+      == @contests.sum(row => total_won(row))
+    sum_le(range_list(0, @contests.size), item => @cost_of(placed, item), item => @won_by(item))
+  }
+
   range_list(0, @contests.size).sum(item => @cost_of(placed, item))
 }
 
 // The part of that in which one item is the winner.
 pub spec fn Majorities.cost_of(self, placed: Places, item: Int) -> Int {
-  claim result >= 0
+  claim 0 <= result <= @won_by(item)
 
   if item < 0 or item >= @contests.size { return 0 }
   @contests[item].sum(contest => overruled(placed, item, contest))
@@ -95,17 +103,54 @@ pub fn Majorities.overruled_by(self, order: [Size]) -> Int {
     invariant every other in 0..order.size { is_placed[other] == (placed.of(other) < position) }
     invariant total == order[..position].sum(done => @cost_of(placed, done))
 
-    total += @contests[item].sum(contest => if is_placed[contest.opponent] {
-      max(contest.margin, 0)
-    } else {
-      0
-    })
-
+    proof wins_fit(self, order)
+    proof sums.first_terms(order, position, done => @cost_of(placed, done))
+    prove order.sum(done => @cost_of(placed, done)) <= Int.max_value()
+    total += overruled_behind(@contests[item], is_placed)
     is_placed[item] = true
   }
 
   proof sums.in_any_order(order, item => @cost_of(placed, item))
   total
+}
+
+// An item's margins over the opponents that are already placed.
+fn overruled_behind(contests: [Contest], is_placed: [Bool]) -> Int {
+  proved require total_won(contests) <= Int.max_value()
+  proved require every contest in contests { contest.opponent < is_placed.size }
+  claim result
+    == contests.sum(contest => if is_placed[contest.opponent] { max(contest.margin, 0) } else { 0 })
+
+  var total = 0
+  for done, contest in contests {
+    invariant total == contests[..done].sum(each => if is_placed[each.opponent] {
+      max(each.margin, 0)
+    } else {
+      0
+    })
+
+    invariant 0 <= total <= total_won(contests[..done])
+
+    proof sums.first_terms(contests, done, each => max(each.margin, 0))
+    if contest.margin > 0 and is_placed[contest.opponent] { total += contest.margin }
+  }
+
+  total
+}
+
+pub proof fn wins_fit(whole: Majorities, items: [Size]) {
+  require items.all_distinct(item => item), every item in items { item < whole.contests.size }
+  claim items.sum(item => whole.won_by(item)) <= Int.max_value()
+
+  sums.by_key(
+    items,
+    item => item,
+    whole.contests.size,
+    item => whole.won_by(item),
+    item => if items.any(each => each == item) { whole.won_by(item) } else { 0 },
+  )
+  prove range_list(0, whole.contests.size).sum(item => whole.won_by(item))
+    == whole.contests.sum(row => total_won(row))
 }
 
 pub proof fn only_the_order_matters(whole: Majorities, placed: Places, order: [Size]) {
@@ -177,6 +222,7 @@ fn count_votes(rankings: [Ranking<Size>], item_count: Size) -> (Majorities, Int)
     invariant unavoidable
       == range_list(0, item).sum(done => smaller_sides(rankings, done, item_count))
 
+    proof smaller_sides_fit(rankings, item, item_count)
     row.fill(item, mentions, rankings)
     (own, smaller) = row.drain(item, proof_only(rankings))
     contests.push(own)
@@ -295,6 +341,13 @@ fn Row.fill(edit self, _item: Size, mentions: [Mention], rankings: [Ranking<Size
     }
 
     proof rank_shows_preferences(rankings[mention.ranking].entries, _item, mention.rank)
+    prove every opponent, votes in @votes {
+      votes.won + vote_at(rankings, mention.ranking, _item, opponent) <= Int.max_value()
+        and votes.lost + vote_at(rankings, mention.ranking, opponent, _item) <= Int.max_value()
+    } by {
+      next_votes_fit(mentions, done, rankings, _item, opponent, @votes.size)
+    }
+
     @add(rankings[mention.ranking], mention.rank)
   }
 
@@ -310,6 +363,7 @@ fn Row.fill(edit self, _item: Size, mentions: [Mention], rankings: [Ranking<Size
 // Adds the votes of a ranking that gives the row's item this rank.
 fn Row.add(edit self, ranking: Ranking<Size>, rank: Int) {
   proved require are_entries(ranking.entries, @votes.size)
+  proved require has_room(@votes, ranking.entries, rank, ranking.weight)
   claim @votes.size == old @votes.size
   claim has_added(@votes, old @votes, ranking.entries, rank, ranking.weight)
 
@@ -329,9 +383,18 @@ fn Row.add(edit self, ranking: Ranking<Size>, rank: Int) {
 // with earlier items.
 fn Row.drain(edit self, item: Size, _rankings: ProofOnly<[Ranking<Size>]>) -> (List<Contest>, Int) {
   proved require has_votes(@votes, _rankings, item)
+  proved require smaller_sides(_rankings, item, @votes.size) <= Int.max_value()
   claim @votes.size == old @votes.size and @met.is_empty()
   claim is_row(result.0, _rankings, item, @votes.size)
   claim result.1 == smaller_sides(_rankings, item, @votes.size)
+
+  proof sums.by_key(
+    @met,
+    other => other,
+    @votes.size,
+    other => smaller_side(_rankings, item, other),
+    other => smaller_side(_rankings, item, other),
+  )
 
   var contests = List<Contest>(), smaller = 0
   for done, opponent in @met {
@@ -360,13 +423,6 @@ fn Row.drain(edit self, item: Size, _rankings: ProofOnly<[Ranking<Size>]>) -> (L
     }
   }
 
-  proof sums.by_key(
-    @met,
-    other => other,
-    @votes.size,
-    other => smaller_side(_rankings, item, other),
-    other => smaller_side(_rankings, item, other),
-  )
   @met.clear()
   (contests, smaller)
 }

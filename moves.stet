@@ -1,8 +1,11 @@
 // Improves the order of a large block by moving one item at a time.
 
+part proofs/moves
+
 import random
 import ./majorities { Contest, Majorities }
 import ./places
+import ./sums
 
 // Returns an order that no move of a single item improves.
 pub fn good_order(block: Majorities) -> List<Size> {
@@ -17,10 +20,11 @@ pub fn good_order(block: Majorities) -> List<Size> {
 // every item to a random slot, and favors the cheap ones more than the pass before did. Returns the
 // given order unless that leads to a better one.
 pub fn anneal(block: Majorities, take order: List<Size>, passes: Size) -> List<Size> {
-  require block.contest_count() > 0
   proved require places.is_order(order, block.contests.size)
   claim places.is_order(result, block.contests.size)
   claim block.cost(places.of_order(result)) <= block.cost(places.of_order(old order))
+
+  if block.contests.all(contests => contests.is_empty()) { return order }
 
   var line = Line.of(order), rng = random.new(1)
   hottest = starting_heat * typical_margin(block)
@@ -42,12 +46,13 @@ const starting_heat = 0.5
 // This is the geometric mean, so that a few huge weights don't make every pass too hot for the
 // rest.
 fn typical_margin(block: Majorities) -> F64 {
-  var total = 0.0
+  var total = 0.0, count = 0.0
   for contests in block.contests {
+    count += F64(contests.size)
     for contest in contests { total += F64(contest.margin.abs()).ln() }
   }
 
-  (total / F64(block.contest_count())).exp()
+  (total / count).exp()
 }
 
 // A first guess, which keeps taking the item that costs least to put ahead of all that remain. That
@@ -64,44 +69,54 @@ fn greedy_order(block: Majorities) -> List<Size> {
   }
 
   // An item is pushed again whenever its cost falls, and has no cost once it's been taken.
-  while order.size < costs.size and waiting.pop() is some(item) {
-    invariant costs.size == block.contests.size and is_progress(order, costs, waiting)
+  while order.size < costs.size {
+    spec floor = -order.sum(taken => block.won_by(taken))
 
+    invariant costs.size == block.contests.size and is_progress(order, costs, waiting)
+    invariant are_above(costs, floor)
+
+    item = waiting.pop() else break
+    prove item < costs.size
     if costs[item].take() is none { continue }
 
+    spec earlier = -order.sum(taken => block.won_by(taken))
     order.push(item)
-    for contest in block.contests[item] {
-      invariant costs.size == block.contests.size and is_progress(order, costs, waiting)
-
-      if contest.margin > 0 and edit costs[contest.opponent] is some(cost) {
-        cost -= contest.margin
-        waiting.push(contest.opponent, cost)
-      }
-    }
+    proof majorities.wins_fit(block, order)
+    excuse_losers(block.contests[item], edit costs, edit waiting, proof_only(earlier))
   }
 
   proof places.full_lists_are_orders(order, costs.size)
   order
 }
 
-// Whether each item has either been taken once, or has a cost and is waiting.
-spec fn is_progress(order: [Size], costs: [Int?], waiting: Queue) -> Bool {
-  order.all_distinct(item => item)
-    and (every item in order { item < costs.size and costs[item] is none })
-    and (every item in 0..costs.size {
-      if costs[item] is none { order.has(item) } else { waiting.has(item) }
-    })
-    and every item: Size {
-      if waiting.has(item) { item < costs.size }
+// Once an item has been taken, it costs nothing to have lost to it.
+fn excuse_losers(
+  contests: [Contest],
+  edit costs: List<Int?>,
+  edit waiting: Queue,
+  _floor: ProofOnly<Int>,
+) {
+  proved require every contest in contests { contest.opponent < costs.size }
+  proved require are_above(costs, _floor)
+    and _floor - majorities.total_won(contests) >= Int.min_value()
+  claim are_above(costs, _floor - majorities.total_won(contests))
+  claim has_same_progress(costs, waiting, old costs, old waiting)
+
+  for done, contest in contests {
+    invariant are_above(costs, _floor - majorities.total_won(contests[..done]))
+    invariant has_same_progress(costs, waiting, old costs, old waiting)
+
+    proof sums.first_terms(contests, done, each => max(each.margin, 0))
+    if contest.margin > 0 and costs[contest.opponent] is some(cost) {
+      lowered = cost - contest.margin
+      costs[contest.opponent] = lowered
+      waiting.push(contest.opponent, lowered)
     }
+  }
 }
 
 // Items with their costs, cheapest first.
 type Queue { heap: Heap<(Int, Size)> = Heap() }
-
-spec fn Queue.has(self, item: Int) -> Bool {
-  any entry in @heap.items() { entry.1 == item }
-}
 
 fn Queue.push(edit self, item: Size, cost: Int) {
   claim every other: Size { @has(other) == (other == item or (old self).has(other)) }
@@ -124,25 +139,41 @@ fn Queue.pop(edit self) -> Size? {
 fn is_cheaper(a: (Int, Size), b: (Int, Size)) -> Bool { a < b }
 
 // The margin that's overruled by putting an item ahead of all its opponents.
-fn cost_of_leading(contests: [Contest]) -> Int { contests.sum(contest => max(-contest.margin, 0)) }
+fn cost_of_leading(contests: [Contest]) -> Int {
+  proved require majorities.total_at_stake(contests) <= Int.max_value()
+  claim result >= 0 and result == contests.sum(contest => max(-contest.margin, 0))
 
-// Every point is between 0 and this.
+  var cost = 0
+  for done, contest in contests {
+    invariant cost == contests[..done].sum(each => max(-each.margin, 0))
+    invariant 0 <= cost <= majorities.total_at_stake(contests[..done])
+
+    proof sums.first_terms(contests, done, each => each.margin.abs())
+    cost += max(-contest.margin, 0)
+  }
+
+  cost
+}
+
 const line_end = Int.max_value()
+
+type Point = Int where 0 <= it < line_end
 
 // An order in which each item is a point on a line. Moving an item only changes its own point, so
 // it takes time in proportion to its opponents, and not to how far it goes. Two items may share a
 // point, but never two that are opponents.
-type Line { points: List<Int> }
+type Line { points: List<Point> }
 
 // The free points `from..to` between two of an item's opponents, and the margin that's overruled in
 // the item's own contests if it's there.
-data Slot { from: Int, to: Int, cost: Int }
+data Slot { from: Point, to: Int, cost: Int } where from < to, cost >= 0
 
 // Spreads the items evenly.
 fn Line.of(order: [Size]) -> Line {
+  proved require every item in order { item < order.size }
   claim result.points.size == order.size
 
-  var points = List.filled(order.size, 0)
+  var points: List<Point> = List.filled(order.size, 0)
   for position, item in order {
     points[item] = (position + 1) * (line_end / (order.size + 1))
   }
@@ -160,11 +191,25 @@ fn Line.order(self) -> List<Size> {
 
 // The places where an item could go, from first to last. That includes the one where it is.
 fn Line.slots(self, contests: [Contest]) -> List<Slot> {
+  proved require @has_opponents(contests)
+  claim every slot in result { slot.cost <= majorities.total_at_stake(contests) }
+
   var opponents = contests.map(contest => (@points[contest.opponent], contest.margin))
   opponents.sort_by_int(((point, _)) => point)
+  prove opponents.sum(each => max(-each.1, 0)) == contests.sum(contest => max(-contest.margin, 0))
+  prove opponents.sum(each => each.1.abs()) == majorities.total_at_stake(contests)
 
   var slots = List<Slot>(), from = 0, cost = cost_of_leading(contests)
-  for (point, margin) in opponents {
+  for done, (point, margin) in opponents {
+    invariant from >= 0
+    invariant cost
+      == opponents[..done].sum(each => max(each.1, 0))
+        + opponents[done..].sum(each => max(-each.1, 0))
+    invariant cost >= 0
+
+    prove opponents[..done + 1].sum(each => max(each.1, 0))
+        + opponents[done + 1..].sum(each => max(-each.1, 0))
+      <= opponents.sum(each => each.1.abs())
     if from < point { slots.push(Slot { from, to: point, cost }) }
     from = point + 1
     cost += margin
@@ -174,34 +219,48 @@ fn Line.slots(self, contests: [Contest]) -> List<Slot> {
   slots
 }
 
-// Moves items to their best slots until none can do better. Moves can use up the room between two
-// points, so each pass spreads them out again, and the last pass therefore sees every slot.
+// Moves items to their best slots until a whole pass gains nothing. Moves can use up the room
+// between two points, so each pass spreads them out again, and the last therefore sees every slot.
 fn Line.settle(edit self, block: Majorities) {
+  proved require @points.size == block.contests.size
   claim @points.size == old @points.size
 
-  var has_moved = true
-  while has_moved {
-    self = Line.of(@order())
-    has_moved = false
+  var order = @order()
+  var overruled = block.overruled_by(order)
+  loop {
+    invariant places.is_order(order, block.contests.size) and overruled >= 0
+    decreases overruled
+
+    self = Line.of(order)
     for item, contests in block.contests {
-      if @improve(item, contests) { has_moved = true }
+      invariant @points.size == block.contests.size
+
+      @improve(item, contests)
     }
+
+    order = @order()
+    now = block.overruled_by(order)
+    if now >= overruled { return }
+    overruled = now
   }
 }
 
-// Moves an item to its best slot. Returns false if it was already in one.
-fn Line.improve(edit self, item: Size, contests: [Contest]) -> Bool {
+// Moves an item to its best slot, unless it's already in one.
+fn Line.improve(edit self, item: Size, contests: [Contest]) {
+  proved require item < @points.size and @has_opponents(contests)
+  claim @points.size == old @points.size
+
   slots = @slots(contests)
   current = slots.first_where(slot => @points[item] < slot.to) else panic("an item is in a slot")
   best = cheapest(slots)
-  if best.cost == current.cost { return false }
-
-  @points[item] = best.from + (best.to - best.from) / 2
-  true
+  if best.cost < current.cost { @points[item] = best.from + (best.to - best.from) / 2 }
 }
 
 // Moves an item to a random slot. Each `temperature` of cost makes a slot e times less likely.
 fn Line.shake(edit self, item: Size, contests: [Contest], temperature: F64, edit rng: random.Rng) {
+  proved require item < @points.size and @has_opponents(contests)
+  claim @points.size == old @points.size
+
   var slots = @slots(contests)
   least = cheapest(slots).cost
 

@@ -52,3 +52,8 @@ test "annealing mostly finds a best order where single moves get stuck, despite 
 
   expect stuck >= 10 and freed * 4 >= stuck * 3
 }
+
+test "annealing leaves items with no contests as they are" {
+  block = tally([Ranking<Int>.of_tiers([[0, 1, 2]])]).majorities
+  expect anneal(block, [2, 0, 1], 5) == [2, 0, 1]
+}

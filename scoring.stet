@@ -4,6 +4,7 @@
 part proofs/scoring
 
 import ./input { Entry, Ranking }
+import ./sums
 
 // How far one ranking is from an order.
 pub data Distance {
@@ -39,8 +40,8 @@ OrderError is Shown {
 // An entry's rank in its ranking, and its item's position in the order.
 data Placed { rank: Int, position: Int }
 
-// The rankings have to have passed `input.validate`.
 pub fn score<Item: Key + Copy + Owned>(order: [Item], rankings: [Ranking<Item>]) -> Score {
+  proved require input.is_valid(rankings) and input.are_short(rankings)
   claim succeeds == has_each_once(order, rankings)
   claim if succeeds {
     is_exact(result.disagreement, result.distances, order, rankings)
@@ -51,10 +52,14 @@ pub fn score<Item: Key + Copy + Owned>(order: [Item], rankings: [Ranking<Item>])
   for index, ranking in rankings {
     invariant is_exact(disagreement, distances, order, rankings[..index])
     invariant has_each_once(order, rankings[..index])
+    invariant 0 <= disagreement <= input.weight_of_pairs(rankings[..index])
 
     placed = place(ranking.entries, positions, index)
     proof positions_show_reversals(order, ranking.entries, placed)
+    proof one_more_ranking_fits(rankings, index)
     distance = distance_of(placed, ranking.weight)
+    prove is_distance(distance, order, ranking)
+    proof one_more_distance(disagreement, distances, order, rankings, distance)
     disagreement += distance.cost
     distances.push(distance)
   }
@@ -100,8 +105,24 @@ fn place<Item: Key + Copy + Owned>(
 }
 
 fn distance_of(placed: [Placed], weight: input.Weight) -> Distance {
-  ranked_pairs = placed.sum(a => placed.count(b => a.rank < b.rank))
-  reversed_pairs = placed.sum(a => placed.count(b => a.rank < b.rank and b.position < a.position))
+  proved require count_ranked(placed) <= Int.max_value()
+  proved require weight * count_ranked(placed) <= Int.max_value()
+  claim result.ranked_pairs == count_ranked(placed)
+    and result.reversed_pairs == count_crossed(placed)
+  claim result.cost == weight * result.reversed_pairs
+    and 0 <= result.cost <= weight * count_ranked(placed)
+
+  var ranked_pairs = 0, reversed_pairs = 0
+  for done, a in placed {
+    invariant ranked_pairs == placed[..done].sum(each => count_below(placed, each))
+    invariant reversed_pairs == placed[..done].sum(each => count_crossing(placed, each))
+    invariant 0 <= reversed_pairs <= ranked_pairs
+
+    proof sums.first_terms(placed, done, each => count_below(placed, each))
+    ranked_pairs += placed.count(b => a.rank < b.rank)
+    reversed_pairs += placed.count(b => a.rank < b.rank and b.position < a.position)
+  }
+
   Distance { ranked_pairs, reversed_pairs, cost: weight * reversed_pairs }
 }
 

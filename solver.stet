@@ -12,7 +12,6 @@ import ./places { Places }
 // Each item more doubles the time and memory. 20 items take 8 MiB, and 30 take 8 GiB.
 pub type ExactLimit = Int where 0 <= it <= exact.max_items
 
-// The upper limit keeps a count of steps from overflowing.
 pub type Effort = Int where 0 <= it <= 1_000_000
 
 pub data Options {
@@ -46,6 +45,7 @@ pub fn solve(take whole: Majorities, options: Options) -> Solution {
 
     (order, found) = solve_block(block.majorities, options)
     spec before = solution
+    proof one_more_bound_fits(before, all, done, order, found, original)
     solution.append(block.members, order, found)
     proof solving_one_more(before, solution, all[..done], block, order, found)
     proof one_more_tangle(before, solution, block.members, order, found, options)
@@ -82,6 +82,8 @@ pub spec fn are_tangles(
 fn Solution.append(edit self, members: [Size], order: [Size], found: Bound) {
   proved require places.is_order(order, members.size)
   proved require bound.are_in_order(found.contested, order.size)
+  proved require 0 <= @bound.least_overruled + found.least_overruled <= Int.max_value()
+  proved require bound.total_gap(found.contested) <= Int.max_value()
   claim @extends(old self, members, order, found) and @notes_tangle(old self, found)
 
   start = @order.size

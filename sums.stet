@@ -85,6 +85,12 @@ pub proof fn at_least_one_term<T: Exact>(xs: [T], at: Int, term: fn(T) -> Int) {
   sum_without(xs, at, term)
 }
 
+// A running total of terms that aren't negative stays within the whole.
+pub proof fn first_terms<T: Exact>(xs: [T], next: Int, term: fn(T) -> Int) {
+  require 0 <= next < xs.size, every x in xs { term(x) >= 0 }
+  claim xs[..next].sum(term) >= 0 and xs[..next].sum(term) + term(xs[next]) <= xs.sum(term)
+}
+
 pub proof fn transposed(size: Int, term: fn(Int, Int) -> Int) {
   claim over_pairs(size, term) == over_pairs(size, (a, b) => term(b, a))
 

@@ -38,6 +38,7 @@ spec fn Wins.is_least(self, least: [Int], subset: Int, cost: Int) -> Bool {
 spec fn Wins.is_solved(self, least: [Int]) -> Bool {
   least.size == 1 << @rows.size
     and least[0] == 0
+    and @are_bounded(least, least.size)
     and every subset in 1..least.size { @is_least(least, subset, least[subset]) }
 }
 
@@ -180,7 +181,7 @@ proof fn no_order_costs_less(wins: Wins, least: [Int], order: [Size], subset: Si
 // The table stands for the block.
 
 spec fn won_over(contests: [majorities.Contest], loser: Int) -> Int {
-  claim result >= 0
+  claim 0 <= result <= majorities.total_won(contests)
 
   contests.sum(contest => if contest.opponent == loser { max(contest.margin, 0) } else { 0 })
 }
@@ -265,4 +266,83 @@ proof fn table_shows_cost(wins: Wins, block: Majorities, placed: Places, order: 
   }
 
   sums.in_any_order(order, winner => block.cost_of(placed, winner))
+}
+
+// No cost overflows.
+
+// All the margins by which an item is beaten.
+spec fn Wins.lost_by(self, loser: Int) -> Int {
+  range_list(0, @rows.size).sum(winner => @margin(winner, loser))
+}
+
+spec fn Wins.fits(self) -> Bool {
+  (every row in @rows {
+    every margin in row { margin >= 0 }
+  }) and range_list(0, @rows.size).sum(loser => @lost_by(loser)) <= Int.max_value()
+}
+
+// No order of a subset costs more than all its members' losses.
+spec fn Wins.most_cost(self, subset: Int) -> Int {
+  range_list(0, @rows.size).sum(item => if has_item(subset, item) { @lost_by(item) } else { 0 })
+}
+
+spec fn Wins.are_bounded(self, least: [Int], end: Int) -> Bool {
+  end <= least.size and every subset in 0..end { 0 <= least[subset] <= @most_cost(subset) }
+}
+
+proof fn table_fits(wins: Wins, block: Majorities) {
+  require wins.is_table_of(block)
+  claim wins.fits()
+
+  size = wins.rows.size
+  prove every winner, contests in block.contests {
+    majorities.total_won(contests) == range_list(0, size).sum(loser => wins.margin(winner, loser))
+  } by {
+    sums.grouped(
+      contests,
+      contest => contest.opponent,
+      size,
+      contest => max(contest.margin, 0),
+      loser => wins.margin(winner, loser),
+    )
+  }
+
+  sums.transposed(size, (winner, loser) => wins.margin(winner, loser))
+  prove sums.over_pairs(size, (winner, loser) => wins.margin(winner, loser))
+    == block.contests.sum(row => majorities.total_won(row))
+}
+
+proof fn lead_costs_fit(wins: Wins, subset: Int) {
+  require wins.fits()
+  claim every leader in 0..wins.rows.size {
+    0 <= wins.lead_cost(subset, leader) <= wins.lost_by(leader) <= Int.max_value()
+  } by {
+    prove every item in 0..wins.rows.size { wins.lost_by(item) >= 0 }
+    sums.at_least_one_term(range_list(0, wins.rows.size), leader, item => wins.lost_by(item))
+  }
+}
+
+proof fn every_leader_fits(wins: Wins, least: [Int], subset: Size) {
+  require wins.fits(), wins.are_bounded(least, subset)
+  claim wins.most_cost(subset) <= Int.max_value()
+  claim every item in 0..wins.rows.size {
+    if has_item(subset, item) {
+      0
+        <= wins.lead_cost(subset, item)
+        <= wins.cost_led_by(least, subset, item)
+        <= wins.most_cost(subset)
+    }
+  } by {
+    if has_item(subset, item) {
+      removing_a_member(subset, item)
+      sum_differs_at(
+        range_list(0, wins.rows.size),
+        item,
+        each => if has_item(subset, each) { wins.lost_by(each) } else { 0 },
+        each => if has_item(subset - (1 << item), each) { wins.lost_by(each) } else { 0 },
+      )
+    }
+  }
+
+  lead_costs_fit(wins, subset)
 }

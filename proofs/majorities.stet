@@ -483,3 +483,63 @@ proof fn rows_are_sound(rows: [List<Contest>], rankings: [Ranking<Size>]) {
   prove rows.sum(row => total_won(row))
     <= sums.over_pairs(rows.size, (a, b) => votes_for(rankings, a, b))
 }
+
+spec fn has_room(row: [Votes], entries: [Entry<Size>], rank: Int, weight: Int) -> Bool {
+  every opponent, votes in row {
+    (not is_below(entries, opponent, rank) or votes.won + weight <= Int.max_value())
+      and (not is_above(entries, opponent, rank) or votes.lost + weight <= Int.max_value())
+  }
+}
+
+proof fn next_votes_fit(
+  mentions: [Mention],
+  done: Int,
+  rankings: [Ranking<Size>],
+  item: Int,
+  opponent: Int,
+  size: Int,
+) {
+  require can_be_counted(rankings, size), are_mentions(mentions, rankings, item, rankings.size)
+  require 0 <= item < size, 0 <= opponent < size, 0 <= done < mentions.size
+
+  spec next = mentions[done].ranking
+  claim votes_in(mentions[..done], rankings, item, opponent)
+      + vote_at(rankings, next, item, opponent)
+    <= Int.max_value()
+  claim votes_in(mentions[..done], rankings, opponent, item)
+      + vote_at(rankings, next, opponent, item)
+    <= Int.max_value()
+
+  mentions_have_all_votes(mentions, rankings, item, item, opponent)
+  mentions_have_all_votes(mentions, rankings, item, opponent, item)
+  one_pair_fits(rankings, item, opponent, size)
+  one_pair_fits(rankings, opponent, item, size)
+}
+
+proof fn one_pair_fits(rankings: [Ranking<Size>], winner: Int, loser: Int, size: Int) {
+  require can_be_counted(rankings, size), 0 <= winner < size, 0 <= loser < size
+  claim votes_for(rankings, winner, loser) <= Int.max_value()
+
+  all_votes_fit(rankings, size)
+  sums.at_least_one_row(size, winner, (a, b) => votes_for(rankings, a, b))
+  sums.at_least_one_term(range_list(0, size), loser, b => votes_for(rankings, winner, b))
+}
+
+proof fn smaller_sides_fit(rankings: [Ranking<Size>], item: Int, size: Int) {
+  require can_be_counted(rankings, size), 0 <= item < size
+
+  spec before = range_list(0, item).sum(done => smaller_sides(rankings, done, size))
+  claim before >= 0 and before + smaller_sides(rankings, item, size) <= Int.max_value()
+
+  all_votes_fit(rankings, size)
+  sums.term_by_term(
+    size,
+    (a, b) => smaller_side(rankings, a, b),
+    (a, b) => votes_for(rankings, a, b),
+  )
+  prove every done in 0..size { smaller_sides(rankings, done, size) >= 0 }
+  prove range_list(0, size).sum(done => smaller_sides(rankings, done, size))
+    == sums.over_pairs(size, (a, b) => smaller_side(rankings, a, b))
+  sums.first_terms(range_list(0, size), item, done => smaller_sides(rankings, done, size))
+  prove range_list(0, size)[..item] == range_list(0, item)
+}

@@ -1,5 +1,17 @@
 part of scoring
 
+spec fn count_below(placed: [Placed], a: Placed) -> Int { placed.count(b => a.rank < b.rank) }
+
+spec fn count_crossing(placed: [Placed], a: Placed) -> Int {
+  claim 0 <= result <= count_below(placed, a)
+
+  placed.count(b => a.rank < b.rank and b.position < a.position)
+}
+
+spec fn count_ranked(placed: [Placed]) -> Int { placed.sum(a => count_below(placed, a)) }
+
+spec fn count_crossed(placed: [Placed]) -> Int { placed.sum(a => count_crossing(placed, a)) }
+
 // Comparing positions finds the same reversed pairs as searching the order for each item would.
 proof fn positions_show_reversals<Item: Key + Copy + Owned>(
   order: [Item],
@@ -11,6 +23,36 @@ proof fn positions_show_reversals<Item: Key + Copy + Owned>(
     placed[i].rank == entry.rank and order.find(entry.item) == placed[i].position
   }
 
-  claim count_reversed(order, entries)
-    == placed.sum(a => placed.count(b => a.rank < b.rank and b.position < a.position))
+  claim count_reversed(order, entries) == count_crossed(placed)
+  claim input.count_ranked(entries) == count_ranked(placed)
+}
+
+proof fn one_more_distance<Item: Key + Copy + Owned>(
+  total: Int,
+  distances: [Distance],
+  order: [Item],
+  rankings: [Ranking<Item>],
+  next: Distance,
+) {
+  require distances.size < rankings.size,
+    is_exact(total, distances, order, rankings[..distances.size])
+  require is_distance(next, order, rankings[distances.size])
+  claim is_exact(total + next.cost, distances + [next], order, rankings[..distances.size + 1])
+}
+
+// A ranking can't cost more than the weight of its pairs, which `validate` has found room for.
+proof fn one_more_ranking_fits<Item: Key + Copy + Owned>(rankings: [Ranking<Item>], index: Size) {
+  require input.is_valid(rankings), input.are_short(rankings), index < rankings.size
+
+  spec ranked = input.count_ranked(rankings[index].entries)
+  spec before = input.weight_of_pairs(rankings[..index])
+  claim ranked <= Int.max_value()
+  claim before + rankings[index].weight * ranked
+    <= input.weight_of_pairs(rankings[..index + 1])
+    <= Int.max_value()
+
+  input.few_pairs_are_ranked(rankings[index].entries)
+  prove every ranking in rankings {
+    ranking.weight * (ranking.entries.size * (ranking.entries.size - 1) / 2) >= 0
+  }
 }

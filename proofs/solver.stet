@@ -217,3 +217,24 @@ proof fn one_more_tangle(
     before.order.size <= region.start and region.end <= after.order.size
   }
 }
+
+// The bounds add up to no more than what some order pays, which fits in an Int.
+proof fn one_more_bound_fits(
+  solution: Solution,
+  all: [Block],
+  done: Size,
+  order: [Size],
+  found: Bound,
+  whole: Majorities,
+) {
+  spec tied = Places { by_item: [] }
+
+  require done < all.size, solution.solves(all[..done]), found.holds(all[done].majorities, order)
+  require whole.cost(tied) >= blocks.cost_inside(all, tied)
+
+  claim solution.bound.least_overruled + found.least_overruled <= Int.max_value()
+
+  prove solution.holds_at(all[..done], tied)
+  prove found.least_overruled <= all[done].majorities.cost(tied.among(all[done].members))
+  prove blocks.cost_inside(all[..done + 1], tied) <= blocks.cost_inside(all, tied)
+}

@@ -1,4 +1,5 @@
 import consensus { EntryIndex, Options, Ranking, Region }
+import ./model
 
 test "the cities of Tennessee are ranked as in the textbook" {
   found = consensus.find([
@@ -64,4 +65,15 @@ test "weights that add up to the largest Int don't overflow" {
   circle = List.filled_by(3, item => Ranking<Int>.of([item, (item + 1) % 3], weights[item]))
   found = consensus.find(circle, Options { exact_limit: each(0, 3) })
   expect found.disagreement == weights.min() and found.is_optimal()
+}
+
+test "weights that are as large as they can be give the same total, scaled up" (seed: u64) {
+  matches = model.random_matches(seed, 9)
+  scale = Int.max_value() / matches.sum(ranking => ranking.weight)
+  heavy = matches.map(ranking => Ranking { ..ranking, weight: ranking.weight * scale })
+  least = consensus.find(matches).disagreement * scale
+  expect consensus.find(heavy).disagreement == least
+
+  moved = consensus.find(heavy, Options { exact_limit: 0, effort: 3 })
+  expect moved.lower_bound <= least <= moved.disagreement
 }
