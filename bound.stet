@@ -175,16 +175,19 @@ fn wins_of(
     .filter(contest => contest.margin > 0)
     .map(contest => Win { loser: positions[contest.opponent], left: contest.margin })
   prove every win in wins { win.loser < order.size and win.loser != winner }
-  prove every placed: Places {
-    cost_of(wins, winner, placed.among(order)) == block.cost_of(placed, order[winner])
-  }
-
+  spec unsorted = wins
   wins.sort_by_int(win => (win.loser - winner).abs())
+  later = wins.filter(win => win.loser > winner)
+  earlier = wins.filter(win => win.loser < winner)
   prove every placed: Places {
-    cost_of(wins, winner, placed.among(order)) == block.cost_of(placed, order[winner])
+    cost_of(later, winner, placed.among(order)) + cost_of(earlier, winner, placed.among(order))
+      == block.cost_of(placed, order[winner])
+  } by {
+    wins_cost_as_much(unsorted, block.contests[order[winner]], winner, positions, order, placed)
+    sorting_keeps_cost(unsorted, wins, winner, placed.among(order))
   }
 
-  (wins.filter(win => win.loser > winner), wins.filter(win => win.loser < winner))
+  (later, earlier)
 }
 
 fn losses_in(followed: [List<Win>]) -> List<List<WinIndex>> {

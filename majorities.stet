@@ -106,7 +106,13 @@ pub fn Majorities.overruled_by(self, order: [Size]) -> Int {
     proof wins_fit(self, order)
     proof sums.first_terms(order, position, done => @cost_of(placed, done))
     prove order.sum(done => @cost_of(placed, done)) <= Int.max_value()
-    total += overruled_behind(@contests[item], is_placed)
+    overruled_here = overruled_behind(@contests[item], is_placed)
+    prove every contest in @contests[item] {
+      is_placed[contest.opponent] == (placed.of(contest.opponent) <= placed.of(item))
+    }
+
+    prove overruled_here == @cost_of(placed, item)
+    total += overruled_here
     is_placed[item] = true
   }
 

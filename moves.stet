@@ -192,24 +192,17 @@ fn Line.order(self) -> List<Size> {
 // The places where an item could go, from first to last. That includes the one where it is.
 fn Line.slots(self, contests: [Contest]) -> List<Slot> {
   proved require @has_opponents(contests)
-  claim every slot in result { slot.cost <= majorities.total_at_stake(contests) }
 
   var opponents = contests.map(contest => (@points[contest.opponent], contest.margin))
   opponents.sort_by_int(((point, _)) => point)
-  prove opponents.sum(each => max(-each.1, 0)) == contests.sum(contest => max(-contest.margin, 0))
+  prove cost_behind(opponents, 0) == contests.sum(contest => max(-contest.margin, 0))
   prove opponents.sum(each => each.1.abs()) == majorities.total_at_stake(contests)
 
   var slots = List<Slot>(), from = 0, cost = cost_of_leading(contests)
   for done, (point, margin) in opponents {
-    invariant from >= 0
-    invariant cost
-      == opponents[..done].sum(each => max(each.1, 0))
-        + opponents[done..].sum(each => max(-each.1, 0))
-    invariant cost >= 0
+    invariant from >= 0 and cost == cost_behind(opponents, done)
 
-    prove opponents[..done + 1].sum(each => max(each.1, 0))
-        + opponents[done + 1..].sum(each => max(-each.1, 0))
-      <= opponents.sum(each => each.1.abs())
+    proof passing_an_opponent(opponents, done)
     if from < point { slots.push(Slot { from, to: point, cost }) }
     from = point + 1
     cost += margin

@@ -265,7 +265,14 @@ proof fn table_shows_cost(wins: Wins, block: Majorities, placed: Places, order: 
     row_shows_cost(wins, block, placed, order, winner)
   }
 
+  sum_same(
+    order,
+    winner => order.sum(loser => wins.overruled(placed, winner, loser)),
+    winner => block.cost_of(placed, winner),
+  )
+
   sums.in_any_order(order, winner => block.cost_of(placed, winner))
+  prove wins.cost_among(placed, order) == block.cost(placed)
 }
 
 // No cost overflows.

@@ -46,3 +46,24 @@ spec fn Line.has_opponents(self, contests: [Contest]) -> Bool {
   majorities.total_at_stake(contests) <= Int.max_value()
     and every contest in contests { contest.opponent < @points.size }
 }
+
+// What an item's contests cost if it's behind the first few of its opponents.
+spec fn cost_behind(opponents: [(Point, majorities.Margin)], count: Int) -> Int {
+  opaque
+  require 0 <= count <= opponents.size
+  claim result >= 0
+
+  opponents[..count].sum(each => max(each.1, 0)) + opponents[count..].sum(each => max(-each.1, 0))
+}
+
+proof fn passing_an_opponent(opponents: [(Point, majorities.Margin)], count: Size) {
+  require count < opponents.size
+  claim cost_behind(opponents, count + 1) == cost_behind(opponents, count) + opponents[count].1
+  claim cost_behind(opponents, count + 1) <= opponents.sum(each => each.1.abs())
+
+  passed = opponents[..count + 1]
+  rest = opponents[count + 1..]
+  prove passed.sum(each => max(each.1, 0)) <= passed.sum(each => each.1.abs())
+  prove rest.sum(each => max(-each.1, 0)) <= rest.sum(each => each.1.abs())
+  prove opponents.sum(each => each.1.abs()) == passed.sum(each => each.1.abs()) + rest.sum(each => each.1.abs())
+}
