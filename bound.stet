@@ -106,6 +106,7 @@ fn step_limit(block: Majorities, steps_per_contest: Size) -> Int {
 data Win { loser: Size, left: Amount }
 
 type Amount = Int where it >= 0
+type Positive = Int where it > 0
 
 // The majority `followed[winner][index]`.
 data WinIndex { winner: Size, index: Size }
@@ -270,9 +271,9 @@ fn take_along(
   limit: Amount,
   _start: Size,
   _goal: Size,
-) -> Amount {
+) -> Positive {
   proved require lead_forward(followed) and is_path(path, followed, _start, _goal) and limit > 0
-  claim 0 < result <= limit and is_taken_along(followed, old followed, _start, _goal, result)
+  claim result <= limit and is_taken_along(followed, old followed, _start, _goal, result)
 
   var amount = limit
   for done, at in path {
@@ -466,10 +467,13 @@ fn Search.trace_back(
   claim is_path(result, _followed, _start, _goal)
 
   var path: List<WinIndex> = [last], item = last.winner
-  while @reached_by[item] is some(step) {
-    invariant is_path(path, _followed, item, _goal) and @has_reached(item, _start)
-    decreases item
 
+  // Each step goes back to an earlier position.
+  for taken in 0..last.winner {
+    invariant is_path(path, _followed, item, _goal) and @has_reached(item, _start)
+    invariant item <= last.winner - taken
+
+    step = @reached_by[item] else break
     path.push(step)
     item = step.winner
   }

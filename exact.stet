@@ -122,17 +122,21 @@ fn least_costs(costs: LeadCosts) -> List<Int> {
 // Follows the best leaders through the table, to an order that has the subset's least cost.
 fn order_of(costs: LeadCosts, least: [Int], subset: Size) -> List<Size> {
   proved require costs.wins.is_solved(least) and subset < least.size
-  decreases subset
   claim costs.wins.lists(result, subset) and costs.wins.cost(result) == least[subset]
 
-  if subset == 0 { return [] }
+  var order = List<Size>(), left = subset
+  while left > 0 {
+    invariant left <= subset and costs.wins.starts_best(order, left, least, subset)
+    decreases left
 
-  leader = best_leader(costs, least, subset).item
+    leader = best_leader(costs, least, left).item
+    proof one_more_leader(costs.wins, order, leader, left, least, subset)
+    order.push(leader)
+    left -= 1 << leader
+  }
 
-  // allow(deep-input): Each call removes a member, and there are at most 30.
-  rest = order_of(costs, least, subset - (1 << leader))
-  proof leading_a_list(costs.wins, leader, rest, subset)
-  [leader] + rest
+  prove costs.wins.ends_well(order, left, Ending { items: [] }, least, subset)
+  order
 }
 
 data Leader { item: Size, cost: Int }

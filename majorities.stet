@@ -91,7 +91,7 @@ pub spec fn Majorities.is_winner(self, item: Int) -> Bool {
 }
 
 // The total margin of the majorities that an order of all the items goes against.
-pub fn Majorities.overruled_by(self, order: [Size]) -> Int {
+pub fn Majorities.overruled_by(self, order: [Size]) -> input.Weight {
   proved require places.is_order(order, @contests.size)
   spec placed = places.of_order(order)
   claim result == @cost(placed)

@@ -74,6 +74,7 @@ fn greedy_order(block: Majorities) -> List<Size> {
 
     invariant costs.size == block.contests.size and is_progress(order, costs, waiting)
     invariant are_above(costs, floor)
+    decreases (costs.size - order.size, waiting.heap.size)
 
     item = waiting.pop() else break
     prove item < costs.size
@@ -126,6 +127,7 @@ fn Queue.push(edit self, item: Size, cost: Int) {
 }
 
 fn Queue.pop(edit self) -> Size? {
+  claim result is none or @heap.size < old @heap.size
   claim every other: Size { (old self).has(other) == (result == other or @has(other)) }
   claim if result is none {
     every other: Size { not @has(other) }
@@ -221,7 +223,7 @@ fn Line.settle(edit self, block: Majorities) {
   var order = @order()
   var overruled = block.overruled_by(order)
   loop {
-    invariant places.is_order(order, block.contests.size) and overruled >= 0
+    invariant places.is_order(order, block.contests.size)
     decreases overruled
 
     self = Line.of(order)

@@ -166,6 +166,55 @@ proof fn leading_a_list(wins: Wins, leader: Size, rest: [Size], subset: Size) {
   lead_cost_is_a_sum(wins, [leader] + rest, subset, leader)
 }
 
+spec data Ending { items: List<Size> }
+
+// Whether the start of an order, followed by an order of what's left, wastes no more than that
+// does.
+spec fn Wins.ends_well(
+  self,
+  start: [Size],
+  left: Int,
+  ending: Ending,
+  least: [Int],
+  subset: Int,
+) -> Bool {
+  if not @lists(ending.items, left) { return true }
+  @lists(start + ending.items, subset)
+    and @cost(start + ending.items) - (least.get(subset) else 0)
+      == @cost(ending.items) - (least.get(left) else 0)
+}
+
+spec fn Wins.starts_best(self, start: [Size], left: Int, least: [Int], subset: Int) -> Bool {
+  every ending: Ending { @ends_well(start, left, ending, least, subset) }
+}
+
+proof fn one_more_leader(
+  wins: Wins,
+  start: [Size],
+  leader: Size,
+  left: Size,
+  least: [Int],
+  subset: Size,
+) {
+  require wins.starts_best(start, left, least, subset),
+    leader < wins.rows.size,
+    has_item(left, leader)
+  require left < least.size, least[left] == wins.cost_led_by(least, left, leader)
+  claim 0 <= left - (1 << leader) < left
+  claim wins.starts_best(start + [leader], left - (1 << leader), least, subset)
+
+  removing_a_member(left, leader)
+  prove every ending: Ending {
+    wins.ends_well(start + [leader], left - (1 << leader), ending, least, subset)
+  } by {
+    if wins.lists(ending.items, left - (1 << leader)) {
+      leading_a_list(wins, leader, ending.items, left)
+      prove wins.ends_well(start, left, Ending { items: [leader] + ending.items }, least, subset)
+      prove start + ([leader] + ending.items) == (start + [leader]) + ending.items
+    }
+  }
+}
+
 proof fn no_order_costs_less(wins: Wins, least: [Int], order: [Size], subset: Size) {
   require wins.is_solved(least), subset < least.size, wins.lists(order, subset)
   decreases order.size
@@ -253,26 +302,33 @@ proof fn row_shows_cost(
   )
 }
 
-proof fn table_shows_cost(wins: Wins, block: Majorities, placed: Places, order: [Size]) {
-  require wins.is_table_of(block), places.is_order(order, wins.rows.size), placed.never_falls(order)
-  claim wins.cost(order) <= block.cost(placed)
-  claim if placed.follows(order) { wins.cost(order) == block.cost(placed) }
+proof fn rows_show_cost(wins: Wins, block: Majorities, placed: Places, order: [Size]) {
+  require wins.is_table_of(block), places.is_order(order, wins.rows.size)
+  claim wins.cost_among(placed, order) == block.cost(placed)
 
-  cost_follows_places(wins, placed, order)
   prove every winner in order {
     order.sum(loser => wins.overruled(placed, winner, loser)) == block.cost_of(placed, winner)
   } by {
     row_shows_cost(wins, block, placed, order, winner)
   }
 
-  sum_same(
+  sums.by_key(
     order,
+    winner => winner,
+    block.contests.size,
     winner => order.sum(loser => wins.overruled(placed, winner, loser)),
     winner => block.cost_of(placed, winner),
   )
+}
 
-  sums.in_any_order(order, winner => block.cost_of(placed, winner))
-  prove wins.cost_among(placed, order) == block.cost(placed)
+proof fn table_shows_cost(wins: Wins, block: Majorities, placed: Places, order: [Size]) {
+  require wins.is_table_of(block), places.is_order(order, wins.rows.size), placed.never_falls(order)
+  require wins.fits()
+  claim wins.cost(order) <= block.cost(placed)
+  claim if placed.follows(order) { wins.cost(order) == block.cost(placed) }
+
+  cost_follows_places(wins, placed, order)
+  rows_show_cost(wins, block, placed, order)
 }
 
 // No cost overflows.

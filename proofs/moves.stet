@@ -50,6 +50,7 @@ spec fn Line.has_opponents(self, contests: [Contest]) -> Bool {
 // What an item's contests cost if it's behind the first few of its opponents.
 spec fn cost_behind(opponents: [(Point, majorities.Margin)], count: Int) -> Int {
   opaque
+
   require 0 <= count <= opponents.size
   claim result >= 0
 
@@ -65,5 +66,6 @@ proof fn passing_an_opponent(opponents: [(Point, majorities.Margin)], count: Siz
   rest = opponents[count + 1..]
   prove passed.sum(each => max(each.1, 0)) <= passed.sum(each => each.1.abs())
   prove rest.sum(each => max(-each.1, 0)) <= rest.sum(each => each.1.abs())
-  prove opponents.sum(each => each.1.abs()) == passed.sum(each => each.1.abs()) + rest.sum(each => each.1.abs())
+  prove opponents.sum(each => each.1.abs())
+    == passed.sum(each => each.1.abs()) + rest.sum(each => each.1.abs())
 }
