@@ -172,10 +172,20 @@ fn wins_of(
   proved require are_positions(positions, order) and winner < order.size
   claim are_wins_of(result.0, result.1, block, order, winner)
 
-  var wins = block.contests[order[winner]]
-    .filter(contest => contest.margin > 0)
-    .map(contest => Win { loser: positions[contest.opponent], left: contest.margin })
-  prove every win in wins { win.loser < order.size and win.loser != winner }
+  item = order[winner]
+  var wins = List<Win>()
+  for done, contest in block.contests[item] {
+    invariant every win in wins { win.loser < order.size and win.loser != winner }
+    invariant every placed: Places {
+      cost_of(wins, winner, placed.among(order))
+        == block.contests[item][..done].sum(each => majorities.overruled(placed, item, each))
+    }
+
+    if contest.margin > 0 {
+      wins.push(Win { loser: positions[contest.opponent], left: contest.margin })
+    }
+  }
+
   spec unsorted = wins
   wins.sort_by_int(win => (win.loser - winner).abs())
   later = wins.filter(win => win.loser > winner)
@@ -184,7 +194,6 @@ fn wins_of(
     cost_of(later, winner, placed.among(order)) + cost_of(earlier, winner, placed.among(order))
       == block.cost_of(placed, order[winner])
   } by {
-    wins_cost_as_much(unsorted, block.contests[order[winner]], winner, positions, order, placed)
     sorting_keeps_cost(unsorted, wins, winner, placed.among(order))
   }
 

@@ -95,34 +95,6 @@ spec fn are_wins_of(
     }
 }
 
-proof fn wins_cost_as_much(
-  wins: [Win],
-  contests: [Contest],
-  winner: Size,
-  positions: [Size],
-  order: [Size],
-  placed: Places,
-) {
-  spec won = contests.filter(contest => contest.margin > 0)
-
-  require are_positions(positions, order), winner < order.size, wins.size == won.size
-  require every i, contest in won {
-    contest.opponent < positions.size
-      and wins[i].loser == positions[contest.opponent]
-      and wins[i].left == contest.margin
-  }
-
-  claim cost_of(wins, winner, placed.among(order))
-    == contests.sum(contest => majorities.overruled(placed, order[winner], contest))
-
-  prove every i, contest in won {
-    placed.among(order).of(wins[i].loser) == placed.of(contest.opponent)
-  }
-
-  prove cost_of(wins, winner, placed.among(order))
-    == won.sum(contest => majorities.overruled(placed, order[winner], contest))
-}
-
 proof fn sorting_keeps_cost(unsorted: [Win], wins: [Win], winner: Int, placed: Places) {
   require is_permutation(wins, unsorted), every win in wins { win.loser != winner }
   claim cost_of(wins.filter(win => win.loser > winner), winner, placed)
