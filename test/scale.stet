@@ -27,8 +27,9 @@ fn timed(name: Str, rankings: [Ranking<Int>]) -> Consensus<Int> {
   found
 }
 
-// The consensus has to do at least as well as the order that the judges were trying to find.
-fn check_panel(name: Str, panel: Panel) {
+// The consensus has to do at least as well as the order that the judges were trying to find, and
+// be about as close to its bound as the README says.
+fn check_panel(name: Str, most_gap_percent: F64, panel: Panel) {
   rankings = panel.rankings()
   found = timed(name, rankings)
   truth = consensus.score(List.filled_by(panel.items, item => item), rankings)
@@ -36,6 +37,9 @@ fn check_panel(name: Str, panel: Panel) {
   if found.contested.sum(region => region.gap) != found.disagreement - found.lower_bound {
     panic("the contested regions don't account for the gap")
   }
+
+  gap_percent = 100.0 * F64(found.disagreement - found.lower_bound) / F64(found.disagreement)
+  if gap_percent > most_gap_percent { panic("the gap to the bound has grown to {gap_percent}%") }
 }
 
 // One circle of majorities, whose weakest is half way around.
@@ -48,9 +52,15 @@ fn check_circle(size: Size) {
 }
 
 fn main() {
-  check_panel("20 at random", Panel { items: 20, judges: 9, length: 20, reach: 20, noise: 1 << 30 })
+  check_panel("20 at random", 0.0, Panel {
+    items: 20,
+    judges: 9,
+    length: 20,
+    reach: 20,
+    noise: 1 << 30,
+  })
 
-  check_panel("1,000 in near agreement", Panel {
+  check_panel("1,000 in near agreement", 0.015, Panel {
     items: 1000,
     judges: 9,
     length: 1000,
@@ -58,7 +68,7 @@ fn main() {
     noise: 30,
   })
 
-  check_panel("1,000 at random", Panel {
+  check_panel("1,000 at random", 0.95, Panel {
     items: 1000,
     judges: 9,
     length: 1000,
@@ -66,7 +76,7 @@ fn main() {
     noise: 1 << 30,
   })
 
-  check_panel("10,000 in matches", Panel {
+  check_panel("10,000 in matches", 64.0, Panel {
     items: 10_000,
     judges: 100_000,
     length: 2,
@@ -74,7 +84,7 @@ fn main() {
     noise: 5000,
   })
 
-  check_panel("100,000 in heats", Panel {
+  check_panel("100,000 in heats", 0.025, Panel {
     items: 100_000,
     judges: 100_000,
     length: 5,

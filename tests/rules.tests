@@ -42,6 +42,22 @@ test "the tangles are exactly the groups whose majorities go in circles" (seed: 
     == model.tangles(rankings)
 }
 
+test "a tangle's gap is that of the contested regions inside it" (seed: u64) {
+  // Two unrelated sets of rankings give more than one tangle.
+  others = model.random_rankings(seed +% 1, 10).map(ranking => {
+    Ranking {
+      ..ranking,
+      entries: ranking.entries.map(entry => Entry { ..entry, item: entry.item + 10 }),
+    }
+  })
+
+  found = consensus.find(model.random_rankings(seed, 10) + others, hasty_options(seed))
+  for tangle in found.tangles {
+    inside = found.contested.filter(region => tangle.start <= region.start < tangle.end)
+    expect tangle.gap == inside.sum(region => region.gap)
+  }
+}
+
 test "a large tangle's bound and total lie on either side of the exact answer" (seed: u64) {
   rankings = model.random_rankings(seed, 12)
   least = consensus.find(rankings).disagreement
