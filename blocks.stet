@@ -35,8 +35,6 @@ pub fn split(take whole: Majorities) -> List<Block> {
   grouping = Grouping.by_circles(whole)
   var rows = whole.into_contests(), blocks = List<Block>()
   for label in 0..grouping.groups.size {
-    invariant blocks.size == label and grouping.has_blocks(blocks, original)
-    invariant rows.size == original.contests.size
     invariant every item in 0..rows.size {
       grouping.labels[item] < label or rows[item] == original.contests[item]
     }
@@ -89,8 +87,6 @@ fn Grouping.of(take labels: List<u32>, count: Size) -> Grouping {
 
   var groups = List.filled(count, List<Size>()), index_in_group = List<Size>()
   for item, label in labels {
-    invariant groups.size == count and are_grouped(labels[..item], groups, index_in_group)
-
     index_in_group.push(groups[label].size)
     groups[label].push(item)
   }
@@ -104,8 +100,6 @@ fn Grouping.check(self, whole: Majorities) -> Bool {
   claim result == @suits(whole)
 
   for item, contests in whole.contests {
-    invariant every done in 0..item { @suits_item(done, whole.contests[done]) }
-
     label = @labels[item]
     if contests.any(contest => contest.margin > 0 and @labels[contest.opponent] < label) {
       return false
@@ -138,8 +132,6 @@ fn Grouping.take_block(
     invariant every item in 0..rows.size {
       (@labels[item] == label and @index_in_group[item] < done) or rows[item] == (old rows)[item]
     }
-
-    invariant every i in 0..done { own_rows[i] == @inside(label, _whole.contests[members[i]]) }
 
     own_rows.push(@keep_inside(label, replace(edit rows[member], List<Contest>())))
   }

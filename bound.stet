@@ -71,8 +71,6 @@ pub fn bound(block: Majorities, order: [Size], steps_per_contest: Size) -> Bound
     invariant search.is_idle(order.size) and packing.is_left_of(full, least_overruled)
 
     for winner in 0..order.size {
-      invariant search.is_idle(order.size) and packing.is_left_of(full, least_overruled)
-
       least_overruled += packing.take_circles(edit search, winner, max_between)
     }
 
@@ -80,13 +78,6 @@ pub fn bound(block: Majorities, order: [Size], steps_per_contest: Size) -> Bound
   }
 
   contested = packing.contested()
-  prove every placed: Places {
-    block.cost(placed) >= least_overruled + gaps_kept(contested, placed.among(order))
-  } by {
-    prove block.cost(placed) == full.cost(placed.among(order))
-    prove cost_in(packing.followed, placed.among(order)) >= 0
-  }
-
   Bound { least_overruled, contested }
 }
 
@@ -125,11 +116,6 @@ fn Packing.of(block: Majorities, order: [Size]) -> Packing {
   positions = positions_in(order)
   var followed = List<List<Win>>(), upsets = List<List<Win>>()
   for winner in 0..order.size {
-    invariant followed.size == winner and upsets.size == winner
-    invariant every done in 0..winner {
-      are_wins_of(followed[done], upsets[done], block, order, done)
-    }
-
     (later, earlier) = wins_of(block, winner, positions, order)
     followed.push(later)
     upsets.push(earlier)
@@ -151,13 +137,7 @@ fn positions_in(order: [Size]) -> List<Size> {
   claim are_positions(result, order)
 
   var positions: List<Size> = List.filled(order.size, 0)
-  for position, item in order {
-    invariant positions.size == order.size
-    invariant every done in 0..position { positions[order[done]] == done }
-
-    positions[item] = position
-  }
-
+  for position, item in order { positions[item] = position }
   positions
 }
 
@@ -206,13 +186,7 @@ fn losses_in(followed: [List<Win>]) -> List<List<WinIndex>> {
 
   var losses = List.filled(followed.size, List<WinIndex>())
   for winner, wins in followed {
-    invariant losses.size == followed.size and are_losses(losses, followed)
-
-    for index, win in wins {
-      invariant losses.size == followed.size and are_losses(losses, followed)
-
-      losses[win.loser].push(WinIndex { winner, index })
-    }
+    for index, win in wins { losses[win.loser].push(WinIndex { winner, index }) }
   }
 
   losses
@@ -228,11 +202,6 @@ fn Packing.take_circles(edit self, edit search: Search, winner: Size, max_betwee
   search.aim(@losses[winner], proof_only(@followed), winner)
   var total = 0
   for index in 0..@upsets[winner].size {
-    invariant @losses == old @losses and have_same_losers(@followed, old @followed)
-    invariant have_same_losers(@upsets, old @upsets)
-    invariant search.is_aimed(@followed, winner) and search.only_knows(@losses[winner])
-    invariant @is_left_of(old self, total)
-
     spec before = @upsets
     amount =
       take_through(edit @upsets[winner][index], winner, edit @followed, edit search, max_between)
@@ -261,8 +230,7 @@ fn take_through(
   start = upset.loser
   whole = upset.left
   while upset.left > 0 {
-    invariant upset.loser == start and upset.left <= whole
-    invariant search.is_aimed(followed, winner) and search.last_step == old search.last_step
+    // What the upset has lost has also been taken along chains that close its circle.
     invariant is_taken_along(followed, old followed, start, winner, whole - upset.left)
     decreases upset.left
 
@@ -320,7 +288,6 @@ fn Packing.contested(self) -> List<Region> {
     }
 
     for done, upset in upsets {
-      invariant are_in_order(regions, winner + 1)
       invariant total_gap(regions) == total_left(@upsets[..winner]) + left_in(upsets[..done])
       invariant every placed: Places {
         gaps_kept(regions, placed)
@@ -328,8 +295,6 @@ fn Packing.contested(self) -> List<Region> {
       }
 
       if upset.left == 0 { continue }
-      prove total_left(@upsets[..winner]) + left_in(upsets) <= total_left(@upsets)
-      prove left_in(upsets[..done]) + upset.left <= left_in(upsets)
       join(edit regions, Region { start: upset.loser, end: winner + 1, gap: upset.left })
     }
   }
@@ -349,13 +314,7 @@ fn join(edit regions: List<Region>, added: Region) {
 
   var region = added
   while regions.last() is some(last) and last.end > region.start {
-    invariant are_in_order(regions, added.end)
-    invariant region.start < region.end and region.end == added.end and region.gap > 0
     invariant total_gap(regions) + region.gap == total_gap(old regions) + added.gap
-    invariant every placed: Places {
-      gaps_kept(regions, placed) + gap_kept(region, placed)
-        <= gaps_kept(old regions, placed) + gap_kept(added, placed)
-    }
 
     region.start = min(region.start, last.start)
     region.gap += last.gap
@@ -389,22 +348,14 @@ fn Search.aim(edit self, losses: [WinIndex], _followed: ProofOnly<[List<Win>]>, 
     and every loss in losses { leads_to(loss, _followed, _goal) }
   claim @is_aimed(_followed, _goal) and @only_knows(losses)
 
-  for loss in losses {
-    invariant @is_aimed(_followed, _goal) and @only_knows(losses)
-
-    @last_step[loss.winner] = loss
-  }
+  for loss in losses { @last_step[loss.winner] = loss }
 }
 
 fn Search.forget(edit self, losses: [WinIndex]) {
   proved require @only_knows(losses) and every loss in losses { loss.winner < @last_step.size }
   claim @is_idle(old @last_step.size)
 
-  for done, loss in losses {
-    invariant @last_step.size == old @last_step.size and @only_knows(losses[done..])
-
-    @last_step[loss.winner] = none
-  }
+  for loss in losses { @last_step[loss.winner] = none }
 }
 
 // Finds a shortest chain of followed majorities, all with some margin left, from start to goal.
@@ -422,14 +373,10 @@ fn Search.path(
   @restart(start)
   var next = 0
   while @steps_left > 0 and @queue.get(next) is some((winner, depth)) and depth < max_between {
-    invariant @last_step == old @last_step and @is_tree(followed, start)
-    invariant @reached_by.size == followed.size and is_queue(@queue, @reached_by)
-
     next += 1
     for index, win in followed[winner] {
       invariant @last_step == old @last_step and @is_tree(followed, start)
       invariant @reached_by.size == followed.size and is_queue(@queue, @reached_by)
-      invariant @has_reached(winner, start)
 
       @steps_left -= 1
       if win.loser >= goal { break }
@@ -451,14 +398,7 @@ fn Search.restart(edit self, start: Size) {
   claim @last_step == old @last_step and @queue == [(start, 0)]
   claim every step in @reached_by { step is none }
 
-  for done, (item, _) in @queue {
-    invariant @reached_by.size == @last_step.size
-    invariant every other, step in @reached_by {
-      step is none or any i in done..@queue.size { @queue[i].0 == other }
-    }
-
-    @reached_by[item] = none
-  }
+  for (item, _) in @queue { @reached_by[item] = none }
 
   @queue.clear()
   @queue.push((start, 0))

@@ -124,11 +124,8 @@ pub fn find<Item: Key + Copy + Owned>(
   counted = scoring.score(order, rankings) catch _ { never }
 
   spec contested = solution.bound.contested
-  proof places_follow_numbers(order, solution.order, items)
   proof majorities.only_the_order_matters(original, places.within(order, items), solution.order)
   prove counted.disagreement == scoring.disagreement(order, rankings)
-  prove counted.disagreement
-    == unavoidable + solution.bound.least_overruled + bound.total_gap(contested)
   prove every other: List<Item> {
     if scoring.has_each_once(other, rankings) {
       counted.disagreement - scoring.disagreement(other, rankings)

@@ -26,7 +26,6 @@ pub fn best_order(block: Majorities) -> List<Size> {
     places.positions_follow_order(order)
     table_shows_cost(wins, block, places.of_order(order), order)
     table_shows_cost(wins, block, placed, placed.sorted(block.contests.size))
-    prove wins.is_order(placed.sorted(block.contests.size))
   }
 
   order
@@ -52,14 +51,7 @@ fn margins_won(contests: [majorities.Contest], item_count: Size) -> List<Int> {
   claim every loser, margin in result { margin == won_over(contests, loser) }
 
   var margins = List.filled(item_count, 0)
-  for done, contest in contests {
-    invariant margins.size == item_count
-    invariant every loser, margin in margins { margin == won_over(contests[..done], loser) }
-
-    proof sums.first_terms(contests, done, each => max(each.margin, 0))
-    margins[contest.opponent] += max(contest.margin, 0)
-  }
-
+  for contest in contests { margins[contest.opponent] += max(contest.margin, 0) }
   margins
 }
 

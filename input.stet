@@ -42,8 +42,6 @@ pub fn Ranking.of_tiers(tiers: [List<Item>], weight: Weight = 1) -> Ranking<Item
 
   var entries = List<Entry<Item>>()
   for rank, tier in tiers {
-    invariant entries.map(entry => entry.item) == tiers[..rank].flat_map(each => each)
-
     for done, item in tier {
       invariant entries.map(entry => entry.item)
         == tiers[..rank].flat_map(each => each) + tier[..done]
@@ -162,7 +160,5 @@ pub proof fn few_pairs_are_ranked<Item: Key + Copy + Owned>(entries: [Entry<Item
 
     prove rest.sum(a => entries.count(b => a.rank < b.rank))
       == count_ranked(rest) + rest.count(a => a.rank < last.rank)
-    prove rest.count(a => a.rank < last.rank) + rest.count(b => last.rank < b.rank) <= rest.size
-    prove count_ranked(entries) <= count_ranked(rest) + rest.size
   }
 }

@@ -128,16 +128,7 @@ fn overruled_behind(contests: [Contest], is_placed: [Bool]) -> Int {
     == contests.sum(contest => if is_placed[contest.opponent] { max(contest.margin, 0) } else { 0 })
 
   var total = 0
-  for done, contest in contests {
-    invariant total == contests[..done].sum(each => if is_placed[each.opponent] {
-      max(each.margin, 0)
-    } else {
-      0
-    })
-
-    invariant 0 <= total <= total_won(contests[..done])
-
-    proof sums.first_terms(contests, done, each => max(each.margin, 0))
+  for contest in contests {
     if contest.margin > 0 and is_placed[contest.opponent] { total += contest.margin }
   }
 
@@ -223,7 +214,6 @@ fn count_votes(rankings: [Ranking<Size>], item_count: Size) -> (Majorities, Int)
 
   var row = Row.new(item_count), contests = List<List<Contest>>(), unavoidable = 0
   for item, mentions in mentions_by_item(rankings, item_count) {
-    invariant row.votes.size == item_count and row.met.is_empty()
     invariant contests.size == item and are_rows(contests, rankings, item_count)
     invariant unavoidable
       == range_list(0, item).sum(done => smaller_sides(rankings, done, item_count))
@@ -247,10 +237,7 @@ fn number_items<Item: Key + Copy + Owned>(
   claim are_numbered(result.1, rankings, result.0)
 
   var numbering = Numbering<Item> {}, numbered = List<Ranking<Size>>()
-  for index, ranking in rankings {
-    invariant every item in numbering.items { input.is_ranked(rankings, item) }
-    invariant are_numbered(numbered, rankings[..index], numbering.items)
-
+  for ranking in rankings {
     entries = numbering.number_all(ranking.entries)
     numbered.push(Ranking { entries, weight: ranking.weight })
   }
@@ -271,10 +258,7 @@ fn Numbering.number_all(edit self, entries: [Entry<Item>]) -> List<Entry<Size>> 
   claim every item in @items[old @items.size..] { entries.any(entry => entry.item == item) }
 
   var numbered = List<Entry<Size>>()
-  for index, entry in entries {
-    invariant (old @items).is_prefix_of(@items) and is_numbered(numbered, entries[..index], @items)
-    invariant every item in @items[old @items.size..] { entries.any(each => each.item == item) }
-
+  for entry in entries {
     numbered.push(Entry { item: @number(entry.item), rank: entry.rank })
   }
 
@@ -300,12 +284,10 @@ fn mentions_by_item(rankings: [Ranking<Size>], item_count: Size) -> List<List<Me
 
   var mentions = List.filled(item_count, List<Mention>())
   for index, ranking in rankings {
-    invariant mentions.size == item_count
     invariant every item in 0..item_count { are_mentions(mentions[item], rankings, item, index) }
 
     if ranking.weight == 0 { continue }
     for done, entry in ranking.entries {
-      invariant mentions.size == item_count
       invariant every item in 0..item_count {
         are_mentions(
           mentions[item],
@@ -340,7 +322,6 @@ fn Row.fill(edit self, _item: Size, mentions: [Mention], rankings: [Ranking<Size
   claim @votes.size == old @votes.size and has_votes(@votes, rankings, _item)
 
   for done, mention in mentions {
-    invariant @votes.size == old @votes.size
     invariant every opponent, votes in @votes {
       votes.won == votes_in(mentions[..done], rankings, _item, opponent)
         and votes.lost == votes_in(mentions[..done], rankings, opponent, _item)
@@ -362,7 +343,6 @@ fn Row.fill(edit self, _item: Size, mentions: [Mention], rankings: [Ranking<Size
       and votes_in(mentions, rankings, opponent, _item) == votes_for(rankings, opponent, _item)
   } by {
     mentions_have_all_votes(mentions, rankings, _item, _item, opponent)
-    mentions_have_all_votes(mentions, rankings, _item, opponent, _item)
   }
 }
 
@@ -373,10 +353,7 @@ fn Row.add(edit self, ranking: Ranking<Size>, rank: Int) {
   claim @votes.size == old @votes.size
   claim has_added(@votes, old @votes, ranking.entries, rank, ranking.weight)
 
-  for done, entry in ranking.entries {
-    invariant @votes.size == old @votes.size
-    invariant has_added(@votes, old @votes, ranking.entries[..done], rank, ranking.weight)
-
+  for entry in ranking.entries {
     edit votes = @votes[entry.item]
     votes.won += ranking.weight * Int(rank < entry.rank)
     votes.lost += ranking.weight * Int(rank > entry.rank)
@@ -404,7 +381,6 @@ fn Row.drain(edit self, item: Size, _rankings: ProofOnly<[Ranking<Size>]>) -> (L
 
   var contests = List<Contest>(), smaller = 0
   for done, opponent in @met {
-    invariant @votes.size == old @votes.size
     invariant every other, votes in @votes {
       votes == if @met[..done].has(other) { Votes {} } else { (old @votes)[other] }
     }

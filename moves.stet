@@ -105,9 +105,7 @@ fn excuse_losers(
 
   for done, contest in contests {
     invariant are_above(costs, _floor - majorities.total_won(contests[..done]))
-    invariant has_same_progress(costs, waiting, old costs, old waiting)
 
-    proof sums.first_terms(contests, done, each => max(each.margin, 0))
     if contest.margin > 0 and costs[contest.opponent] is some(cost) {
       lowered = cost - contest.margin
       costs[contest.opponent] = lowered
@@ -123,7 +121,6 @@ fn Queue.push(edit self, item: Size, cost: Int) {
   claim every other: Size { @has(other) == (other == item or (old self).has(other)) }
 
   @heap.push((cost, item), is_cheaper)
-  proof permutation_has_same_items(@heap.items(), old @heap.items() + [(cost, item)])
 }
 
 fn Queue.pop(edit self) -> Size? {
@@ -134,7 +131,6 @@ fn Queue.pop(edit self) -> Size? {
   }
 
   entry = try @heap.pop(is_cheaper)
-  proof permutation_has_same_items(@heap.items() + [entry], old @heap.items())
   entry.1
 }
 
@@ -146,14 +142,7 @@ fn cost_of_leading(contests: [Contest]) -> Int {
   claim result >= 0 and result == contests.sum(contest => max(-contest.margin, 0))
 
   var cost = 0
-  for done, contest in contests {
-    invariant cost == contests[..done].sum(each => max(-each.margin, 0))
-    invariant 0 <= cost <= majorities.total_at_stake(contests[..done])
-
-    proof sums.first_terms(contests, done, each => each.margin.abs())
-    cost += max(-contest.margin, 0)
-  }
-
+  for contest in contests { cost += max(-contest.margin, 0) }
   cost
 }
 
@@ -227,11 +216,7 @@ fn Line.settle(edit self, block: Majorities) {
     decreases overruled
 
     self = Line.of(order)
-    for item, contests in block.contests {
-      invariant @points.size == block.contests.size
-
-      @improve(item, contests)
-    }
+    for item, contests in block.contests { @improve(item, contests) }
 
     order = @order()
     now = block.overruled_by(order)

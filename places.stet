@@ -83,8 +83,6 @@ pub proof fn same_comparisons(placed: Places, order: [Size]) {
       (placed.of(a) <= placed.of(b)) == (of_order(order).of(a) <= of_order(order).of(b))
     }
   }
-
-  positions_follow_order(order)
 }
 
 pub spec fn Places.never_falls(self, order: [Size]) -> Bool {

@@ -50,15 +50,14 @@ pub fn score<Item: Key + Copy + Owned>(order: [Item], rankings: [Ranking<Item>])
   positions = positions_of(order)
   var disagreement = 0, distances = List<Distance>()
   for index, ranking in rankings {
+    // Both claims hold for the rankings that are done.
     invariant is_exact(disagreement, distances, order, rankings[..index])
     invariant has_each_once(order, rankings[..index])
-    invariant 0 <= disagreement <= input.weight_of_pairs(rankings[..index])
 
     placed = place(ranking.entries, positions, index)
     proof positions_show_reversals(order, ranking.entries, placed)
     proof one_more_ranking_fits(rankings, index)
     distance = distance_of(placed, ranking.weight)
-    prove is_distance(distance, order, ranking)
     proof one_more_distance(disagreement, distances, order, rankings, distance)
     disagreement += distance.cost
     distances.push(distance)
@@ -114,11 +113,8 @@ fn distance_of(placed: [Placed], weight: input.Weight) -> Distance {
 
   var ranked_pairs = 0, reversed_pairs = 0
   for done, a in placed {
-    invariant ranked_pairs == placed[..done].sum(each => count_below(placed, each))
     invariant reversed_pairs == placed[..done].sum(each => count_crossing(placed, each))
-    invariant 0 <= reversed_pairs <= ranked_pairs
 
-    proof sums.first_terms(placed, done, each => count_below(placed, each))
     ranked_pairs += placed.count(b => a.rank < b.rank)
     reversed_pairs += placed.count(b => a.rank < b.rank and b.position < a.position)
   }

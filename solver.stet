@@ -40,8 +40,8 @@ pub fn solve(take whole: Majorities, options: Options) -> Solution {
   all = blocks.split(whole)
   var solution = Solution {}
   for done, block in all {
+    // The order and the bound are right for the blocks that are done, as if there were no others.
     invariant solution.solves(all[..done])
-    invariant are_tangles(solution.tangles, solution.bound.contested, solution.order.size, options)
 
     (order, found) = solve_block(block.majorities, options)
     spec before = solution
@@ -49,7 +49,6 @@ pub fn solve(take whole: Majorities, options: Options) -> Solution {
     solution.append(block.members, order, found)
     proof solving_one_more(before, solution, all[..done], block, order, found)
     proof one_more_tangle(before, solution, block.members, order, found, options)
-    prove all[..done] + [block] == all[..done + 1]
   }
 
   proof places.full_lists_are_orders(solution.order, original.contests.size)

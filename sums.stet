@@ -23,14 +23,6 @@ pub proof fn by_key<T: Exact>(
 
   claim xs.sum(of_item) == range_list(0, size).sum(of_key)
 
-  prove every k in 0..size {
-    of_key(k) == xs.sum(x => if key(x) == k { of_item(x) } else { 0 })
-  } by {
-    if xs.find_where(x => key(x) == k) is some(at) {
-      only_term(xs, at, x => if key(x) == k { of_item(x) } else { 0 })
-    }
-  }
-
   grouped(xs, key, size, of_item, of_key)
 }
 
@@ -74,15 +66,11 @@ pub proof fn grouped<T: Exact>(
 pub proof fn only_term<T: Exact>(xs: [T], at: Int, term: fn(T) -> Int) {
   require 0 <= at < xs.size, every i, x in xs { i == at or term(x) == 0 }
   claim xs.sum(term) == term(xs[at])
-
-  sum_differs_at(xs, at, term, _ => 0)
 }
 
 pub proof fn at_least_one_term<T: Exact>(xs: [T], at: Int, term: fn(T) -> Int) {
   require 0 <= at < xs.size, every x in xs { term(x) >= 0 }
   claim term(xs[at]) <= xs.sum(term)
-
-  sum_without(xs, at, term)
 }
 
 // A running total of terms that aren't negative stays within the whole.
@@ -124,10 +112,6 @@ pub proof fn term_by_term(size: Int, less: fn(Int, Int) -> Int, more: fn(Int, In
   }
 
   claim over_pairs(size, less) <= over_pairs(size, more)
-
-  prove every a in 0..size {
-    range_list(0, size).sum(b => less(a, b)) <= range_list(0, size).sum(b => more(a, b))
-  }
 }
 
 pub proof fn added(
@@ -141,11 +125,6 @@ pub proof fn added(
   }
 
   claim over_pairs(size, both) == over_pairs(size, first) + over_pairs(size, second)
-
-  prove every a in 0..size {
-    range_list(0, size).sum(b => both(a, b))
-      == range_list(0, size).sum(b => first(a, b)) + range_list(0, size).sum(b => second(a, b))
-  }
 }
 
 pub proof fn at_least_one_row(size: Int, row: Int, term: fn(Int, Int) -> Int) {

@@ -105,8 +105,6 @@ proof fn blocks_have_each_once(grouping: Grouping, whole: Majorities, blocks: [B
     blocks.size == grouping.groups.size,
     grouping.has_blocks(blocks, whole)
   claim have_each_once(blocks, whole.contests.size)
-
-  prove every item, label in grouping.labels { blocks[label].members.has(item) }
 }
 
 // Whether each group is placed ahead of the later ones.
@@ -207,9 +205,6 @@ proof fn split_loses_nothing(
   claim if are_in_line(blocks, placed) { whole.cost(placed) == cost_inside(blocks, placed) }
 
   cost_by_groups(grouping, whole, placed)
-  prove every item, label in grouping.labels {
-    blocks[label].members[grouping.index_in_group[item]] == item
-  }
 
   prove if are_in_line(blocks, placed) { grouping.is_in_line(placed) }
   prove every label, block in blocks {
@@ -230,15 +225,4 @@ proof fn a_winner_leads(grouping: Grouping, whole: Majorities, blocks: [Block], 
     grouping.has_blocks(blocks, whole)
   require are_in_line(blocks, placed)
   claim puts_a_winner_first(placed, whole)
-
-  prove every item, label in grouping.labels {
-    blocks[label].members[grouping.index_in_group[item]] == item
-  }
-
-  prove grouping.is_in_line(placed)
-  prove every item in 0..whole.contests.size {
-    every other in 0..whole.contests.size {
-      if whole.is_winner(item) and other != item { grouping.labels[item] < grouping.labels[other] }
-    }
-  }
 }

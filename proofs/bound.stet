@@ -100,9 +100,6 @@ proof fn sorting_keeps_cost(unsorted: [Win], wins: [Win], winner: Int, placed: P
   claim cost_of(wins.filter(win => win.loser > winner), winner, placed)
       + cost_of(wins.filter(win => win.loser < winner), winner, placed)
     == cost_of(unsorted, winner, placed)
-
-  permutation_partition(wins, win => win.loser > winner, win => win.loser < winner)
-  prove cost_of(wins, winner, placed) == cost_of(unsorted, winner, placed)
 }
 
 proof fn wins_have_all_costs(
@@ -195,8 +192,6 @@ proof fn taking_from_a_win(
       other => cost_at(before, other, placed),
     )
   }
-
-  prove rows == before.with_item_at(winner, rows[winner])
 }
 
 // The search finds real paths.

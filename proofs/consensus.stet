@@ -1,4 +1,4 @@
-// The lemmas that carry the solver's claims from the items' numbers back to the items.
+// The lemma that carries the solver's claims from the items' numbers back to the items.
 
 part of consensus
 
@@ -6,17 +6,6 @@ spec fn names<Item: Key + Copy + Owned>(order: [Item], numbers: [Size], items: [
   places.is_order(numbers, items.size)
     and order.size == numbers.size
     and every position, number in numbers { order[position] == items[number] }
-}
-
-proof fn places_follow_numbers<Item: Key + Copy + Owned>(
-  order: [Item],
-  numbers: [Size],
-  items: [Item],
-) {
-  require names(order, numbers, items), order.all_distinct(item => item)
-  claim places.within(order, items).follows(numbers)
-
-  prove every position, number in numbers { places.within(order, items).of(number) == position }
 }
 
 proof fn gaps_are_kept_or_rearranged<Item: Key + Copy + Owned>(

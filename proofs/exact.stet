@@ -203,14 +203,11 @@ proof fn one_more_leader(
   claim 0 <= left - (1 << leader) < left
   claim wins.starts_best(start + [leader], left - (1 << leader), least, subset)
 
-  removing_a_member(left, leader)
   prove every ending: Ending {
     wins.ends_well(start + [leader], left - (1 << leader), ending, least, subset)
   } by {
     if wins.lists(ending.items, left - (1 << leader)) {
       leading_a_list(wins, leader, ending.items, left)
-      prove wins.ends_well(start, left, Ending { items: [leader] + ending.items }, least, subset)
-      prove start + ([leader] + ending.items) == (start + [leader]) + ending.items
     }
   }
 }
@@ -277,8 +274,6 @@ proof fn cost_follows_places(wins: Wins, placed: Places, order: [Size]) {
     prove wins.cost_among(placed, order)
       == order.sum(item => wins.margin(item, first))
         + order.sum(winner => rest.sum(loser => wins.overruled(placed, winner, loser)))
-    prove order.sum(winner => rest.sum(loser => wins.overruled(placed, winner, loser)))
-      == ahead + wins.cost_among(placed, rest)
   }
 }
 

@@ -44,7 +44,6 @@ proof fn numbering_keeps_validity<Item: Key + Copy + Owned>(
   claim can_be_counted(numbered, items.size)
 
   prove every i in 0..rankings.size { are_entries(numbered[i].entries, items.size) }
-  prove input.weight_of_pairs(numbered) == input.weight_of_pairs(rankings)
 }
 
 // The votes are counted right. These terms take any number for an item, so that they can be summed.
@@ -326,8 +325,6 @@ proof fn margins_show_disagreement(whole: Majorities, rankings: [Ranking<Size>],
 proof fn nothing_beats_itself(rankings: [Ranking<Size>], size: Int, item: Int) {
   require can_be_counted(rankings, size)
   claim votes_for(rankings, item, item) == 0
-
-  prove every ranking in rankings { vote(ranking, item, item) == 0 }
 }
 
 proof fn numbering_keeps_disagreement<Item: Key + Copy + Owned>(
@@ -344,7 +341,6 @@ proof fn numbering_keeps_disagreement<Item: Key + Copy + Owned>(
   claim placed.are_distinct(items.size)
   claim disagreement(placed, numbered) == scoring.disagreement(order, rankings)
 
-  prove every item in items { order.has(item) }
   prove every i in 0..rankings.size {
     count_reversed(placed, numbered[i].entries)
       == scoring.count_reversed(order, rankings[i].entries)
@@ -386,11 +382,6 @@ proof fn numbering_keeps_support<Item: Key + Copy + Owned>(
   require are_numbered(numbered, rankings, items), items.all_distinct(item => item)
   require 0 <= winner < items.size, 0 <= loser < items.size
   claim votes_for(numbered, winner, loser) == input.support(rankings, items[winner], items[loser])
-
-  prove every i in 0..rankings.size {
-    is_preferred(numbered[i].entries, winner, loser)
-      == input.prefers(rankings[i].entries, items[winner], items[loser])
-  }
 }
 
 proof fn margins_show_a_winner<Item: Key + Copy + Owned>(
@@ -408,7 +399,6 @@ proof fn margins_show_a_winner<Item: Key + Copy + Owned>(
 
   prove every other in 0..items.size { other == winner or margin(numbered, winner, other) > 0 } by {
     numbering_keeps_support(numbered, rankings, items, winner, other)
-    numbering_keeps_support(numbered, rankings, items, other, winner)
   }
 }
 
@@ -431,7 +421,6 @@ proof fn all_votes_fit(rankings: [Ranking<Size>], size: Int) {
       <= ranking.weight * (ranking.entries.size * (ranking.entries.size - 1) / 2)
   } by {
     input.few_pairs_are_ranked(ranking.entries)
-    prove count_reversed(tied, ranking.entries) == input.count_ranked(ranking.entries)
   }
 }
 
@@ -520,8 +509,6 @@ proof fn one_pair_fits(rankings: [Ranking<Size>], winner: Int, loser: Int, size:
   require can_be_counted(rankings, size), 0 <= winner < size, 0 <= loser < size
   claim votes_for(rankings, winner, loser) <= Int.max_value()
 
-  all_votes_fit(rankings, size)
-  sums.at_least_one_row(size, winner, (a, b) => votes_for(rankings, a, b))
   sums.at_least_one_term(range_list(0, size), loser, b => votes_for(rankings, winner, b))
 }
 
@@ -540,6 +527,4 @@ proof fn smaller_sides_fit(rankings: [Ranking<Size>], item: Int, size: Int) {
   prove every done in 0..size { smaller_sides(rankings, done, size) >= 0 }
   prove range_list(0, size).sum(done => smaller_sides(rankings, done, size))
     == sums.over_pairs(size, (a, b) => smaller_side(rankings, a, b))
-  sums.first_terms(range_list(0, size), item, done => smaller_sides(rankings, done, size))
-  prove range_list(0, size)[..item] == range_list(0, item)
 }

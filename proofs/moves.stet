@@ -61,11 +61,4 @@ proof fn passing_an_opponent(opponents: [(Point, majorities.Margin)], count: Siz
   require count < opponents.size
   claim cost_behind(opponents, count + 1) == cost_behind(opponents, count) + opponents[count].1
   claim cost_behind(opponents, count + 1) <= opponents.sum(each => each.1.abs())
-
-  passed = opponents[..count + 1]
-  rest = opponents[count + 1..]
-  prove passed.sum(each => max(each.1, 0)) <= passed.sum(each => each.1.abs())
-  prove rest.sum(each => max(-each.1, 0)) <= rest.sum(each => each.1.abs())
-  prove opponents.sum(each => each.1.abs())
-    == passed.sum(each => each.1.abs()) + rest.sum(each => each.1.abs())
 }

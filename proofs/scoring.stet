@@ -52,7 +52,4 @@ proof fn one_more_ranking_fits<Item: Key + Copy + Owned>(rankings: [Ranking<Item
     <= Int.max_value()
 
   input.few_pairs_are_ranked(rankings[index].entries)
-  prove every ranking in rankings {
-    ranking.weight * (ranking.entries.size * (ranking.entries.size - 1) / 2) >= 0
-  }
 }

@@ -73,11 +73,6 @@ proof fn shifting_keeps_gaps(
   require every position in 0..size { outer.of(by + position) == inner.of(position) }
   claim bound.gaps_kept(shifted, outer) == bound.gaps_kept(regions, inner)
   claim bound.total_gap(shifted) == bound.total_gap(regions)
-
-  prove every position in by..by + size { outer.of(position) == inner.of(position - by) }
-  prove every i in 0..regions.size {
-    bound.gap_kept(shifted[i], outer) == bound.gap_kept(regions[i], inner)
-  }
 }
 
 proof fn gaps_add_up(
@@ -99,7 +94,6 @@ proof fn gaps_add_up(
 
   earlier = before.bound.contested
   added = after.bound.contested[earlier.size..]
-  prove after.bound.contested == earlier + added
   shifting_keeps_gaps(
     earlier,
     earlier,
@@ -140,19 +134,7 @@ proof fn listing_one_more(
         and placed.among(block.members).follows(order)
         and (not blocks.are_in_line(done, placed) or blocks.are_in_line(done + [block], placed))
     }
-  } by {
-    prove every i in 0..listed.size { longer[i] == listed[i] }
-    prove every i in 0..order.size { longer[listed.size + i] == block.members[order[i]] }
-    prove if placed.follows(longer) {
-      every a in listed {
-        every b in added { placed.of(a) < placed.of(b) }
-      }
-    }
   }
-
-  prove every member in block.members { added.has(member) }
-  prove every item in added { block.members.has(item) and not listed.has(item) }
-  prove added.all_distinct(item => item)
 }
 
 proof fn solving_one_more(
@@ -170,14 +152,8 @@ proof fn solving_one_more(
   claim after.solves(done + [block])
 
   listing_one_more(before.order, done, block, order, after.order)
-  prove bound.are_in_order(after.bound.contested, after.order.size)
   prove every placed: Places { after.holds_at(done + [block], placed) } by {
     inside = placed.among(block.members)
-    prove before.holds_at(done, placed)
-    prove blocks.cost_inside(done + [block], placed)
-      == blocks.cost_inside(done, placed) + block.majorities.cost(inside)
-    prove block.majorities.cost(inside)
-      >= found.least_overruled + bound.gaps_kept(found.contested, inside.among(order))
     gaps_add_up(before, after, block.members, order, found, placed)
     if placed.follows(after.order) {
       majorities.only_the_order_matters(block.majorities, inside, order)
@@ -209,13 +185,6 @@ proof fn one_more_tangle(
   require found.contested.is_empty() or order.size > max(options.exact_limit, 1)
   require are_tangles(before.tangles, before.bound.contested, before.order.size, options)
   claim are_tangles(after.tangles, after.bound.contested, after.order.size, options)
-
-  added = after.bound.contested[before.bound.contested.size..]
-  prove after.bound.contested == before.bound.contested + added
-  prove bound.total_gap(added) == bound.total_gap(found.contested)
-  prove every region in added {
-    before.order.size <= region.start and region.end <= after.order.size
-  }
 }
 
 // The bounds add up to no more than what some order pays, which fits in an Int.
@@ -233,8 +202,4 @@ proof fn one_more_bound_fits(
   require whole.cost(tied) >= blocks.cost_inside(all, tied)
 
   claim solution.bound.least_overruled + found.least_overruled <= Int.max_value()
-
-  prove solution.holds_at(all[..done], tied)
-  prove found.least_overruled <= all[done].majorities.cost(tied.among(all[done].members))
-  prove blocks.cost_inside(all[..done + 1], tied) <= blocks.cost_inside(all, tied)
 }
