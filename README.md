@@ -47,7 +47,7 @@ It fails if a ranking names an item twice, or if the weight of all the pairs in 
 `score(order, rankings)` gives the disagreement and distances of an order of your own.
 
 ## How it works, and how fast
-It totals a margin for each pair (majorities.stet) and splits the items into independent blocks (blocks.stet). A small block is solved over its subsets (exact.stet). A large one is improved by moving items, with simulated annealing (moves.stet), and bounded by sharing the margins among circles (bound.stet). The total is then counted afresh from the rankings (scoring.stet).
+It totals a margin for each pair (majorities.stet) and splits the items into independent blocks (blocks.stet). A small block is solved over its subsets (exact.stet). A large one is improved by moving items, with simulated annealing (moves.stet), and bounded by sharing the margins among circles (bound.stet). The total is then counted afresh from the rankings (scoring.stet). The terms and lemmas of the proofs are in places.stet, sums.stet and proofs/.
 
 Time and memory grow with the pairs that are compared, so a ranking of k items costs k², and items that never meet cost nothing. These times are on one core, with the default options:
 
@@ -63,12 +63,22 @@ Time and memory grow with the pairs that are compared, so a ranking of k items c
 As the last row shows, the bound is weak for one huge tangle in which few pairs were compared, and nearly all of it is then reported as contested.
 
 ## What's proved
+These are claims on `find` and `score` themselves (consensus.stet), for all rankings and options:
+- The consensus has every ranked item exactly once, and nothing else.
 - The disagreement and each distance's counts and cost are exact, from both `find` and `score`.
+- No order disagrees less than the lower bound, so a result that's called optimal can't be beaten.
+- An item that a majority prefers to every other comes first.
+- If every reported tangle is within `exact_limit`, the result is optimal. Each contested region lies inside a tangle that's over the limit.
+- Another order only gains by rearranging contested regions, and by no more than their gaps. The gaps add up to the disagreement less the lower bound.
 - Rankings are refused for the two reasons above and no others. `score` also refuses exactly those orders that repeat an item or leave out a ranked one.
-- Given a block's table of margins, the subset solver returns each item once, in an order that no other beats.
 
-The proofs cover calls that return. Each is checked with Int or Text as the item, and not for every type.
+It's also proved that where an order puts an item doesn't change its distance from a ranking that leaves that item out (scoring.stet), that no index in the package is out of range and no total overflows, and that every loop ends.
 
-**Checked on every call:** the consensus has every ranked item exactly once.
+The proofs take the claims of Stet's own libraries as given, and cover calls that return. They're checked here with Int or Text as the item, and not for every type. An importer's `stet add` and `stet prove` prove the part about indexes, overflow and loops again, which takes about a minute the first time.
 
-**Only tested,** against a plain model that tries every order: totaling the margins and filling that table, the split into blocks, the moves, the lower bound and the contested regions. So it's tested, and not proved from end to end, that a result called optimal can't be beaten, that a majority winner comes first, and that leaving an item out doesn't sway the order. That no total overflows is tested too, and an overflow would panic and not give a wrong number.
+**Checked on every call.** The blocks come from the `graph` library, which doesn't prove what they are. So `find` checks that no majority leads from a later block to an earlier one, and that each item of a tangle is beaten inside it. The proofs rest on that check, which panics if it fails. The only other panics that the package writes are three in moves.stet, for an item that has nowhere to go. That none of the four is reached is only tested. A call can also panic by running out of memory, by passing the size limits of a Map or of `graph`, or on a weight, an option or a region that's out of range.
+
+**Only tested,** mostly against plain models (tests/model.tests):
+- that the tangles are exactly the groups whose majorities go in circles, and so no larger than they need be, and that each has its own regions' gap
+- how good a large tangle's order and bound are: that no move of one item improves the order, that annealing helps, and the gaps in the table above, apart from the row of 5,000
+- the default options, which entry or position an error names, `fraction()` and `items_in`
