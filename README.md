@@ -42,7 +42,7 @@ It fails if a ranking names an item twice, or if the weight of all the pairs in 
 | `Options` | Default | |
 |-|-|-|
 | `exact_limit` | 20 | Tangles of up to this many items are solved exactly. Each item more doubles the time and memory, and the most is 30, which takes 40 s and 8 GiB. |
-| `effort` | 100 | How many passes to spend on improving a larger tangle, and up to as many again on its bound. |
+| `effort` | 100 | How many passes to spend on annealing a larger tangle, and up to as many again on its bound. Whatever the effort, single items are also moved until no move helps. |
 
 `score(order, rankings)` gives the disagreement and distances of an order of your own.
 
@@ -76,9 +76,10 @@ It's also proved that where an order puts an item doesn't change its distance fr
 
 The proofs take the claims of Stet's own libraries as given, and cover calls that return. They're checked here with Int or Text as the item, and not for every type. An importer's `stet add` and `stet prove` prove the part about indexes, overflow and loops again, which takes about a minute the first time.
 
-**Checked on every call.** The blocks come from the `graph` library, which doesn't prove what they are. So `find` checks that no majority leads from a later block to an earlier one, and that each item of a tangle is beaten inside it. The proofs rest on that check, which panics if it fails. The only other panics that the package writes are three in moves.stet, for an item that has nowhere to go. That none of the four is reached is only tested. A call can also panic by running out of memory, by passing the size limits of a Map or of `graph`, or on a weight, an option or a region that's out of range.
+**Checked on every call.** The blocks come from the `graph` library, which doesn't prove what they are. So `find` checks that no majority leads from a later block to an earlier one, and that each item of a tangle is beaten inside it. The proofs rest on that check, which panics if it fails. The only other panics that the package writes are four in moves.stet, for an item that has nowhere to go. That none of the five is reached is only tested. A call can also panic by running out of memory, by passing the size limits of a Map or of `graph`, or on a weight, an option or a region that's out of range.
 
 **Only tested,** mostly against plain models (tests/model.tests):
 - that the tangles are exactly the groups whose majorities go in circles, and so no larger than they need be, and that each has its own regions' gap
 - how good a large tangle's order and bound are: that no move of one item improves the order, that annealing helps, and the gaps in the table above, apart from the row of 5,000
+- that a long, narrow tangle takes time in proportion to its length (test/chains.stet). No limit on the number of moves is proved
 - the default options, which entry or position an error names, `fraction()` and `items_in`

@@ -11,9 +11,7 @@ import ./sums
 pub fn good_order(block: Majorities) -> List<Size> {
   claim places.is_order(result, block.contests.size)
 
-  var line = Line.of(greedy_order(block))
-  line.settle(block)
-  line.order()
+  settle(block, greedy_order(block))
 }
 
 // Tries to get past an order that no single move improves, by simulated annealing: each pass moves
@@ -34,8 +32,7 @@ pub fn anneal(block: Majorities, take order: List<Size>, passes: Size) -> List<S
     line = Line.of(line.order())
   }
 
-  line.settle(block)
-  annealed = line.order()
+  annealed = settle(block, line.order())
   if block.overruled_by(annealed) < block.overruled_by(order) { annealed } else { order }
 }
 
@@ -112,6 +109,61 @@ fn excuse_losers(
       waiting.push(contest.opponent, lowered)
     }
   }
+}
+
+// Moves items to their best slots until a whole pass gains nothing, so that no move is left.
+fn settle(block: Majorities, take start: List<Size>) -> List<Size> {
+  proved require places.is_order(start, block.contests.size)
+  claim places.is_order(result, block.contests.size)
+
+  var order = start
+  var overruled = block.overruled_by(order)
+  loop {
+    invariant places.is_order(order, block.contests.size)
+    decreases overruled
+
+    order = improve_all(block, order)
+    now = block.overruled_by(order)
+    if now >= overruled { return order }
+    overruled = now
+  }
+}
+
+// One pass tries each item, and then up to as many opponents of those that moved. In a long chain
+// of majorities each move may only make way for the next, so a pass has to follow its moves up.
+fn improve_all(block: Majorities, order: [Size]) -> List<Size> {
+  proved require places.is_order(order, block.contests.size)
+  claim places.is_order(result, block.contests.size)
+
+  var linked = LinkedLine.of(order), waiting = Queue {}, is_waiting = List.filled(order.size, true)
+  for item in 0..order.size {
+    invariant waiting.is_within(order.size)
+
+    waiting.push(item, 0)
+  }
+
+  // Before it's tried again, an item waits for as much work as that will take. Otherwise one that
+  // has met all the others would be tried after every move.
+  var work = 0
+  for _ in 0..2 * order.size {
+    invariant waiting.is_within(order.size)
+
+    item = waiting.pop() else break
+    prove item < order.size
+    is_waiting[item] = false
+    work = work.saturating_add(block.contests[item].size)
+    if not linked.improve(item, block.contests[item]) { continue }
+
+    for contest in block.contests[item] {
+      invariant waiting.is_within(order.size)
+
+      if is_waiting[contest.opponent] { continue }
+      is_waiting[contest.opponent] = true
+      waiting.push(contest.opponent, work.saturating_add(block.contests[contest.opponent].size))
+    }
+  }
+
+  linked.line.order()
 }
 
 // Items with their costs, cheapest first.
@@ -203,39 +255,6 @@ fn Line.slots(self, contests: [Contest]) -> List<Slot> {
   slots
 }
 
-// Moves items to their best slots until a whole pass gains nothing. Moves can use up the room
-// between two points, so each pass spreads them out again, and the last therefore sees every slot.
-fn Line.settle(edit self, block: Majorities) {
-  proved require @points.size == block.contests.size
-  claim @points.size == old @points.size
-
-  var order = @order()
-  var overruled = block.overruled_by(order)
-  loop {
-    invariant places.is_order(order, block.contests.size)
-    decreases overruled
-
-    self = Line.of(order)
-    for item, contests in block.contests { @improve(item, contests) }
-
-    order = @order()
-    now = block.overruled_by(order)
-    if now >= overruled { return }
-    overruled = now
-  }
-}
-
-// Moves an item to its best slot, unless it's already in one.
-fn Line.improve(edit self, item: Size, contests: [Contest]) {
-  proved require item < @points.size and @has_opponents(contests)
-  claim @points.size == old @points.size
-
-  slots = @slots(contests)
-  current = slots.first_where(slot => @points[item] < slot.to) else panic("an item is in a slot")
-  best = cheapest(slots)
-  if best.cost < current.cost { @points[item] = best.from + (best.to - best.from) / 2 }
-}
-
 // Moves an item to a random slot. Each `temperature` of cost makes a slot e times less likely.
 fn Line.shake(edit self, item: Size, contests: [Contest], temperature: F64, edit rng: random.Rng) {
   proved require item < @points.size and @has_opponents(contests)
@@ -253,4 +272,109 @@ fn Line.shake(edit self, item: Size, contests: [Contest], temperature: F64, edit
 
 fn cheapest(slots: [Slot]) -> Slot {
   slots.min_by(slot => slot.cost) else panic("an item is in a slot")
+}
+
+// A line whose items know their neighbors, so that it can make room for any number of moves to the
+// same place. No two of its items share a point.
+type LinkedLine { line: Line, ahead: List<Size?>, behind: List<Size?> }
+  claim are_links(@ahead, @line.points.size) and are_links(@behind, @line.points.size)
+
+fn LinkedLine.of(order: [Size]) -> LinkedLine {
+  proved require every item in order { item < order.size }
+  claim result.ahead.size == order.size
+
+  blank: List<Size?> = List.filled(order.size, none)
+  var linked = LinkedLine { line: Line.of(order), ahead: blank, behind: blank }
+  for position in 1..order.size { linked.link(order[position - 1], order[position]) }
+  linked
+}
+
+fn LinkedLine.link(edit self, first: Size?, second: Size?) {
+  proved require is_link(first, @ahead.size) and is_link(second, @ahead.size)
+  claim @ahead.size == old @ahead.size
+
+  if first is some(item) { @behind[item] = second }
+  if second is some(item) { @ahead[item] = first }
+}
+
+// Moves an item to its best slot, unless it's already in one. Returns whether it moved.
+fn LinkedLine.improve(edit self, item: Size, contests: [Contest]) -> Bool {
+  proved require item < @ahead.size and @line.has_opponents(contests)
+  claim @ahead.size == old @ahead.size
+
+  slots = @line.slots(contests)
+  point = @line.points[item]
+  current = slots.first_where(slot => point < slot.to) else panic("an item is in a slot")
+  best = cheapest(slots)
+  if best.cost >= current.cost { return false }
+
+  // It stops just past the opponent at the near end of that slot.
+  is_later = best.from > point
+  near_end = if is_later { best.from - 1 } else { best.to }
+  passed = contests.first_where(contest => @line.points[contest.opponent] == near_end)
+    else panic("an opponent is between any two slots")
+  if is_later {
+    @move_between(item, passed.opponent, @behind[passed.opponent])
+  } else {
+    @move_between(item, @ahead[passed.opponent], passed.opponent)
+  }
+
+  true
+}
+
+// Puts an item between two others that are neighbors. None stands for an end of the line.
+fn LinkedLine.move_between(edit self, item: Size, ahead: Size?, behind: Size?) {
+  proved require item < @ahead.size and is_link(ahead, @ahead.size) and is_link(behind, @ahead.size)
+  claim @ahead.size == old @ahead.size
+
+  @link(@ahead[item], @behind[item])
+  @link(ahead, item)
+  @link(item, behind)
+  @make_room(item)
+}
+
+// Gives an item a point between its new neighbors. If they're too close, it spreads out the
+// shortest run around it that's left with more space between its items than it has items. A longer
+// run thus gets more space, and seldom has to be spread again (Dietz and Sleator's order
+// maintenance).
+fn LinkedLine.make_room(edit self, item: Size) {
+  proved require item < @ahead.size
+  claim @ahead.size == old @ahead.size
+
+  var first = item, last = item, count = 1
+  for _ in 0..@ahead.size {
+    if (@limit_behind(last) - @limit_ahead(first)) / (count + 1) > count { break }
+
+    if @ahead[first] is some(next) {
+      first = next
+      count += 1
+    }
+
+    if @behind[last] is some(next) {
+      last = next
+      count += 1
+    }
+  }
+
+  from = @limit_ahead(first)
+  spacing = (@limit_behind(last) - from) / (count + 1)
+  var next = first
+  for done in 0..count {
+    @line.points[next] = from + (done + 1) * spacing
+    next = @behind[next] else break
+  }
+}
+
+// How far an item's point could go each way before it met a neighbor or an end of the line.
+fn LinkedLine.limit_ahead(self, item: Size) -> Point {
+  proved require item < @ahead.size
+
+  if @ahead[item] is some(other) { @line.points[other] } else { 0 }
+}
+
+fn LinkedLine.limit_behind(self, item: Size) -> Int {
+  proved require item < @ahead.size
+  claim 0 <= result <= line_end
+
+  if @behind[item] is some(other) { @line.points[other] } else { line_end }
 }

@@ -41,10 +41,24 @@ spec fn Queue.has(self, item: Int) -> Bool {
   any entry in @heap.items() { entry.1 == item }
 }
 
+spec fn Queue.is_within(self, item_count: Int) -> Bool {
+  every item: Size {
+    if @has(item) { item < item_count }
+  }
+}
+
 // Whether these could be the contests of an item on this line.
 spec fn Line.has_opponents(self, contests: [Contest]) -> Bool {
   majorities.total_at_stake(contests) <= Int.max_value()
     and every contest in contests { contest.opponent < @points.size }
+}
+
+spec fn is_link(link: Size?, item_count: Int) -> Bool {
+  if link is some(item) { item < item_count } else { true }
+}
+
+spec fn are_links(links: [Size?], item_count: Int) -> Bool {
+  links.size == item_count and every link in links { is_link(link, item_count) }
 }
 
 // What an item's contests cost if it's behind the first few of its opponents.
