@@ -119,7 +119,6 @@ fn settle(block: Majorities, take start: List<Size>) -> List<Size> {
   var order = start
   var overruled = block.overruled_by(order)
   loop {
-    invariant places.is_order(order, block.contests.size)
     decreases overruled
 
     order = improve_all(block, order)

@@ -509,6 +509,7 @@ proof fn one_pair_fits(rankings: [Ranking<Size>], winner: Int, loser: Int, size:
   require can_be_counted(rankings, size), 0 <= winner < size, 0 <= loser < size
   claim votes_for(rankings, winner, loser) <= Int.max_value()
 
+  // The pair's votes are one term of the winner's total.
   sums.at_least_one_term(range_list(0, size), loser, b => votes_for(rankings, winner, b))
 }
 
