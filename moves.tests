@@ -19,6 +19,18 @@ test "a move is found between opponents that have no room between them" {
   expect settle(block, line.order()) == [0, 1, 2]
 }
 
+// The break has to go all the way around. Trying the champion after each move would take minutes.
+test "an item that has met every other doesn't slow down a long run of moves" {
+  size = 50_000
+  circle = List.filled_by(size, item => Ranking<Int>.of([item, (item + 1) % size], item + 1))
+  block = tally(circle + List.filled_by(size, item => Ranking<Int>.of([size, item]))).majorities
+  var start: List<Size> = [size, size - 1]
+  for item in 0..size - 1 { start.push(item) }
+
+  expect block.overruled_by(start) == size - 1
+  expect block.overruled_by(settle(block, start)) == 1
+}
+
 test "a linked line agrees with a plain list, however many moves go to one place" (seed: u64) {
   var rng = random.new(seed)
   size = rng.between(1, 100)
