@@ -28,7 +28,7 @@ A ranking prefers a to b only if it has both and ranks a better. An order's **di
 
 | | |
 |-|-|
-| `order` | Every ranked item, best first. An item that a majority prefers to every other is first. |
+| `order` | Every ranked item, best first. An item that a majority prefers to every other is first. If there's none, first place can go to an item that nobody compared. |
 | `disagreement` | The order's exact total. |
 | `lower_bound` | No order has a smaller total. |
 | `is_optimal()` | Whether those two are equal. If they aren't, the order may still be a best one. |
@@ -37,7 +37,7 @@ A ranking prefers a to b only if it has both and ranks a better. An order's **di
 | `contested` | The parts of those where a better order isn't ruled out. Another order can only gain by rearranging such a region, and by no more than its `gap`. |
 | `items_in(region)` | The items of a tangle or a contested region. |
 
-It fails if a ranking names an item twice, or if the weight of all the pairs in all the rankings doesn't fit in an Int.
+It fails if a ranking names an item twice, or if the weight of all the pairs in all the rankings, tied or not, doesn't fit in an Int.
 
 | `Options` | Default | |
 |-|-|-|
@@ -49,7 +49,7 @@ It fails if a ranking names an item twice, or if the weight of all the pairs in 
 ## How it works, and how fast
 It totals a margin for each pair (majorities.stet) and splits the items into independent blocks (blocks.stet). A small block is solved over its subsets (exact.stet). A large one is improved by moving items, with simulated annealing (moves.stet), and bounded by sharing the margins among circles (bound.stet). The total is then counted afresh from the rankings (scoring.stet). The terms and lemmas of the proofs are in places.stet, sums.stet and proofs/.
 
-Time and memory grow with the pairs that are compared, so a ranking of k items costs k², and items that never meet cost nothing. These times are on one core, with the default options:
+A ranking of k items takes k² time, even if most of them are tied, and items that never meet cost nothing. Each pair that has a majority takes about 50 bytes, so complete rankings of 10,000 items need 2.7 GB even if they all agree. These times are on one core, with the default options:
 
 | Items | Rankings | Time | Gap to the bound |
 |-|-|-|-|
@@ -60,7 +60,7 @@ Time and memory grow with the pairs that are compared, so a ranking of k items c
 | 100,000 | 100,000 of five similar items | 0.8 s | 0.02% |
 | 10,000 | 100,000 noisy matches of two | 0.8 s | 63% |
 
-As the last row shows, the bound is weak for one huge tangle in which few pairs were compared, and nearly all of it is then reported as contested.
+As the last row shows, the bound is weak for one huge tangle in which few pairs were compared, and nearly all of it is then reported as contested. More `effort` does little there. It does help if the search for the bound ran out of passes, as it can when one item has met thousands of others.
 
 ## What's proved
 These are claims on `find` and `score` themselves (consensus.stet), for all rankings and options:
