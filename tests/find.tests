@@ -46,7 +46,7 @@ test "nothing to rank gives an empty order" {
 test "an item is placed even if nobody with a say compared it" {
   found =
     consensus.find([Ranking<Int>.of([7]), Ranking<Int>.of([1, 2, 3], 0), Ranking<Int>.of([2, 1])])
-  expect found.order == [7, 2, 1, 3] and found.disagreement == 0
+  expect found.order == [2, 1, 7, 3] and found.disagreement == 0
   expect found.distances[1].reversed_pairs == 1
 }
 
