@@ -88,6 +88,16 @@ pub fn find<Item: Key + Copy + Owned>(
     }
   }
 
+  // An item that nobody with a say compared comes after every item that somebody did.
+  claim if succeeds {
+    every later in 0..result.order.size {
+      every earlier in 0..later {
+        input.is_ranked(input.with_say(rankings), result.order[earlier])
+          or not input.is_ranked(input.with_say(rankings), result.order[later])
+      }
+    }
+  }
+
   // The regions are separate stretches of the order, and their gaps account for all that's in
   // doubt.
   claim if succeeds {
@@ -142,6 +152,27 @@ pub fn find<Item: Key + Copy + Owned>(
     distances: counted.distances,
     tangles: solution.tangles,
     contested: solution.bound.contested,
+  }
+}
+
+// Adding, moving or removing rankings with no say changes neither the order of the items that were
+// compared, nor any total, bound or region.
+pub proof fn only_a_say_counts<Item: Key + Copy + Owned>(
+  rankings: [Ranking<Item>],
+  others: [Ranking<Item>],
+  options: Options,
+) {
+  spec heard = input.with_say(rankings)
+
+  require input.with_say(others) == heard
+
+  claim if find(rankings, options) returns a and find(others, options) returns b {
+    a.order.filter(item => input.is_ranked(heard, item))
+        == b.order.filter(item => input.is_ranked(heard, item))
+      and a.disagreement == b.disagreement
+      and a.lower_bound == b.lower_bound
+      and a.tangles == b.tangles
+      and a.contested == b.contested
   }
 }
 

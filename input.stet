@@ -106,6 +106,17 @@ pub spec fn is_ranked<Item: Key + Copy + Owned>(rankings: [Ranking<Item>], item:
   }
 }
 
+// A ranking has a say if it has some weight, and ranks some item above another.
+pub spec fn has_say<Item: Key + Copy + Owned>(ranking: Ranking<Item>) -> Bool {
+  ranking.weight > 0 and any a in ranking.entries {
+    any b in ranking.entries { a.rank < b.rank }
+  }
+}
+
+pub spec fn with_say<Item: Key + Copy + Owned>(rankings: [Ranking<Item>]) -> [Ranking<Item>] {
+  rankings.filter(ranking => has_say(ranking))
+}
+
 // Whether an item is ranked, and more weight prefers it to each other item than the other way
 // round.
 pub spec fn beats_every_other<Item: Key + Copy + Owned>(

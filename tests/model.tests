@@ -24,6 +24,10 @@ pub fn disagreement(order: [Int], rankings: [Ranking<Int>]) -> Int {
   total
 }
 
+pub fn has_say(ranking: Ranking<Int>) -> Bool {
+  ranking.weight > 0 and Set.of(ranking.entries.map(entry => entry.rank)).size > 1
+}
+
 // Up to eight rankings of the items in `0..item_count`. The seed also decides how much they leave
 // out and how often they tie, so that both sparse and dense tangles come up.
 pub fn random_rankings(seed: u64, item_count: Size) -> List<Ranking<Int>> {

@@ -102,6 +102,41 @@ test "an item that a heavy ranking leaves out can still come first or last" {
   expect consensus.find([heavy, Ranking<Text>.of(["c", "new"])]).order == ["a", "b", "c", "new"]
 }
 
+// A ranking of some of the items in `0..item_count`, which has no say for one of the three reasons.
+fn without_say(edit rng: random.Rng, item_count: Size) -> Ranking<Int> {
+  var items = List.filled_by(item_count, item => item)
+  rng.shuffle(edit items)
+  items.truncate(rng.between(0, item_count))
+  match rng.below(3) {
+    0 => Ranking<Int>.of(items, weight: 0)
+    1 => Ranking<Int>.of(items.first_items(1), weight: 5)
+    else => Ranking<Int>.of_tiers([items], weight: 5)
+  }
+}
+
+test "rankings with no say only add their own items at the end, and their distances" (seed: u64) {
+  heard = model.random_rankings(seed, 14).filter(model.has_say)
+  var rankings = copy heard, rng = random.new(seed +% 2)
+  for _ in 0..rng.between(1, 4) {
+    rankings.insert(rng.between(0, rankings.size), without_say(edit rng, 18))
+  }
+
+  for options in [Options {}, hasty_options(seed)] {
+    alone = consensus.find(heard, options)
+    var order = copy alone.order
+    for ranking in rankings {
+      for entry in ranking.entries { order.push_unique(entry.item) }
+    }
+
+    found = consensus.find(rankings, options)
+    expect found.order == order
+    expect found.disagreement == alone.disagreement and found.lower_bound == alone.lower_bound
+    expect found.tangles == alone.tangles and found.contested == alone.contested
+    expect found.distances.map(distance => distance.reversed_pairs)
+      == rankings.map(ranking => model.disagreement(order, [Ranking { ..ranking, weight: 1 }]))
+  }
+}
+
 test "a ranking says no more than the pairs that it has" (seed: u64) {
   rankings = model.random_rankings(seed, 10)
   var pairs = List<Ranking<Int>>()
