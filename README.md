@@ -24,11 +24,13 @@ demo/main.stet is a longer example. An item can be of any type that can be a Map
 ## What goes in and comes out
 A ranking prefers a to b only if it has both and ranks a better. An order's **disagreement** adds up the weight of each such preference that it reverses. Weights are whole numbers from 0 up. If you have ranks as numbers, build a `Ranking { entries, weight }` from `Entry { item, rank }`, where lower is better.
 
+A ranking **has a say** if its weight is above 0 and it ranks some item above another. The consensus begins with exactly the order that those rankings would give by themselves, and has their totals, tangles and contested regions. The items that only the other rankings name follow, in order of first mention. A ranking with no say is still checked, and still gets its distance, so you can give a trainee judge weight 0.
+
 `find(rankings, options)` returns:
 
 | | |
 |-|-|
-| `order` | Every ranked item, best first. An item that a majority prefers to every other is first. If there's none, first place can go to an item that nobody compared. |
+| `order` | Every ranked item, best first. An item that a majority prefers to every other is first, and those that nobody with a say compared are last. |
 | `disagreement` | The order's exact total. |
 | `lower_bound` | No order has a smaller total. |
 | `is_optimal()` | Whether those two are equal. If they aren't, the order may still be a best one. |

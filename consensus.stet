@@ -29,7 +29,7 @@ pub type Effort = solver.Effort
 pub type Region = bound.Region
 
 pub type Consensus<Item: Key + Copy + Owned> {
-  // Every ranked item, best first.
+  // Every ranked item, best first. Those that only rankings with no say name come last.
   pub readonly order: List<Item>,
   // The total weight of the preferences that the order reverses.
   pub readonly disagreement: Int,
@@ -81,10 +81,14 @@ pub fn find<Item: Key + Copy + Owned>(
     }
   }
 
-  // An item that a majority prefers to every other comes first.
+  // An item that a majority prefers to every other comes first, and so does one that it prefers to
+  // every other that was compared.
   claim if succeeds {
     every item: Item {
-      if input.beats_every_other(rankings, item) { result.order.first() == item }
+      if input.beats_every_other(rankings, item)
+          or input.beats_every_other(input.with_say(rankings), item) {
+        result.order.first() == item
+      }
     }
   }
 
@@ -127,10 +131,11 @@ pub fn find<Item: Key + Copy + Owned>(
   }
 
   input.validate(rankings)
-  majorities.Tally { items, majorities: whole, unavoidable } = take majorities.tally(rankings)
+  majorities.Tally { items, majorities: whole, unavoidable } = take tally_with_say(rankings)
   spec original = whole
   solution = solver.solve(whole, options)
-  order = solution.order.map(number => items[number])
+  compared = solution.order.map(number => items[number])
+  order = compared + uncompared(compared, rankings)
   counted = scoring.score(order, rankings) catch _ { never }
 
   spec contested = solution.bound.contested
@@ -153,6 +158,27 @@ pub fn find<Item: Key + Copy + Owned>(
     tangles: solution.tangles,
     contested: solution.bound.contested,
   }
+}
+
+// The solver never sees a ranking with no say, since even a mention would sway its choice of order.
+fn tally_with_say<Item: Key + Copy + Owned>(rankings: [Ranking<Item>]) -> majorities.Tally<Item> {
+  proved require input.is_valid(rankings)
+
+  // Filtering copies the rankings.
+  if rankings.all(input.says_something) { return majorities.tally(rankings) }
+  majorities.tally(rankings.filter(input.says_something))
+}
+
+// The items that only rankings with no say name, in order of first mention.
+fn uncompared<Item: Key + Copy + Owned>(compared: [Item], rankings: [Ranking<Item>]) -> List<Item> {
+  var items = Set<Item>()
+  for ranking in rankings {
+    if input.says_something(ranking) { continue }
+    for entry in ranking.entries { items.add(entry.item) }
+  }
+
+  if items.is_empty() { return [] }
+  items.difference(Set.of(compared)).keys()
 }
 
 // Adding, moving or removing rankings with no say changes neither the order of the items that were

@@ -86,6 +86,13 @@ fn first_repeat<Item: Key + Copy + Owned>(entries: [Entry<Item>]) -> Size? {
   none
 }
 
+pub fn says_something<Item: Key + Copy + Owned>(ranking: Ranking<Item>) -> Bool {
+  claim result == has_say(ranking)
+
+  first = ranking.entries.first() else return false
+  ranking.weight > 0 and ranking.entries.any(entry => entry.rank != first.rank)
+}
+
 pub spec fn is_valid<Item: Key + Copy + Owned>(rankings: [Ranking<Item>]) -> Bool {
   weight_of_pairs(rankings) <= Int.max_value()
     and every ranking in rankings { ranking.entries.all_distinct(entry => entry.item) }

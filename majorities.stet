@@ -286,7 +286,6 @@ fn mentions_by_item(rankings: [Ranking<Size>], item_count: Size) -> List<List<Me
   for index, ranking in rankings {
     invariant every item in 0..item_count { are_mentions(mentions[item], rankings, item, index) }
 
-    if ranking.weight == 0 { continue }
     for done, entry in ranking.entries {
       invariant every item in 0..item_count {
         are_mentions(

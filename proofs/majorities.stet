@@ -95,7 +95,7 @@ spec fn are_rows(rows: [List<Contest>], rankings: [Ranking<Size>], item_count: I
   rows.size <= item_count and every item, row in rows { is_row(row, rankings, item, item_count) }
 }
 
-// Whether these are an item's mentions in the rankings before `end` that have a say.
+// Whether these are an item's mentions in the rankings before `end`.
 spec fn are_mentions(mentions: [Mention], rankings: [Ranking<Size>], item: Int, end: Int) -> Bool {
   end <= rankings.size
     and mentions.all_distinct(mention => mention.ranking)
@@ -105,8 +105,7 @@ spec fn are_mentions(mentions: [Mention], rankings: [Ranking<Size>], item: Int, 
       }
     })
     and every index in 0..end {
-      rankings[index].weight == 0
-        or (every entry in rankings[index].entries { entry.item != item })
+      (every entry in rankings[index].entries { entry.item != item })
         or mentions.any(mention => mention.ranking == index)
     }
 }
