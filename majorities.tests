@@ -14,7 +14,7 @@ test "only the rankings that have both items vote on a pair" {
 }
 
 test "every margin agrees with the model" (seed: u64) {
-  rankings = model.random_rankings(seed, 8)
+  rankings = each(model.random_rankings(seed, 8), model.random_ballots(seed, 30))
   totals = tally(rankings)
   for number, item in totals.items {
     for opponent, other in totals.items {

@@ -50,6 +50,60 @@ pub fn random_rankings(seed: u64, item_count: Size) -> List<Ranking<Int>> {
   rankings
 }
 
+// Some ballots that tie most of their items, at the top, in the middle or at the bottom, among a
+// few matches. Many pairs are then tied before anyone ranks them, and many orders are equally good.
+pub fn random_ballots(seed: u64, item_count: Size) -> List<Ranking<Int>> {
+  var rng = random.new(seed), rankings = List<Ranking<Int>>()
+  var items = List.filled_by(item_count, item => item)
+  for _ in 0..rng.between(1, 12) {
+    rng.shuffle(edit items)
+    size = if rng.chance(0.4) { 2 } else { rng.between(item_count / 2, item_count) }
+    ranked_count = rng.between(1, 3)
+    var entries = List.filled_by(size, index => {
+      Entry { item: items[index], rank: if index < ranked_count { rng.between(-2, 2) } else { 0 } }
+    })
+
+    rng.shuffle(edit entries)
+    rankings.push(Ranking { entries, weight: rng.between(1, 3) })
+  }
+
+  rankings
+}
+
+// Takes the items in order of first mention, and lists each after those that beat it. It takes
+// those in the order in which they're first mentioned along with it, even in a tie. Apart from the
+// items of tangles, that's the order that's chosen among equally good ones.
+pub fn by_first_mention(rankings: [Ranking<Int>]) -> List<Int> {
+  var reached = Set<Int>(), order = List<Int>()
+  for ranking in rankings {
+    for entry in ranking.entries {
+      list_after_winners(rankings, entry.item, edit reached, edit order)
+    }
+  }
+
+  order
+}
+
+fn list_after_winners(
+  rankings: [Ranking<Int>],
+  item: Int,
+  edit reached: Set<Int>,
+  edit order: List<Int>,
+) {
+  if not reached.add(item) { return }
+  for ranking in rankings {
+    if not ranking.entries.any(entry => entry.item == item) { continue }
+    for other in ranking.entries {
+      if not reached.has(other.item)
+          and support(rankings, other.item, item) > support(rankings, item, other.item) {
+        list_after_winners(rankings, other.item, edit reached, edit order)
+      }
+    }
+  }
+
+  order.push(item)
+}
+
 // Every order of the items.
 pub fn permutations(items: [Int]) -> List<List<Int>> {
   if items.is_empty() { return [[]] }

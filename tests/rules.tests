@@ -11,7 +11,7 @@ fn hasty_options(seed: u64) -> Options {
 }
 
 test "each item is placed once, and the totals are exact" (seed: u64) {
-  rankings = model.random_rankings(seed, 20)
+  rankings = each(model.random_rankings(seed, 20), model.random_ballots(seed, 30))
   found = consensus.find(rankings, hasty_options(seed))
   expect found.order.sorted() == model.items_of(rankings)
   expect found.disagreement == model.disagreement(found.order, rankings)
@@ -100,6 +100,22 @@ test "an item that a heavy ranking leaves out can still come first or last" {
   heavy = Ranking<Text>.of(["a", "b", "c"], weight: 1000)
   expect consensus.find([heavy, Ranking<Text>.of(["new", "a"])]).order == ["new", "a", "b", "c"]
   expect consensus.find([heavy, Ranking<Text>.of(["c", "new"])]).order == ["a", "b", "c", "new"]
+}
+
+test "first mention decides among equally good orders, even a mention in a tie" (seed: u64) {
+  rankings =
+    each(model.random_rankings(seed, 10), model.random_ballots(seed, 40)).filter(model.has_say)
+  found = consensus.find(rankings, hasty_options(seed))
+
+  // A tangle stands where the last of its items is listed, and has an order of its own.
+  var order = model.by_first_mention(rankings)
+  for tangle in found.tangles {
+    items = found.items_in(tangle)
+    last = order.find_last_where(item => items.has(item)) else panic("every item is listed")
+    order = order[..last].filter(item => not items.has(item)) + items + order[last + 1..]
+  }
+
+  expect found.order == order
 }
 
 // A ranking of some of the items in `0..item_count`, which has no say for one of the three reasons.

@@ -54,8 +54,8 @@ test "an order that repeats or leaves out an item is refused" {
 }
 
 test "a score agrees with the model" (seed: u64) {
-  rankings = model.random_rankings(seed, 8)
-  var order = List.filled_by(8, item => item), rng = random.new(seed)
+  (size, rankings) = each((8, model.random_rankings(seed, 8)), (30, model.random_ballots(seed, 30)))
+  var order = List.filled_by(size, item => item), rng = random.new(seed)
   rng.shuffle(edit order)
 
   score = consensus.score(order, rankings)
