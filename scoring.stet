@@ -1,8 +1,9 @@
-// Measures an order against the rankings themselves. It shares nothing with the solver, so a
+// Measures an order against the rankings themselves. It relies on nothing in the solver, so a
 // mistake there can't make a total wrong.
 
 part proofs/scoring
 
+import ./crowds
 import ./input { Entry, Ranking }
 import ./sums
 
@@ -57,7 +58,7 @@ pub fn score<Item: Key + Copy + Owned>(order: [Item], rankings: [Ranking<Item>])
     placed = place(ranking.entries, positions, index)
     proof positions_show_reversals(order, ranking.entries, placed)
     proof one_more_ranking_fits(rankings, index)
-    distance = distance_of(placed, ranking.weight)
+    distance = distance_of(placed, crowds.rank_of_crowd(ranking.entries), ranking.weight)
     proof one_more_distance(disagreement, distances, order, rankings, distance)
     disagreement += distance.cost
     distances.push(distance)
@@ -103,7 +104,7 @@ fn place<Item: Key + Copy + Owned>(
   placed
 }
 
-fn distance_of(placed: [Placed], weight: input.Weight) -> Distance {
+fn distance_of(placed: [Placed], crowd: Int?, weight: input.Weight) -> Distance {
   proved require count_ranked(placed) <= Int.max_value()
   proved require weight * count_ranked(placed) <= Int.max_value()
   claim result.ranked_pairs == count_ranked(placed)
@@ -111,12 +112,14 @@ fn distance_of(placed: [Placed], weight: input.Weight) -> Distance {
   claim result.cost == weight * result.reversed_pairs
     and 0 <= result.cost <= weight * count_ranked(placed)
 
+  outside = if crowd is some(rank) { placed.filter(each => each.rank != rank) } else { [] }
   var ranked_pairs = 0, reversed_pairs = 0
   for done, a in placed {
     invariant reversed_pairs == placed[..done].sum(each => count_crossing(placed, each))
 
-    ranked_pairs += placed.count(b => a.rank < b.rank)
-    reversed_pairs += placed.count(b => a.rank < b.rank and b.position < a.position)
+    rivals = if crowd == a.rank { outside[..] } else { placed }
+    ranked_pairs += rivals.count(b => a.rank < b.rank)
+    reversed_pairs += rivals.count(b => a.rank < b.rank and b.position < a.position)
   }
 
   Distance { ranked_pairs, reversed_pairs, cost: weight * reversed_pairs }
