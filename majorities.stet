@@ -6,7 +6,9 @@
 
 part proofs/majorities
 
-import ./input { Entry, Ranking }
+import ./crowds
+import ./input { Entry, EntryIndex, Ranking }
+import ./meetings
 import ./places { Places }
 import ./scoring
 import ./sums
@@ -212,17 +214,25 @@ fn count_votes(rankings: [Ranking<Size>], item_count: Size) -> (Majorities, Int)
   claim result.0.contests.size == item_count and are_rows(result.0.contests, rankings, item_count)
   claim result.1 == range_list(0, item_count).sum(item => smaller_sides(rankings, item, item_count))
 
+  mentions = mentions_by_item(rankings, item_count)
+  crowd_in = rankings.map(ranking => Crowd.of(ranking))
   var row = Row.new(item_count), contests = List<List<Contest>>(), unavoidable = 0
-  for item, mentions in mentions_by_item(rankings, item_count) {
+  for item in 0..item_count {
     invariant contests.size == item and are_rows(contests, rankings, item_count)
     invariant unavoidable
       == range_list(0, item).sum(done => smaller_sides(rankings, done, item_count))
 
     proof smaller_sides_fit(rankings, item, item_count)
-    row.fill(item, mentions, rankings)
+    row.fill(item, mentions[item], rankings, crowd_in)
     (own, smaller) = row.drain(item, proof_only(rankings))
     contests.push(own)
     unavoidable += smaller
+  }
+
+  // A row is in the order in which its item met its opponents, unless it met some in a crowd.
+  if crowd_in.any(crowd => crowd is not none) {
+    turn_of = meetings.turns(contests, rankings, mentions)
+    for edit own in contests { own.sort_by_int(contest => turn_of[contest.opponent]) }
   }
 
   proof rows_are_sound(contests, rankings)
@@ -274,15 +284,13 @@ fn Numbering.number(edit self, item: Item) -> Size {
   number
 }
 
-// A ranking that has an item, and the rank that it gives it.
-data Mention { ranking: Size, rank: Int }
-
-fn mentions_by_item(rankings: [Ranking<Size>], item_count: Size) -> List<List<Mention>> {
+// The entries that name each item.
+fn mentions_by_item(rankings: [Ranking<Size>], item_count: Size) -> List<List<EntryIndex>> {
   proved require can_be_counted(rankings, item_count)
   claim result.size == item_count
   claim every item in 0..item_count { are_mentions(result[item], rankings, item, rankings.size) }
 
-  var mentions = List.filled(item_count, List<Mention>())
+  var mentions = List.filled(item_count, List<EntryIndex>())
   for index, ranking in rankings {
     invariant every item in 0..item_count { are_mentions(mentions[item], rankings, item, index) }
 
@@ -296,11 +304,20 @@ fn mentions_by_item(rankings: [Ranking<Size>], item_count: Size) -> List<List<Me
         )
       }
 
-      mentions[entry.item].push(Mention { ranking: index, rank: entry.rank })
+      mentions[entry.item].push(EntryIndex { ranking: index, entry: done })
     }
   }
 
   mentions
+}
+
+// The rank of a ranking's crowd, and the ranking without it.
+data Crowd { rank: Int, outside: Ranking<Size> }
+
+fn Crowd.of(ranking: Ranking<Size>) -> Crowd? {
+  rank = try crowds.rank_of_crowd(ranking.entries)
+  entries = ranking.entries.filter(entry => entry.rank != rank)
+  Crowd { rank, outside: Ranking { entries, weight: ranking.weight } }
 }
 
 data Votes { won: Int = 0, lost: Int = 0, is_met: Bool = false }
@@ -315,7 +332,13 @@ type Row { votes: List<Votes>, met: List<Size> }
 fn Row.new(item_count: Size) -> Row { Row { votes: List.filled(item_count, Votes {}), met: [] } }
 
 // Totals an item's votes in all the rankings that mention it.
-fn Row.fill(edit self, _item: Size, mentions: [Mention], rankings: [Ranking<Size>]) {
+fn Row.fill(
+  edit self,
+  _item: Size,
+  mentions: [EntryIndex],
+  rankings: [Ranking<Size>],
+  crowd_in: [Crowd?],
+) {
   proved require @met.is_empty() and can_be_counted(rankings, @votes.size) and _item < @votes.size
   proved require are_mentions(mentions, rankings, _item, rankings.size)
   claim @votes.size == old @votes.size and has_votes(@votes, rankings, _item)
@@ -326,7 +349,9 @@ fn Row.fill(edit self, _item: Size, mentions: [Mention], rankings: [Ranking<Size
         and votes.lost == votes_in(mentions[..done], rankings, opponent, _item)
     }
 
-    proof rank_shows_preferences(rankings[mention.ranking].entries, _item, mention.rank)
+    ranking = rankings[mention.ranking]
+    rank = ranking.entries[mention.entry].rank
+    proof rank_shows_preferences(ranking.entries, _item, rank)
     prove every opponent, votes in @votes {
       votes.won + vote_at(rankings, mention.ranking, _item, opponent) <= Int.max_value()
         and votes.lost + vote_at(rankings, mention.ranking, opponent, _item) <= Int.max_value()
@@ -334,7 +359,11 @@ fn Row.fill(edit self, _item: Size, mentions: [Mention], rankings: [Ranking<Size
       next_votes_fit(mentions, done, rankings, _item, opponent, @votes.size)
     }
 
-    @add(rankings[mention.ranking], mention.rank)
+    if crowd_in[mention.ranking] is some(crowd) and crowd.rank == rank {
+      @add(crowd.outside, rank)
+    } else {
+      @add(ranking, rank)
+    }
   }
 
   prove every opponent in 0..@votes.size {

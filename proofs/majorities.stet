@@ -96,13 +96,18 @@ spec fn are_rows(rows: [List<Contest>], rankings: [Ranking<Size>], item_count: I
 }
 
 // Whether these are an item's mentions in the rankings before `end`.
-spec fn are_mentions(mentions: [Mention], rankings: [Ranking<Size>], item: Int, end: Int) -> Bool {
+spec fn are_mentions(
+  mentions: [EntryIndex],
+  rankings: [Ranking<Size>],
+  item: Int,
+  end: Int,
+) -> Bool {
   end <= rankings.size
     and mentions.all_distinct(mention => mention.ranking)
     and (every mention in mentions {
-      mention.ranking < end and any entry in rankings[mention.ranking].entries {
-        entry.item == item and entry.rank == mention.rank
-      }
+      mention.ranking < end
+        and mention.entry < rankings[mention.ranking].entries.size
+        and rankings[mention.ranking].entries[mention.entry].item == item
     })
     and every index in 0..end {
       (every entry in rankings[index].entries { entry.item != item })
@@ -114,7 +119,12 @@ spec fn vote_at(rankings: [Ranking<Size>], index: Int, winner: Int, loser: Int) 
   if 0 <= index < rankings.size { vote(rankings[index], winner, loser) } else { 0 }
 }
 
-spec fn votes_in(mentions: [Mention], rankings: [Ranking<Size>], winner: Int, loser: Int) -> Int {
+spec fn votes_in(
+  mentions: [EntryIndex],
+  rankings: [Ranking<Size>],
+  winner: Int,
+  loser: Int,
+) -> Int {
   mentions.sum(mention => vote_at(rankings, mention.ranking, winner, loser))
 }
 
@@ -158,7 +168,7 @@ proof fn rank_shows_preferences(entries: [Entry<Size>], item: Int, rank: Int) {
 }
 
 proof fn mentions_have_all_votes(
-  mentions: [Mention],
+  mentions: [EntryIndex],
   rankings: [Ranking<Size>],
   item: Int,
   winner: Int,
@@ -480,7 +490,7 @@ spec fn has_room(row: [Votes], entries: [Entry<Size>], rank: Int, weight: Int) -
 }
 
 proof fn next_votes_fit(
-  mentions: [Mention],
+  mentions: [EntryIndex],
   done: Int,
   rankings: [Ranking<Size>],
   item: Int,
