@@ -130,55 +130,101 @@ pub fn find<Item: Key + Copy + Owned>(
     }
   }
 
+  // The rankings with a say decide everything but the end of the order and the distances.
+  claim if succeeds {
+    result.begins_with(arrange(input.with_say(rankings), options), rankings)
+  }
+
   input.validate(rankings)
-  majorities.Tally { items, majorities: whole, unavoidable } = take tally_with_say(rankings)
+  proof input.some_are_valid(rankings)
+
+  // The solver never sees a ranking with no say, since even a mention would sway its choice of
+  // order. Filtering copies the rankings, so it's skipped if it can be.
+  found = if rankings.all(input.says_something) {
+    arrange(rankings, options)
+  } else {
+    arrange(rankings.filter(input.says_something), options)
+  }
+
+  spec arranged = found
+  order = found.order + uncompared(found.order, rankings)
+  counted = scoring.score(order, rankings) catch _ { never }
+  prove counted.disagreement == scoring.disagreement(order, rankings)
+  proof the_rest_change_nothing(arranged, order, rankings, options)
+
+  Consensus {
+    order,
+    disagreement: counted.disagreement,
+    lower_bound: found.lower_bound,
+    distances: counted.distances,
+    tangles: found.tangles,
+    contested: found.contested,
+  }
+}
+
+// A consensus that hasn't been scored.
+data Arrangement<Item: Key + Copy + Owned> {
+  order: List<Item>,
+  lower_bound: Int,
+  tangles: List<Region>,
+  contested: List<Region>,
+}
+
+fn arrange<Item: Key + Copy + Owned>(
+  rankings: [Ranking<Item>],
+  options: Options,
+) -> Arrangement<Item> {
+  proved require input.is_valid(rankings)
+  claim result.holds(result.order, rankings, options)
+
+  majorities.Tally { items, majorities: whole, unavoidable } = take majorities.tally(rankings)
   spec original = whole
   solution = solver.solve(whole, options)
-  compared = solution.order.map(number => items[number])
-  order = compared + uncompared(compared, rankings)
-  counted = scoring.score(order, rankings) catch _ { never }
+  order = solution.order.map(number => items[number])
 
   spec contested = solution.bound.contested
+  prove scoring.has_each_once(order, rankings)
   proof majorities.only_the_order_matters(original, places.within(order, items), solution.order)
-  prove counted.disagreement == scoring.disagreement(order, rankings)
   prove every other: List<Item> {
     if scoring.has_each_once(other, rankings) {
-      counted.disagreement - scoring.disagreement(other, rankings)
-        <= contested.sum(region => if is_rearranged(order, region, other) { region.gap } else { 0 })
+      scoring.disagreement(order, rankings) - scoring.disagreement(other, rankings)
+        <= gaps_rearranged(order, contested, other)
     }
   } by {
     gaps_are_kept_or_rearranged(order, solution.order, items, contested, other)
   }
 
-  Consensus {
+  proof scoring.disagreement_fits(order, rankings)
+  Arrangement {
     order,
-    disagreement: counted.disagreement,
     lower_bound: unavoidable + solution.bound.least_overruled,
-    distances: counted.distances,
     tangles: solution.tangles,
     contested: solution.bound.contested,
   }
 }
 
-// The solver never sees a ranking with no say, since even a mention would sway its choice of order.
-fn tally_with_say<Item: Key + Copy + Owned>(rankings: [Ranking<Item>]) -> majorities.Tally<Item> {
-  proved require input.is_valid(rankings)
-
-  // Filtering copies the rankings.
-  if rankings.all(input.says_something) { return majorities.tally(rankings) }
-  majorities.tally(rankings.filter(input.says_something))
-}
-
 // The items that only rankings with no say name, in order of first mention.
 fn uncompared<Item: Key + Copy + Owned>(compared: [Item], rankings: [Ranking<Item>]) -> List<Item> {
-  var items = Set<Item>()
-  for ranking in rankings {
-    if input.says_something(ranking) { continue }
-    for entry in ranking.entries { items.add(entry.item) }
+  proved require scoring.has_each_once(compared, input.with_say(rankings))
+  claim scoring.has_each_once(compared + result, rankings)
+  claim every item in result { input.is_ranked(rankings, item) }
+
+  named = rankings
+    .filter(ranking => not input.says_something(ranking))
+    .flat_map(ranking => ranking.entries.map(entry => entry.item))
+  prove every item in named { input.is_ranked(rankings, item) }
+  prove every ranking in rankings {
+    input.has_say(ranking) or every entry in ranking.entries { named.has(entry.item) }
   }
 
-  if items.is_empty() { return [] }
-  items.difference(Set.of(compared)).keys()
+  if named.is_empty() { return [] }
+  rest = Set.of(named).difference(Set.of(compared)).keys()
+  prove every item: Item {
+    rest.has(item) == (named.has(item) and not compared.has(item))
+  }
+
+  proof the_rest_complete_an_order(compared, rest, named, rankings)
+  rest
 }
 
 // Adding, moving or removing rankings with no say changes neither the order of the items that were
@@ -190,16 +236,20 @@ pub proof fn only_a_say_counts<Item: Key + Copy + Owned>(
 ) {
   spec heard = input.with_say(rankings)
 
-  require input.with_say(others) == heard
+  require identical(input.with_say(others), heard)
 
   claim if find(rankings, options) returns a and find(others, options) returns b {
-    a.order.filter(item => input.is_ranked(heard, item))
-        == b.order.filter(item => input.is_ranked(heard, item))
+    ranked_in(a.order, heard) == ranked_in(b.order, heard)
       and a.disagreement == b.disagreement
       and a.lower_bound == b.lower_bound
       and a.tangles == b.tangles
       and a.contested == b.contested
   }
+}
+
+// The items of an order that some of these rankings have.
+spec fn ranked_in<Item: Key + Copy + Owned>(order: [Item], rankings: [Ranking<Item>]) -> [Item] {
+  order.filter(item => input.is_ranked(rankings, item))
 }
 
 // Whether another order has some two of a region's items the other way around.

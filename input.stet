@@ -121,6 +121,8 @@ pub spec fn has_say<Item: Key + Copy + Owned>(ranking: Ranking<Item>) -> Bool {
 }
 
 pub spec fn with_say<Item: Key + Copy + Owned>(rankings: [Ranking<Item>]) -> [Ranking<Item>] {
+  claim result.size <= rankings.size
+
   rankings.filter(ranking => has_say(ranking))
 }
 
@@ -161,6 +163,39 @@ pub spec fn prefers<Item: Key + Copy + Owned>(
 
 pub spec fn count_ranked<Item: Key + Copy + Owned>(entries: [Entry<Item>]) -> Int {
   entries.sum(a => entries.count(b => a.rank < b.rank))
+}
+
+pub proof fn some_are_valid<Item: Key + Copy + Owned>(rankings: [Ranking<Item>]) {
+  require is_valid(rankings)
+  claim is_valid(with_say(rankings))
+}
+
+proof fn no_say_gives_no_support<Item: Key + Copy + Owned>(
+  rankings: [Ranking<Item>],
+  winner: Item,
+  loser: Item,
+) {
+  claim support(with_say(rankings), winner, loser) == support(rankings, winner, loser)
+  claim if support(rankings, winner, loser) > 0 { is_ranked(with_say(rankings), winner) }
+}
+
+// An item that beats every other does so among the rankings with a say, if there is another.
+pub proof fn a_winner_has_a_say<Item: Key + Copy + Owned>(
+  rankings: [Ranking<Item>],
+  item: Item,
+  another: Item,
+) {
+  require beats_every_other(rankings, item), is_ranked(rankings, another), another != item
+  claim beats_every_other(with_say(rankings), item)
+
+  no_say_gives_no_support(rankings, item, another)
+  prove every other: Item {
+    support(with_say(rankings), item, other) == support(rankings, item, other)
+      and support(with_say(rankings), other, item) == support(rankings, other, item)
+  } by {
+    no_say_gives_no_support(rankings, item, other)
+    no_say_gives_no_support(rankings, other, item)
+  }
 }
 
 // A ranking has at most one preference for each pair.

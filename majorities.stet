@@ -315,6 +315,8 @@ fn mentions_by_item(rankings: [Ranking<Size>], item_count: Size) -> List<List<En
 data Crowd { rank: Int, outside: Ranking<Size> }
 
 fn Crowd.of(ranking: Ranking<Size>) -> Crowd? {
+  claim if result is some(crowd) { crowd.is_of(ranking) }
+
   rank = try crowds.rank_of_crowd(ranking.entries)
   entries = ranking.entries.filter(entry => entry.rank != rank)
   Crowd { rank, outside: Ranking { entries, weight: ranking.weight } }
@@ -341,6 +343,7 @@ fn Row.fill(
 ) {
   proved require @met.is_empty() and can_be_counted(rankings, @votes.size) and _item < @votes.size
   proved require are_mentions(mentions, rankings, _item, rankings.size)
+  proved require are_crowds(crowd_in, rankings)
   claim @votes.size == old @votes.size and has_votes(@votes, rankings, _item)
 
   for done, mention in mentions {
@@ -360,6 +363,7 @@ fn Row.fill(
     }
 
     if crowd_in[mention.ranking] is some(crowd) and crowd.rank == rank {
+      proof ties_add_nothing(crowd, ranking, @votes.size)
       @add(crowd.outside, rank)
     } else {
       @add(ranking, rank)

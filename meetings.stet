@@ -6,6 +6,8 @@
 // finding the first one for every contest could take many times as long as the tally. So this makes
 // the same search, and only looks for meetings with the winners that it hasn't reached yet.
 
+part proofs/meetings
+
 import ./input { EntryIndex, Ranking }
 import ./majorities { Contest }
 
@@ -16,6 +18,11 @@ pub fn turns(
   rankings: [Ranking<Size>],
   mentions: [List<EntryIndex>],
 ) -> List<Int> {
+  proved require are_indexed(rankings, mentions) and mentions.size == rows.size
+  proved require every row in rows {
+    every contest in row { contest.opponent < rows.size }
+  }
+
   claim result.size == rows.size
 
   // The search begins as if at an item that has met all the others, and lost to them.
@@ -23,6 +30,9 @@ pub fn turns(
   var path: List<Visit> = [Visit { mentions_left: [], winners: [], met: everyone.reversed() }]
   var turn_of = List.filled(rows.size, unreached)
   for turn in 0..rows.size {
+    invariant turn_of.size == rows.size
+      and every visit in path { visit.is_within(rankings.size, rows.size) }
+
     item = next_on_path(edit path, turn_of, rankings, mentions) else break
     turn_of[item] = turn
     path.push(Visit.of(mentions[item], rows[item], turn_of))
@@ -40,7 +50,15 @@ fn next_on_path(
   rankings: [Ranking<Size>],
   mentions: [List<EntryIndex>],
 ) -> Size? {
+  proved require are_indexed(rankings, mentions) and turn_of.size == mentions.size
+  proved require every visit in path { visit.is_within(rankings.size, mentions.size) }
+  claim every visit in path { visit.is_within(rankings.size, mentions.size) }
+  claim if result is some(item) { item < mentions.size }
+
   while not path.is_empty() {
+    invariant every visit in path { visit.is_within(rankings.size, mentions.size) }
+    decreases path.size
+
     if path[path.size - 1].next(turn_of, rankings, mentions) is some(item) { return item }
     _ = path.pop()
   }
@@ -59,6 +77,10 @@ type Visit {
 }
 
 fn Visit.of(mentions: [EntryIndex], contests: [Contest], turn_of: [Int]) -> Visit {
+  proved require every contest in contests { contest.opponent < turn_of.size }
+  claim result.mentions_left == mentions and result.met.is_empty()
+  claim every winner in result.winners { winner < turn_of.size }
+
   var winners = List<Size>()
   for contest in contests {
     if contest.margin < 0 and turn_of[contest.opponent] == unreached {
@@ -77,7 +99,15 @@ fn Visit.next(
   rankings: [Ranking<Size>],
   mentions: [List<EntryIndex>],
 ) -> Size? {
+  proved require are_indexed(rankings, mentions) and turn_of.size == mentions.size
+  proved require @is_within(rankings.size, mentions.size)
+  claim @is_within(rankings.size, mentions.size)
+  claim if result is some(item) { item < mentions.size }
+
   loop {
+    invariant @is_within(rankings.size, mentions.size)
+    decreases (@mentions_left.size, @met.size)
+
     if @met.pop() is some(winner) {
       if turn_of[winner] == unreached { return winner }
       continue

@@ -118,6 +118,9 @@ fn distance_of(placed: [Placed], crowd: Int?, weight: input.Weight) -> Distance 
     invariant reversed_pairs == placed[..done].sum(each => count_crossing(placed, each))
 
     rivals = if crowd == a.rank { outside[..] } else { placed }
+    prove rivals.count(b => a.rank < b.rank) == count_below(placed, a)
+    prove rivals.count(b => a.rank < b.rank and b.position < a.position)
+      == count_crossing(placed, a)
     ranked_pairs += rivals.count(b => a.rank < b.rank)
     reversed_pairs += rivals.count(b => a.rank < b.rank and b.position < a.position)
   }

@@ -1,6 +1,48 @@
-// The lemma that carries the solver's claims from the items' numbers back to the items.
+// The terms and lemmas that carry the solver's claims from the items' numbers back to the items,
+// and from the rankings with a say to all of them.
 
 part of consensus
+
+spec fn gaps_rearranged<Item: Key + Copy + Owned>(
+  order: [Item],
+  regions: [Region],
+  other: [Item],
+) -> Int {
+  regions.sum(region => if is_rearranged(order, region, other) { region.gap } else { 0 })
+}
+
+// What `find` claims of its order, bound and regions, if this is the order.
+spec fn Arrangement.holds(
+  self,
+  order: [Item],
+  rankings: [Ranking<Item>],
+  options: Options,
+) -> Bool {
+  total = scoring.disagreement(order, rankings)
+  scoring.has_each_once(order, rankings)
+    and (every item in order { input.is_ranked(rankings, item) })
+    and (every item: Item {
+      if input.beats_every_other(rankings, item) { order.first() == item }
+    })
+    and bound.are_in_order(@contested, order.size)
+    and solver.are_tangles(@tangles, @contested, order.size, options)
+    and total - @lower_bound == bound.total_gap(@contested)
+    and every other: List<Item> {
+      if scoring.has_each_once(other, rankings) {
+        scoring.disagreement(other, rankings) >= @lower_bound
+          and total - scoring.disagreement(other, rankings)
+            <= gaps_rearranged(order, @contested, other)
+      }
+    }
+}
+
+spec fn Consensus.begins_with(self, found: Arrangement<Item>, rankings: [Ranking<Item>]) -> Bool {
+  ranked_in(@order, input.with_say(rankings)) == found.order
+    and @disagreement == found.lower_bound + bound.total_gap(found.contested)
+    and @lower_bound == found.lower_bound
+    and @tangles == found.tangles
+    and @contested == found.contested
+}
 
 spec fn names<Item: Key + Copy + Owned>(order: [Item], numbers: [Size], items: [Item]) -> Bool {
   places.is_order(numbers, items.size)
@@ -22,10 +64,106 @@ proof fn gaps_are_kept_or_rearranged<Item: Key + Copy + Owned>(
 
   spec moved = places.within(other, items).among(numbers)
   claim bound.total_gap(regions) - bound.gaps_kept(regions, moved)
-    == regions.sum(region => if is_rearranged(order, region, other) { region.gap } else { 0 })
+    == gaps_rearranged(order, regions, other)
 
   prove every position, item in order { other.find(item) == moved.of(position) }
   prove every region in regions {
     is_rearranged(order, region, other) != moved.rises(region.start, region.end)
+  }
+}
+
+proof fn the_rest_complete_an_order<Item: Key + Copy + Owned>(
+  compared: [Item],
+  rest: [Item],
+  named: [Item],
+  rankings: [Ranking<Item>],
+) {
+  require scoring.has_each_once(compared, input.with_say(rankings)), rest.all_distinct(item => item)
+  require every ranking in rankings {
+    input.has_say(ranking) or every entry in ranking.entries { named.has(entry.item) }
+  }
+
+  require every item: Item {
+    rest.has(item) == (named.has(item) and not compared.has(item))
+  }
+
+  claim scoring.has_each_once(compared + rest, rankings)
+
+  prove every ranking in rankings {
+    every entry in ranking.entries { compared.has(entry.item) or rest.has(entry.item) }
+  }
+
+  prove every item: Item {
+    (compared + rest).has(item) == (compared.has(item) or rest.has(item))
+  }
+}
+
+// Adding the rankings with no say, and their items at the end, keeps all that was claimed.
+proof fn the_rest_change_nothing<Item: Key + Copy + Owned>(
+  found: Arrangement<Item>,
+  order: [Item],
+  rankings: [Ranking<Item>],
+  options: Options,
+) {
+  spec heard = input.with_say(rankings)
+
+  require found.holds(found.order, heard, options), found.order.is_prefix_of(order)
+  require scoring.has_each_once(order, rankings),
+    every item in order { input.is_ranked(rankings, item) }
+
+  claim found.holds(order, rankings, options)
+  claim every item: Item {
+    if input.beats_every_other(heard, item) { order.first() == item }
+  }
+
+  claim every position, item in order {
+    input.is_ranked(heard, item) == (position < found.order.size)
+  }
+
+  claim ranked_in(order, heard) == found.order
+
+  scoring.no_say_costs_nothing(order, rankings)
+  scoring.later_items_cost_nothing(found.order, order, heard)
+  prove every position, item in order {
+    input.is_ranked(heard, item) == (position < found.order.size)
+  }
+
+  only_the_start_is_kept(order, found.order.size, item => input.is_ranked(heard, item))
+  prove every item: Item {
+    if input.beats_every_other(rankings, item) { order.first() == item }
+  } by {
+    prove input.is_ranked(rankings, order[0])
+    if order[0] != item { input.a_winner_has_a_say(rankings, item, order[0]) }
+  }
+
+  prove every other: List<Item> {
+    if scoring.has_each_once(other, rankings) {
+      scoring.disagreement(other, rankings) >= found.lower_bound
+        and scoring.disagreement(order, rankings) - scoring.disagreement(other, rankings)
+          <= gaps_rearranged(order, found.contested, other)
+    }
+  } by {
+    prove scoring.has_each_once(other, heard)
+    scoring.no_say_costs_nothing(other, rankings)
+    later_items_are_in_no_region(found.order, order, found.contested, other)
+  }
+}
+
+proof fn only_the_start_is_kept<T: Exact>(xs: [T], end: Int, is_kept: fn(T) -> Bool) {
+  require 0 <= end <= xs.size, every i, x in xs { is_kept(x) == (i < end) }
+  claim identical(xs.filter(is_kept), xs[..end])
+}
+
+proof fn later_items_are_in_no_region<Item: Key + Copy + Owned>(
+  order: [Item],
+  longer: [Item],
+  regions: [Region],
+  other: [Item],
+) {
+  require order.is_prefix_of(longer), bound.are_in_order(regions, order.size)
+  claim gaps_rearranged(longer, regions, other) == gaps_rearranged(order, regions, other)
+
+  prove every region in regions {
+    is_rearranged(longer, region, other) == is_rearranged(order, region, other)
   }
 }

@@ -167,6 +167,29 @@ proof fn rank_shows_preferences(entries: [Entry<Size>], item: Int, rank: Int) {
   }
 }
 
+spec fn Crowd.is_of(self, ranking: Ranking<Size>) -> Bool {
+  @outside.weight == ranking.weight
+    and @outside.entries == ranking.entries.filter(entry => entry.rank != @rank)
+}
+
+spec fn are_crowds(crowd_in: [Crowd?], rankings: [Ranking<Size>]) -> Bool {
+  crowd_in.size == rankings.size and every index, ranking in rankings {
+    if crowd_in[index] is some(crowd) { crowd.is_of(ranking) }
+  }
+}
+
+// An item in a crowd has the same votes without the rest of the crowd.
+proof fn ties_add_nothing(crowd: Crowd, ranking: Ranking<Size>, item_count: Int) {
+  require crowd.is_of(ranking), are_entries(ranking.entries, item_count)
+  claim are_entries(crowd.outside.entries, item_count)
+  claim every opponent: Int {
+    is_below(crowd.outside.entries, opponent, crowd.rank)
+        == is_below(ranking.entries, opponent, crowd.rank)
+      and is_above(crowd.outside.entries, opponent, crowd.rank)
+        == is_above(ranking.entries, opponent, crowd.rank)
+  }
+}
+
 proof fn mentions_have_all_votes(
   mentions: [EntryIndex],
   rankings: [Ranking<Size>],

@@ -53,3 +53,41 @@ proof fn one_more_ranking_fits<Item: Key + Copy + Owned>(rankings: [Ranking<Item
 
   input.few_pairs_are_ranked(rankings[index].entries)
 }
+
+pub proof fn disagreement_fits<Item: Key + Copy + Owned>(order: [Item], rankings: [Ranking<Item>]) {
+  require input.is_valid(rankings)
+  claim disagreement(order, rankings) <= Int.max_value()
+
+  prove every ranking in rankings {
+    ranking.weight * count_reversed(order, ranking.entries)
+      <= ranking.weight * (ranking.entries.size * (ranking.entries.size - 1) / 2)
+  } by {
+    input.few_pairs_are_ranked(ranking.entries)
+    prove count_reversed(order, ranking.entries) <= input.count_ranked(ranking.entries)
+  }
+}
+
+pub proof fn no_say_costs_nothing<Item: Key + Copy + Owned>(
+  order: [Item],
+  rankings: [Ranking<Item>],
+) {
+  claim disagreement(order, rankings) == disagreement(order, input.with_say(rankings))
+
+  prove every ranking in rankings {
+    input.has_say(ranking) or ranking.weight * count_reversed(order, ranking.entries) == 0
+  }
+}
+
+pub proof fn later_items_cost_nothing<Item: Key + Copy + Owned>(
+  order: [Item],
+  longer: [Item],
+  rankings: [Ranking<Item>],
+) {
+  require has_each_once(order, rankings), order.is_prefix_of(longer)
+  claim disagreement(longer, rankings) == disagreement(order, rankings)
+
+  prove every item in order { longer.find(item) == order.find(item) }
+  prove every ranking in rankings {
+    count_reversed(longer, ranking.entries) == count_reversed(order, ranking.entries)
+  }
+}
