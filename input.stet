@@ -192,9 +192,6 @@ pub proof fn a_winner_has_a_say<Item: Key + Copy + Owned>(
   prove every other: Item {
     support(with_say(rankings), item, other) == support(rankings, item, other)
       and support(with_say(rankings), other, item) == support(rankings, other, item)
-  } by {
-    no_say_gives_no_support(rankings, item, other)
-    no_say_gives_no_support(rankings, other, item)
   }
 }
 

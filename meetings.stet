@@ -30,9 +30,6 @@ pub fn turns(
   var path: List<Visit> = [Visit { mentions_left: [], winners: [], met: everyone.reversed() }]
   var turn_of = List.filled(rows.size, unreached)
   for turn in 0..rows.size {
-    invariant turn_of.size == rows.size
-      and every visit in path { visit.is_within(rankings.size, rows.size) }
-
     item = next_on_path(edit path, turn_of, rankings, mentions) else break
     turn_of[item] = turn
     path.push(Visit.of(mentions[item], rows[item], turn_of))
@@ -56,7 +53,6 @@ fn next_on_path(
   claim if result is some(item) { item < mentions.size }
 
   while not path.is_empty() {
-    invariant every visit in path { visit.is_within(rankings.size, mentions.size) }
     decreases path.size
 
     if path[path.size - 1].next(turn_of, rankings, mentions) is some(item) { return item }
@@ -105,7 +101,6 @@ fn Visit.next(
   claim if result is some(item) { item < mentions.size }
 
   loop {
-    invariant @is_within(rankings.size, mentions.size)
     decreases (@mentions_left.size, @met.size)
 
     if @met.pop() is some(winner) {

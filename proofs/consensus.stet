@@ -88,14 +88,6 @@ proof fn the_rest_complete_an_order<Item: Key + Copy + Owned>(
   }
 
   claim scoring.has_each_once(compared + rest, rankings)
-
-  prove every ranking in rankings {
-    every entry in ranking.entries { compared.has(entry.item) or rest.has(entry.item) }
-  }
-
-  prove every item: Item {
-    (compared + rest).has(item) == (compared.has(item) or rest.has(item))
-  }
 }
 
 // Adding the rankings with no say, and their items at the end, keeps all that was claimed.
@@ -124,15 +116,10 @@ proof fn the_rest_change_nothing<Item: Key + Copy + Owned>(
 
   scoring.no_say_costs_nothing(order, rankings)
   scoring.later_items_cost_nothing(found.order, order, heard)
-  prove every position, item in order {
-    input.is_ranked(heard, item) == (position < found.order.size)
-  }
-
   only_the_start_is_kept(order, found.order.size, item => input.is_ranked(heard, item))
   prove every item: Item {
     if input.beats_every_other(rankings, item) { order.first() == item }
   } by {
-    prove input.is_ranked(rankings, order[0])
     if order[0] != item { input.a_winner_has_a_say(rankings, item, order[0]) }
   }
 
@@ -144,6 +131,8 @@ proof fn the_rest_change_nothing<Item: Key + Copy + Owned>(
     }
   } by {
     prove scoring.has_each_once(other, heard)
+
+    // The other order pays the same to the rankings with a say, so their bound covers it.
     scoring.no_say_costs_nothing(other, rankings)
     later_items_are_in_no_region(found.order, order, found.contested, other)
   }
@@ -162,8 +151,4 @@ proof fn later_items_are_in_no_region<Item: Key + Copy + Owned>(
 ) {
   require order.is_prefix_of(longer), bound.are_in_order(regions, order.size)
   claim gaps_rearranged(longer, regions, other) == gaps_rearranged(order, regions, other)
-
-  prove every region in regions {
-    is_rearranged(longer, region, other) == is_rearranged(order, region, other)
-  }
 }
