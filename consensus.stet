@@ -183,7 +183,9 @@ fn arrange<Item: Key + Copy + Owned>(
   order = solution.order.map(number => items[number])
 
   spec contested = solution.bound.contested
-  prove scoring.has_each_once(order, rankings)
+
+  // Without this, an importer's proof can fail when its item is a record.
+  proof naming_keeps_each_once(order, solution.order, items, rankings)
   proof majorities.only_the_order_matters(original, places.within(order, items), solution.order)
   prove every other: List<Item> {
     if scoring.has_each_once(other, rankings) {

@@ -50,6 +50,19 @@ spec fn names<Item: Key + Copy + Owned>(order: [Item], numbers: [Size], items: [
     and every position, number in numbers { order[position] == items[number] }
 }
 
+proof fn naming_keeps_each_once<Item: Key + Copy + Owned>(
+  order: [Item],
+  numbers: [Size],
+  items: [Item],
+  rankings: [Ranking<Item>],
+) {
+  require names(order, numbers, items), scoring.has_each_once(items, rankings)
+  claim scoring.has_each_once(order, rankings)
+
+  // This step keeps the proof short for every type of item.
+  prove every number, item in items { numbers.has(number) and order.has(item) }
+}
+
 proof fn gaps_are_kept_or_rearranged<Item: Key + Copy + Owned>(
   order: [Item],
   numbers: [Size],
