@@ -1,11 +1,7 @@
 # Notes
 
-## Open questions about the spec
-- **A majority of whom?** Since leaving an item out expresses no opinion, a majority for a over b is taken to be more weight for a than for b among the rankings that have both. It needn't be half of all the weight. An item that was never compared with some other isn't "preferred to every other", so it isn't promised first place.
-- **May a ranking have ties?** The spec doesn't say. It may, and a tie expresses no opinion about that pair, so neither order of the two costs anything.
-- **What is a contested region?** It's taken to be a stretch of the consensus where a better order hasn't been ruled out. A tangle that's been solved exactly isn't contested, even if several orders of it are equally good.
-- **How long may a ranking be?** The spec gives no size. Three rankings of 40,000 items take 20 s even if all but three items in each are tied, and complete rankings of 30,000 items would need about 24 GB. Nothing refuses them. The alternatives are to skip tied pairs and not store the pairs between blocks, or to fail above a limit.
-- **Should `effort` limit all the work on a large tangle?** It doesn't: items are moved until no single move helps, however many moves that takes. A limit would give up that rule.
+## Open question about the spec
+- **May the choice among equally good orders change, so that ties never cost time?** That choice looks at the first ranking that has both items of a pair, even in a tie, and finding it is slow on some contrived inputs (README.md has one). The choice is kept. Ignoring tied meetings would remove that cost and meetings.stet, and would give another equally good order for some rankings with ties.
 
 ## Rules that must always hold
 1. Every item that anyone ranked is in the consensus exactly once, and nothing else is.
@@ -19,7 +15,12 @@
 9. An item that nobody with a say compared comes after every item that somebody did.
 
 ## Other rules
-- Among equally good orders, first mention decides, but only a mention by a ranking with a say. It can also change how good a large tangle's order and bound are. Two neighbors in the consensus may never have been compared.
+- A majority is counted among the rankings that have both items, so it needn't be half of all the weight. An item that was never compared with some other isn't preferred to it.
+- Ties are allowed, and express no opinion, so neither order of a tied pair costs anything.
+- A region is contested when a better order hasn't been ruled out there. A tangle that's been solved exactly isn't contested, even if several orders of it are equally good.
+- Among equally good orders, first mention decides, but only a mention by a ranking with a say. That includes a mention in a tie. It can also change how good a large tangle's order and bound are. Two neighbors in the consensus may never have been compared.
+- There's no limit on a ranking's length. README.md has to give the time and memory that long ones take.
+- `effort` doesn't limit the final moves, so no move of a single item ever improves the consensus, even with an effort of 0.
+- The bound may be weak on a huge, sparse tangle, so long as README.md says so.
 - No rankings, or only empty ones, give an empty order, which is optimal.
-- Even with an effort of 0, no move of a single item improves the consensus.
 - A weight or an option outside its range is the caller's mistake, and panics. `Weight.of(n)` tests a number from outside.

@@ -49,9 +49,9 @@ It fails if a ranking names an item twice, or if the weight of all the pairs in 
 `score(order, rankings)` gives the disagreement and distances of an order of your own.
 
 ## How it works, and how fast
-It totals a margin for each pair (majorities.stet) and splits the items into independent blocks (blocks.stet). A small block is solved over its subsets (exact.stet). A large one is improved by moving items, with simulated annealing (moves.stet), and bounded by sharing the margins among circles (bound.stet). The total is then counted afresh from the rankings (scoring.stet). The terms and lemmas of the proofs are in places.stet, sums.stet and proofs/.
+It totals a margin for each pair (majorities.stet), skipping large ties (crowds.stet and meetings.stet), and splits the items into independent blocks (blocks.stet). A small block is solved over its subsets (exact.stet). A large one is improved by moving items, with simulated annealing (moves.stet), and bounded by sharing the margins among circles (bound.stet). The total is then counted afresh from the rankings (scoring.stet). The terms and lemmas of the proofs are in places.stet, sums.stet and proofs/.
 
-A ranking of k items takes k² time, even if most of them are tied, and items that never meet cost nothing. Each pair that has a majority takes about 50 bytes, so complete rankings of 10,000 items need 2.7 GB even if they all agree. These times are on one core, with the default options:
+A ranking takes time for its entries and for the pairs that it ranks, and none for the pairs that it ties or leaves out. So k items with no ties take k² time, and a top five with the rest tied takes about 5k. There's no limit on a ranking's length, but each pair that has a majority takes about 50 bytes. Two complete rankings of 10,000 items take 6 s and 2.7 GB even if they agree, and 30,000 items would need about 24 GB. These times are on one core, with the default options:
 
 | Items | Rankings | Time | Gap to the bound |
 |-|-|-|-|
@@ -59,17 +59,24 @@ A ranking of k items takes k² time, even if most of them are tied, and items th
 | 1,000 | 9 complete, in near agreement | 0.1 s | 0.01% |
 | 1,000 | 9 complete, at random | 1.3 s | 0.9% |
 | 5,000 | 9 complete, in one tangle | 28 s, and 1.2 GB | 0.1% |
+| 3,000 | 500 of a top five, with the rest tied | 0.5 s | none |
+| 50,000 | 5 of a top 20, with the rest tied | 0.5 s | none |
+| 1,000,000 | 5 of a top 20, with the rest tied | 25 s, and 4.5 GB | none |
 | 100,000 | 100,000 of five similar items | 0.8 s | 0.02% |
 | 10,000 | 100,000 noisy matches of two | 0.8 s | 63% |
 
 As the last row shows, the bound is weak for one huge tangle in which few pairs were compared, and nearly all of it is then reported as contested. More `effort` does little there. It does help if the search for the bound ran out of passes, as it can when one item has met thousands of others.
+
+One step of `find` can still be slow with ties. To choose among equally good orders, it looks for the first ranking that has both an item and one that beats it. That's usually the first that it tries. But if thousands of items each sit in hundreds of large ties before they meet any of thousands that beat them, it can take a lookup for each such pair in each such tie. An input of 5,000 items and 900 ballots that was built for this takes 30 s.
 
 ## What's proved
 These are claims on `find` and `score` themselves (consensus.stet), for all rankings and options:
 - The consensus has every ranked item exactly once, and nothing else.
 - The disagreement and each distance's counts and cost are exact, from both `find` and `score`.
 - No order disagrees less than the lower bound, so a result that's called optimal can't be beaten.
-- An item that a majority prefers to every other comes first.
+- An item that a majority prefers to every other comes first, and so does one that it prefers to every other that was compared.
+- An item that nobody with a say compared comes after every item that somebody did.
+- Two calls with the same options, and the same rankings with a say in the same order, put the compared items in the same order. They have the same disagreement, lower bound, tangles and contested regions.
 - If every reported tangle is within `exact_limit`, the result is optimal. Each contested region lies inside a tangle that's over the limit.
 - Another order only gains by rearranging contested regions, and by no more than their gaps. The gaps add up to the disagreement less the lower bound.
 - Rankings are refused for the two reasons above and no others. `score` also refuses exactly those orders that repeat an item or leave out a ranked one.
@@ -82,6 +89,8 @@ The proofs take the claims of Stet's own libraries as given, and cover calls tha
 
 **Only tested,** mostly against plain models (tests/model.tests):
 - that the tangles are exactly the groups whose majorities go in circles, and so no larger than they need be, and that each has its own regions' gap
-- how good a large tangle's order and bound are: that no move of one item improves the order, that annealing helps, and the gaps in the table above, apart from the row of 5,000
+- how good a large tangle's order and bound are: that no move of one item improves the order, that annealing helps, and the gaps in the table above, apart from the row of 5,000 and those with ties
 - that a long, narrow tangle takes time in proportion to its length (test/chains.stet). No limit on the number of moves is proved
+- that tied pairs take no time (test/ties.stet)
+- which of the equally good orders is chosen, and that the uncompared items are in order of first mention
 - the default options, which entry or position an error names, `fraction()` and `items_in`

@@ -55,7 +55,8 @@ pub fn Consensus.items_in(self, region: Region) -> [Item] {
 }
 
 // Finds an order that disagrees with the rankings as little as it can. The same arguments always
-// give the same result.
+// give the same result. A ranking with weight 0, or one that ranks no item above another, has no
+// say in it.
 pub fn find<Item: Key + Copy + Owned>(
   rankings: [Ranking<Item>],
   options: Options = Options {},
