@@ -3,9 +3,9 @@
 import consensus { Entry, Options, Ranking }
 import random
 
-// An entry or a ranked pair usually takes no longer than in a chain of matches. If tied pairs cost
-// time, it would take up to hundreds of times as long.
-const most_slowdown = 8
+// An entry or a ranked pair usually takes no longer than in a chain of matches, and 5 times as long
+// in a shape with a huge tangle. If tied pairs cost time, it would take over 50 times as long.
+const most_slowdown = 20
 
 // Each voter has `length` of the items, ranks `above` of them over a tie and `below` under it, and
 // gives the entries in any order.
