@@ -49,7 +49,7 @@ It fails if a ranking names an item twice, or if the weight of all the pairs in 
 `score(order, rankings)` gives the disagreement and distances of an order of your own.
 
 ## How it works, and how fast
-It totals a margin for each pair (majorities.stet), skipping large ties (crowds.stet and meetings.stet), and splits the items into independent blocks (blocks.stet). A small block is solved over its subsets (exact.stet). A large one is improved by moving items, with simulated annealing (moves.stet), and bounded by sharing the margins among circles (bound.stet). The total is then counted afresh from the rankings (scoring.stet). The terms and lemmas of the proofs are in places.stet, sums.stet and proofs/.
+It totals a margin for each pair (majorities.stet), skipping large ties (crowds.stet), and splits the items into independent blocks (blocks.stet). A small block is solved over its subsets (exact.stet). A large one is improved by moving items, with simulated annealing (moves.stet), and bounded by sharing the margins among circles (bound.stet). The total is then counted afresh from the rankings (scoring.stet). The terms and lemmas of the proofs are in places.stet, sums.stet and proofs/.
 
 A ranking takes time for its entries and for the pairs that it ranks, and none for the pairs that it ties or leaves out. So k items with no ties take k² time, and a top five with the rest tied takes about 5k. There's no limit on a ranking's length, but each pair that has a majority takes about 50 bytes. Two complete rankings of 10,000 items take 6 s and 2.7 GB even if they agree, and 30,000 items would need about 24 GB. These times are on one core, with the default options:
 
@@ -66,8 +66,6 @@ A ranking takes time for its entries and for the pairs that it ranks, and none f
 | 10,000 | 100,000 noisy matches of two | 0.8 s | 63% |
 
 As the last row shows, the bound is weak for one huge tangle in which few pairs were compared, and nearly all of it is then reported as contested. More `effort` does little there. It does help if the search for the bound ran out of passes, as it can when one item has met thousands of others.
-
-One step of `find` can still be slow with ties. To choose among equally good orders, it looks for the first ranking that has both an item and one that beats it. That's usually the first that it tries. But if thousands of items each sit in hundreds of large ties before they meet any of thousands that beat them, it can take a lookup for each such pair in each such tie. An input of 5,000 items and 900 ballots that was built for this takes 30 s.
 
 ## What's proved
 These are claims on `find` and `score` themselves (consensus.stet), for all rankings and options:

@@ -8,7 +8,6 @@ part proofs/majorities
 
 import ./crowds
 import ./input { Entry, EntryIndex, Ranking }
-import ./meetings
 import ./places { Places }
 import ./scoring
 import ./sums
@@ -229,12 +228,6 @@ fn count_votes(rankings: [Ranking<Size>], item_count: Size) -> (Majorities, Int)
     unavoidable += smaller
   }
 
-  // A row is in the order in which its item met its opponents, unless it met some in a crowd.
-  if crowd_in.any(crowd => crowd is not none) {
-    turn_of = meetings.turns(contests, rankings, mentions)
-    for edit own in contests { own.sort_by_int(contest => turn_of[contest.opponent]) }
-  }
-
   proof rows_are_sound(contests, rankings)
   (Majorities { contests }, unavoidable)
 }
@@ -386,6 +379,10 @@ fn Row.add(edit self, ranking: Ranking<Size>, rank: Int) {
   claim has_added(@votes, old @votes, ranking.entries, rank, ranking.weight)
 
   for entry in ranking.entries {
+    // The order of the meetings chooses among equally good orders. A tie isn't a meeting, so it
+    // makes no difference whether it was skipped as a crowd.
+    if entry.rank == rank { continue }
+
     edit votes = @votes[entry.item]
     votes.won += ranking.weight * Int(rank < entry.rank)
     votes.lost += ranking.weight * Int(rank > entry.rank)

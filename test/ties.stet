@@ -88,6 +88,22 @@ fn check(name: Str, timing: Timing, usual: Timing) {
   }
 }
 
+// Three panels each tie a third of 5,000 items, 300 times over. An item is beaten by the later
+// items of the other panels, so it sits in all its ties before it meets any of those. Looking for
+// them in each tie would take over ten times as long as the ranked pairs do.
+fn check_panels() {
+  items = List.filled_by(5000, item => item)
+  panels = List.filled_by(3, panel => items.filter(item => item % 3 == panel))
+  ballots = List.filled_by(900, index => Ranking<Int>.of_tiers([panels[index % 3], [-1]]))
+  rising = Ranking { entries: items.map(item => Entry { item, rank: -item }) }
+  ranked = [rising] + panels.map(panel => Ranking<Int>.of(panel))
+
+  without_ties = Timing.of(ranked, Options {}).find
+  with_ties = Timing.of(ballots + ranked, Options {}).find
+  Console.print("three panels: find took {with_ties}, and {without_ties} without the ties")
+  if with_ties > without_ties * 4 { panic("the panels' ties cost time") }
+}
+
 fn main() {
   hasty = Options { exact_limit: 0, effort: 0 }
   usual = Timing.of(List.filled_by(100_000, item => Ranking<Int>.of([item, item + 1])), hasty)
@@ -100,4 +116,5 @@ fn main() {
   tools = Poll { items: 50_000, voters: 5, length: 50_000, above: 20 }
   check("500 voters", Timing.of(voters.rankings(edit rng), Options {}), usual)
   check("five tools", Timing.of(tools.rankings(edit rng), Options {}), usual)
+  check_panels()
 }

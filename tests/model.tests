@@ -71,8 +71,8 @@ pub fn random_ballots(seed: u64, item_count: Size) -> List<Ranking<Int>> {
 }
 
 // Takes the items in order of first mention, and lists each after those that beat it. It takes
-// those in the order in which they're first mentioned along with it, even in a tie. Apart from the
-// items of tangles, that's the order that's chosen among equally good ones.
+// those in the order in which they're first ranked above or below it. Apart from the items of
+// tangles, that's the order that's chosen among equally good ones.
 pub fn by_first_mention(rankings: [Ranking<Int>]) -> List<Int> {
   var reached = Set<Int>(), order = List<Int>()
   for ranking in rankings {
@@ -92,9 +92,10 @@ fn list_after_winners(
 ) {
   if not reached.add(item) { return }
   for ranking in rankings {
-    if not ranking.entries.any(entry => entry.item == item) { continue }
+    own = ranking.entries.first_where(entry => entry.item == item) else continue
     for other in ranking.entries {
-      if not reached.has(other.item)
+      if other.rank != own.rank
+          and not reached.has(other.item)
           and support(rankings, other.item, item) > support(rankings, item, other.item) {
         list_after_winners(rankings, other.item, edit reached, edit order)
       }

@@ -102,7 +102,7 @@ test "an item that a heavy ranking leaves out can still come first or last" {
   expect consensus.find([heavy, Ranking<Text>.of(["c", "new"])]).order == ["a", "b", "c", "new"]
 }
 
-test "first mention decides among equally good orders, even a mention in a tie" (seed: u64) {
+test "first mention decides among equally good orders, and a tie isn't a meeting" (seed: u64) {
   rankings =
     each(model.random_rankings(seed, 10), model.random_ballots(seed, 40)).filter(model.has_say)
   found = consensus.find(rankings, hasty_options(seed))

@@ -27,3 +27,14 @@ test "a tie at the top is as quick, with the entries in any order" {
   expect found.order.last_items(2) == [1, size] and found.disagreement == 0
   expect found.distances[0].ranked_pairs == 79_997
 }
+
+test "being tied with an item isn't meeting it, in a small tie or a large one" {
+  others = List.filled_by(each(0, 30), index => index + 10)
+  found = consensus.find([
+    Ranking<Int>.of_tiers([[0], [1, 2, 3] + others]),
+    Ranking<Int>.of([3, 1]),
+    Ranking<Int>.of([2, 1]),
+  ])
+
+  expect found.order == [0, 3, 2, 1] + others
+}
