@@ -31,6 +31,21 @@ pub fn best_order(block: Majorities) -> List<Size> {
   order
 }
 
+// The best orders that put an item as early and as late as any best order does.
+pub data Extremes { earliest: List<Size>, latest: List<Size> }
+
+// Returns the extremes of each item.
+pub fn extremes(block: Majorities) -> List<Extremes> {
+  require block.item_count() <= max_items
+
+  costs = LeadCosts.of(Wins.of(block))
+  least = least_costs(costs)
+  extreme_endings(costs, least).map(endings => Extremes {
+    earliest: order_ending_with(costs, least, endings.longest_without),
+    latest: order_ending_with(costs, least, endings.shortest_with),
+  })
+}
+
 // `rows[a][b]` is the margin by which a beats b, or 0 if it doesn't.
 type Wins { rows: List<List<Int>> }
   where rows.size <= max_items, every row in rows { row.size == rows.size }
@@ -129,6 +144,51 @@ fn order_of(costs: LeadCosts, least: [Int], subset: Size) -> List<Size> {
 
   prove costs.wins.ends_well(order, left, Ending { items: [] }, least, subset)
   order
+}
+
+// An ending is a subset that some best order ends with. An item is latest just inside the shortest
+// ending that has it, and earliest just ahead of the longest that doesn't.
+data ExtremeEndings { shortest_with: Size, longest_without: Size }
+
+// Finds all the endings, by following every leader that's as good as the best one.
+fn extreme_endings(costs: LeadCosts, least: [Int]) -> List<ExtremeEndings> {
+  everything = least.size - 1
+  var found = List.filled(costs.wins.rows.size, ExtremeEndings {
+    shortest_with: everything,
+    longest_without: 0,
+  })
+
+  var is_ending = List.filled(least.size, false)
+  is_ending[everything] = true
+  for subset in reverse 0..least.size {
+    if not is_ending[subset] { continue }
+
+    size = subset.count_ones()
+    for item in 0..found.size {
+      edit own = found[item]
+      if ((subset >> item) & 1) == 0 {
+        if size > own.longest_without.count_ones() { own.longest_without = subset }
+        continue
+      }
+
+      if size < own.shortest_with.count_ones() { own.shortest_with = subset }
+      if can_lead(costs, least, subset, item) { is_ending[subset - (1 << item)] = true }
+    }
+  }
+
+  found
+}
+
+// Whether some best order of a subset begins with this member.
+inline fn can_lead(costs: LeadCosts, least: [Int], subset: Size, item: Size) -> Bool {
+  low = costs.low[subset & ((1 << costs.low_bits) - 1)]
+  high = costs.high[subset >> costs.low_bits]
+  low[item] + high[item] + least[subset - (1 << item)] == least[subset]
+}
+
+// What's overruled between an ending and the other items doesn't depend on the order of either.
+fn order_ending_with(costs: LeadCosts, least: [Int], ending: Size) -> List<Size> {
+  order_of(costs, least, least.size - 1 - ending) + order_of(costs, least, ending)
 }
 
 data Leader { item: Size, cost: Int }

@@ -19,3 +19,19 @@ test "the order is as good as the best of all permutations" (seed: u64) {
   expect order.sorted() == model.items_of(rankings)
   expect model.disagreement(order, rankings) == model.least_disagreement(rankings)
 }
+
+test "an item's extremes are best orders, and no other puts it earlier or later" (seed: u64) {
+  rankings = model.random_rankings(seed, 6)
+  totals = tally(rankings)
+  best_orders = model.best_orders(rankings)
+  found = extremes(totals.majorities)
+  for number, item in totals.items {
+    earliest = found[number].earliest.map(other => totals.items[other])
+    latest = found[number].latest.map(other => totals.items[other])
+    expect best_orders.has(earliest) and best_orders.has(latest)
+
+    reached = best_orders.map(order => model.place_in(order, item))
+    expect model.place_in(earliest, item) == reached.min()
+    expect model.place_in(latest, item) == reached.max()
+  }
+}

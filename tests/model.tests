@@ -127,6 +127,32 @@ pub fn least_disagreement(rankings: [Ranking<Int>]) -> Int {
     else panic("even no items have an order")
 }
 
+// Every order with the least disagreement.
+pub fn best_orders(rankings: [Ranking<Int>]) -> List<List<Int>> {
+  least = least_by_subsets(rankings)
+  orders_within(rankings, items_of(rankings), least)
+}
+
+// Every order of some items that disagrees by no more than `budget` among them.
+fn orders_within(rankings: [Ranking<Int>], items: [Int], budget: Int) -> List<List<Int>> {
+  if budget < 0 { return [] }
+  if items.is_empty() { return [[]] }
+
+  var orders = List<List<Int>>()
+  for first in items {
+    others = items.filter(item => item != first)
+    cost = others.sum(other => support(rankings, other, first))
+    for rest in orders_within(rankings, others, budget - cost) { orders.push([first] + rest) }
+  }
+
+  orders
+}
+
+// The winner's place is 1.
+pub fn place_in(order: [Int], item: Int) -> Int {
+  1 + (order.find(item) else panic("the order leaves out {item}"))
+}
+
 // Whether taking one item out and putting it back elsewhere can lower the disagreement.
 pub fn has_better_move(order: [Int], rankings: [Ranking<Int>]) -> Bool {
   for from, item in order {
