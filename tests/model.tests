@@ -165,6 +165,18 @@ pub fn has_better_move(order: [Int], rankings: [Ranking<Int>]) -> Bool {
   false
 }
 
+// The positions that the item at `from` can be moved to without raising the disagreement.
+pub fn free_moves(order: [Int], from: Size, rankings: [Ranking<Int>]) -> List<Size> {
+  item = order[from]
+  gains = order.map(other => support(rankings, other, item) - support(rankings, item, other))
+  positions: List<Size> = List.filled_by(order.size, to => to)
+  positions.filter(to => if to < from {
+    gains[to..from].sum() <= 0
+  } else {
+    gains[from..to + 1].sum() >= 0
+  })
+}
+
 // The same as `least_disagreement`, for up to about 15 items. It tries each item in the last place
 // of each subset, where the package tries each in the first.
 pub fn least_by_subsets(rankings: [Ranking<Int>]) -> Int {

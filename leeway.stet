@@ -1,0 +1,110 @@
+// Finds how far each item can go at no cost, if the other blocks' items stay in the same order.
+//
+// An item first goes as far as it can in its own block. If that takes it to the block's edge, it
+// goes on past the items that it has no contest with.
+
+import ./exact
+import ./lineup { Lineup, Stretch }
+
+// A change to the consensus that doesn't raise its disagreement. It rearranges the items from
+// `start` on, which `rearranged` numbers from there, and then moves one item to the position `to`.
+pub data Shift { start: Size = 0, rearranged: List<Size> = [], item: Size, to: Size }
+
+pub fn Shift.order(self, item_count: Size) -> List<Size> {
+  var order: List<Size> = List.filled_by(item_count, item => item)
+  for offset, member in @rearranged { order[@start + offset] = @start + member }
+
+  order.retain(other => other != @item)
+  order.insert(@to, @item)
+  order
+}
+
+// `up` and `down` take an item as far as it's been shown to go, and it can't leave `possible`. The
+// two only differ in a large tangle, where just the moves of the item itself are tried.
+pub data Leeway { up: Shift, down: Shift, possible: Stretch }
+
+pub fn Leeway.shown(self) -> Stretch { Stretch { start: @up.to, end: @down.to + 1 } }
+
+// Returns each item's leeway.
+pub fn of_all(lineup: Lineup) -> List<Leeway> {
+  var leeways = List<Leeway>(), extremes = List<exact.Extremes>()
+  for item, block in lineup.block_of {
+    if block.size() == 1 {
+      leeways.push(alone(lineup, item))
+    } else if block.size() > lineup.exact_limit {
+      leeways.push(in_large_tangle(lineup, item))
+    } else {
+      if item == block.start { extremes = exact.extremes(lineup.among(block)) }
+      leeways.push(in_small_tangle(lineup, item, extremes[item - block.start]))
+    }
+  }
+
+  leeways
+}
+
+fn alone(lineup: Lineup, item: Size) -> Leeway {
+  room = room_for(lineup, item)
+  Leeway {
+    up: Shift { item, to: room.start },
+    down: Shift { item, to: room.end - 1 },
+    possible: room,
+  }
+}
+
+fn in_small_tangle(lineup: Lineup, item: Size, extremes: exact.Extremes) -> Leeway {
+  room = room_for(lineup, item)
+  block = lineup.block_of[item]
+  earliest = extremes.earliest.find(item - block.start) else panic("an order has every item")
+  latest = extremes.latest.find(item - block.start) else panic("an order has every item")
+  start = if earliest == 0 { room.start } else { block.start + earliest }
+  end = if latest == block.size() - 1 { room.end } else { block.start + latest + 1 }
+  Leeway {
+    up: Shift { start: block.start, rearranged: extremes.earliest, item, to: start },
+    down: Shift { start: block.start, rearranged: extremes.latest, item, to: end - 1 },
+    possible: Stretch { start, end },
+  }
+}
+
+fn in_large_tangle(lineup: Lineup, item: Size) -> Leeway {
+  var above = List<Hurdle>(), below = List<Hurdle>()
+  for contest in lineup.majorities.contests[item] {
+    if contest.opponent < item {
+      above.push(Hurdle { steps_before: item - contest.opponent - 1, cost: -contest.margin })
+    } else {
+      below.push(Hurdle { steps_before: contest.opponent - item - 1, cost: contest.margin })
+    }
+  }
+
+  Leeway {
+    up: Shift { item, to: item - longest_free_move(above, item) },
+    down: Shift { item, to: item + longest_free_move(below, lineup.item_count() - 1 - item) },
+    possible: room_for(lineup, item),
+  }
+}
+
+// An opponent in an item's way, and what passing it adds to the disagreement, which may be below 0.
+data Hurdle { steps_before: Size, cost: Int }
+
+// The most steps that an item can take one way and end with no more disagreement than it began.
+fn longest_free_move(take hurdles: List<Hurdle>, steps_to_end: Size) -> Size {
+  hurdles.sort_by_int(hurdle => hurdle.steps_before)
+  var longest = 0, cost = i128(0)
+  for hurdle in hurdles {
+    if cost <= 0 { longest = hurdle.steps_before }
+    cost += hurdle.cost
+  }
+
+  if cost <= 0 { steps_to_end } else { longest }
+}
+
+// The stretch between an item's nearest opponents outside its block.
+fn room_for(lineup: Lineup, item: Size) -> Stretch {
+  block = lineup.block_of[item]
+  var start = 0, end = lineup.item_count()
+  for contest in lineup.majorities.contests[item] {
+    if contest.opponent < block.start { start = max(start, contest.opponent + 1) }
+    if contest.opponent >= block.end { end = min(end, contest.opponent) }
+  }
+
+  Stretch { start, end }
+}
