@@ -10,10 +10,12 @@ part proofs/consensus
 
 import ./bound
 import ./input
+import ./lineup { Lineup }
 import ./majorities
 import ./places
 import ./scoring
 import ./solver
+import ./verdicts { Verdicts }
 
 pub type Ranking<Item: Key + Copy + Owned> = input.Ranking<Item>
 pub type Entry<Item: Key + Copy + Owned> = input.Entry<Item>
@@ -27,6 +29,7 @@ pub type Options = solver.Options
 pub type ExactLimit = solver.ExactLimit
 pub type Effort = solver.Effort
 pub type Region = bound.Region
+pub type Verdict = verdicts.Verdict
 
 pub type Consensus<Item: Key + Copy + Owned> {
   // Every ranked item, best first. Those that only rankings with no say name come last.
@@ -278,4 +281,41 @@ pub fn score<Item: Key + Copy + Owned>(order: [Item], rankings: [Ranking<Item>])
 
   input.validate(rankings)
   scoring.score(order, rankings)
+}
+
+// A consensus, with which of its places are firm and which could as well have gone to another item.
+// Only the compared items count, which are those that a ranking with a say names.
+pub type Assessment<Item: Key + Copy + Owned> {
+  pub readonly consensus: Consensus<Item>,
+  verdicts: Verdicts,
+}
+
+// Finds the same consensus as `find`, and says how firm it is.
+pub fn assess<Item: Key + Copy + Owned>(
+  rankings: [Ranking<Item>],
+  options: Options = Options {},
+) -> Assessment<Item> fails RankingError {
+  found = find(rankings, options)
+  heard = rankings.filter(input.says_something)
+  named = Set.of(heard.flat_map(ranking => ranking.entries.map(entry => entry.item)))
+  compared = found.order.filter(item => named.has(item))
+
+  // This tallies the rankings again, since `find` saves memory by using up its own tally.
+  lined_up = Lineup.of(compared, found.tangles, heard, options.exact_limit)
+  Assessment { consensus: found, verdicts: Verdicts.of(lined_up) }
+}
+
+// The verdict on the top k. It's none unless k is from 1 to the number of compared items.
+pub fn Assessment.verdict(self, k: Int) -> Verdict? { @verdicts.of_top(k) }
+
+// If the top k is open, an order that begins with a different k items and disagrees no more than
+// the consensus. It ends with the uncompared items, as the consensus does.
+pub fn Assessment.alternative(self, k: Int) -> List<Item>? {
+  positions = try @verdicts.alternative(k)
+  positions.map(position => @consensus.order[position]) + @consensus.order[positions.size..]
+}
+
+// The compared items in the consensus's order, cut after each top k that's firm.
+pub fn Assessment.groups(self) -> List<List<Item>> {
+  @verdicts.groups().map(group => copy @consensus.order[group.start..group.end])
 }

@@ -235,3 +235,31 @@ pub fn random_matches(seed: u64, item_count: Size) -> List<Ranking<Int>> {
 
   matches
 }
+
+// Matches among the items in `0..item_count`, which are cut into runs. Most runs of three or more
+// go in a circle, and between runs the lower item wins, if the two meet at all. That gives several
+// tangles, with many best orders and other items that can pass through them.
+pub fn random_circles(seed: u64, item_count: Size) -> List<Ranking<Int>> {
+  var rng = random.new(seed), matches = List<Ranking<Int>>(), start = 0
+  percent_met = rng.between(40, 100)
+  max_weight = rng.between(1, 4)
+  while start < item_count {
+    end = min(start + rng.between(1, 5), item_count)
+    for item in start..end {
+      next = if item + 1 < end { item + 1 } else { start }
+      if next != item {
+        matches.push(Ranking<Int>.of([item, next], rng.between(1, max_weight)))
+      }
+
+      for earlier in 0..item {
+        if rng.below(100) >= (if earlier < start { percent_met } else { 25 }) { continue }
+        matches.push(Ranking<Int>.of([earlier, item], rng.between(1, max_weight)))
+      }
+    }
+
+    start = end
+  }
+
+  rng.shuffle(edit matches)
+  matches
+}

@@ -153,6 +153,21 @@ test "rankings with no say only add their own items at the end, and their distan
   }
 }
 
+test "rankings with no say change no verdict or group" (seed: u64) {
+  heard = model.random_rankings(seed, 14).filter(model.has_say)
+  var rankings = copy heard, rng = random.new(seed +% 2)
+  for _ in 0..rng.between(1, 4) {
+    rankings.insert(rng.between(0, rankings.size), without_say(edit rng, 18))
+  }
+
+  for options in [Options {}, hasty_options(seed)] {
+    alone = consensus.assess(heard, options)
+    found = consensus.assess(rankings, options)
+    expect every k in 0..20 { found.verdict(k) == alone.verdict(k) }
+    expect found.groups() == alone.groups()
+  }
+}
+
 test "a ranking says no more than the pairs that it has" (seed: u64) {
   rankings = model.random_rankings(seed, 10)
   var pairs = List<Ranking<Int>>()

@@ -1,0 +1,90 @@
+// Worked examples of verdicts and ranges.
+
+import consensus { Assessment, EntryIndex, Options, Ranking, Verdict }
+
+fn items(text: Str) -> List<Text> { text.words().map(word => copy word) }
+
+fn ranking(text: Str, weight: consensus.Weight = 1) -> Ranking<Text> {
+  Ranking<Text>.of(items(text), weight)
+}
+
+fn verdicts(found: Assessment<Text>) -> List<Verdict?> {
+  List.filled_by(found.consensus.order.size, index => found.verdict(index + 1))
+}
+
+test "a draw for first place leaves the top 1 open" {
+  found = consensus.assess([ranking("a b c"), ranking("b a c")])
+  expect found.consensus.order == items("a b c")
+  expect verdicts(found) == [:open, :firm, :firm]
+  expect found.alternative(1) == items("b a c") and found.alternative(2) is none
+  expect found.groups() == [items("a b"), items("c")]
+}
+
+test "an item that met only the winner could be anywhere below, and an uncompared one stays last" {
+  found = consensus.assess([ranking("x e", weight: 0), ranking("a b c d"), ranking("a e")])
+  expect found.consensus.order == items("a b c d e x")
+  expect verdicts(found) == [:firm, :open, :open, :open, :firm, none] and found.verdict(0) is none
+  expect found.alternative(2) == items("a e b c d x")
+  expect found.groups() == [items("a"), items("b c d e")]
+}
+
+test "a top k can be firm although it cuts a tangle" {
+  rankings = [ranking("a b", 3), ranking("b c", 2), ranking("c a"), ranking("a d")]
+  found = consensus.assess(rankings, each(Options {}, Options { exact_limit: 3 }))
+  expect found.consensus.order == items("a b c d")
+  expect found.consensus.items_in(found.consensus.tangles[0]) == items("a b c")
+  expect verdicts(found) == [:firm, :open, :open, :firm]
+}
+
+test "a top k can be open although no move of one item shows it" {
+  found = consensus.assess([ranking("a b c d e"), ranking("b e c d a"), ranking("d a b e c")])
+  expect found.consensus.order == items("a b c d e") and found.consensus.disagreement == 10
+  expect verdicts(found) == [:open, :open, :open, :open, :firm]
+  expect found.alternative(1) == items("b d a e c") or found.alternative(1) == items("d a b e c")
+}
+
+test "a free move opens a large tangle, and the item that beats it is firm" {
+  rankings = [ranking("w a b"), ranking("w b c"), ranking("w c a")]
+  found = consensus.assess(rankings, Options { exact_limit: 2 })
+  expect found.consensus.order == items("w a b c")
+  expect verdicts(found) == [:firm, :open, :open, :firm]
+}
+
+test "a large tangle with no free move is unknown inside" {
+  rankings = [ranking("w a b", 3), ranking("w b c", 2), ranking("w c a")]
+  found = consensus.assess(rankings, Options { exact_limit: 2 })
+  expect found.consensus.order == items("w a b c")
+  expect verdicts(found) == [:firm, :unknown, :unknown, :firm]
+}
+
+test "two items can trade places although neither can cross the cut alone" {
+  rankings = [ranking("a c"), ranking("b c"), ranking("b d")]
+  found = consensus.assess(rankings, Options { exact_limit: each(0, 20) })
+  expect found.consensus.order == items("a b c d")
+  expect found.alternative(2) == items("b d a c")
+}
+
+test "any other k has no verdict and no alternative" {
+  found = consensus.assess([ranking("a b"), ranking("b a")])
+  k = each(Int.min_value(), -1, 0, 3, Int.max_value())
+  expect found.verdict(k) is none and found.alternative(k) is none
+}
+
+test "if nobody has a say, there's nothing to assess" {
+  found = consensus.assess(List.filled(each(0, 1), ranking("a b", weight: 0)))
+  expect found.verdict(0) is none and found.verdict(1) is none and found.groups().is_empty()
+}
+
+test "invalid rankings are refused, even if they have no say" {
+  expect consensus.assess([ranking("a b"), ranking("x x", weight: 0)]) fails :repeated_item(
+    EntryIndex { ranking: 1, entry: 1 }
+  )
+  expect consensus.assess([ranking("a b c", Int.max_value())]) fails :weights_too_large
+}
+
+test "weights that nearly fill an Int are assessed like small ones" {
+  third = Int.max_value() / 3
+  circle = [ranking("a b", third), ranking("b c", third), ranking("c a", third)]
+  found = consensus.assess(circle, Options { exact_limit: each(0, 3) })
+  expect verdicts(found) == [:open, :open, :firm]
+}
