@@ -13,6 +13,7 @@ import ./input
 import ./lineup { Lineup }
 import ./majorities
 import ./places
+import ./ranges
 import ./scoring
 import ./solver
 import ./verdicts { Verdicts }
@@ -30,6 +31,7 @@ pub type ExactLimit = solver.ExactLimit
 pub type Effort = solver.Effort
 pub type Region = bound.Region
 pub type Verdict = verdicts.Verdict
+pub type PlaceRange = ranges.PlaceRange
 
 pub type Consensus<Item: Key + Copy + Owned> {
   // Every ranked item, best first. Those that only rankings with no say name come last.
@@ -288,6 +290,7 @@ pub fn score<Item: Key + Copy + Owned>(order: [Item], rankings: [Ranking<Item>])
 pub type Assessment<Item: Key + Copy + Owned> {
   pub readonly consensus: Consensus<Item>,
   verdicts: Verdicts,
+  range_of: Map<Item, PlaceRange>,
 }
 
 // Finds the same consensus as `find`, and says how firm it is.
@@ -302,7 +305,15 @@ pub fn assess<Item: Key + Copy + Owned>(
 
   // This tallies the rankings again, since `find` saves memory by using up its own tally.
   lined_up = Lineup.of(compared, found.tangles, heard, options.exact_limit)
-  Assessment { consensus: found, verdicts: Verdicts.of(lined_up) }
+  judged = Verdicts.of(lined_up)
+  var range_of = Map<Item, PlaceRange>()
+  for group in judged.groups() {
+    for offset, range in ranges.in_group(lined_up, judged.leeways, group) {
+      range_of[compared[group.start + offset]] = range
+    }
+  }
+
+  Assessment { consensus: found, verdicts: judged, range_of }
 }
 
 // The verdict on the top k. It's none unless k is from 1 to the number of compared items.
@@ -319,3 +330,6 @@ pub fn Assessment.alternative(self, k: Int) -> List<Item>? {
 pub fn Assessment.groups(self) -> List<List<Item>> {
   @verdicts.groups().map(group => copy @consensus.order[group.start..group.end])
 }
+
+// The best and worst place that an item could have. It's none unless the item was compared.
+pub fn Assessment.range(self, item: Item) -> PlaceRange? { @range_of.get(item) }

@@ -32,7 +32,10 @@ pub fn best_order(block: Majorities) -> List<Size> {
 }
 
 // The best orders that put an item as early and as late as any best order does.
-pub data Extremes { earliest: List<Size>, latest: List<Size> }
+pub data Extremes { earliest: Placing, latest: Placing }
+
+// An order, and the item's position in it.
+pub data Placing { order: List<Size>, position: Size }
 
 // Returns the extremes of each item.
 pub fn extremes(block: Majorities) -> List<Extremes> {
@@ -40,10 +43,16 @@ pub fn extremes(block: Majorities) -> List<Extremes> {
 
   costs = LeadCosts.of(Wins.of(block))
   least = least_costs(costs)
-  extreme_endings(costs, least).map(endings => Extremes {
-    earliest: order_ending_with(costs, least, endings.longest_without),
-    latest: order_ending_with(costs, least, endings.shortest_with),
+  endings = extreme_endings(costs, least)
+  List.filled_by(endings.size, item => Extremes {
+    earliest: Placing.of(item, order_ending_with(costs, least, endings[item].longest_without)),
+    latest: Placing.of(item, order_ending_with(costs, least, endings[item].shortest_with)),
   })
+}
+
+fn Placing.of(item: Size, take order: List<Size>) -> Placing {
+  position = order.find(item) else panic("an order has every item")
+  Placing { order, position }
 }
 
 // `rows[a][b]` is the margin by which a beats b, or 0 if it doesn't.

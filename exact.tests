@@ -26,8 +26,8 @@ test "an item's extremes are best orders, and no other puts it earlier or later"
   best_orders = model.best_orders(rankings)
   found = extremes(totals.majorities)
   for number, item in totals.items {
-    earliest = found[number].earliest.map(other => totals.items[other])
-    latest = found[number].latest.map(other => totals.items[other])
+    earliest = found[number].earliest.order.map(other => totals.items[other])
+    latest = found[number].latest.order.map(other => totals.items[other])
     expect best_orders.has(earliest) and best_orders.has(latest)
 
     reached = best_orders.map(order => model.place_in(order, item))

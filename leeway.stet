@@ -54,13 +54,17 @@ fn alone(lineup: Lineup, item: Size) -> Leeway {
 fn in_small_tangle(lineup: Lineup, item: Size, extremes: exact.Extremes) -> Leeway {
   room = room_for(lineup, item)
   block = lineup.block_of[item]
-  earliest = extremes.earliest.find(item - block.start) else panic("an order has every item")
-  latest = extremes.latest.find(item - block.start) else panic("an order has every item")
-  start = if earliest == 0 { room.start } else { block.start + earliest }
-  end = if latest == block.size() - 1 { room.end } else { block.start + latest + 1 }
+  exact.Extremes { earliest, latest } = extremes
+  start = if earliest.position == 0 { room.start } else { block.start + earliest.position }
+  end = if latest.position == block.size() - 1 {
+    room.end
+  } else {
+    block.start + latest.position + 1
+  }
+
   Leeway {
-    up: Shift { start: block.start, rearranged: extremes.earliest, item, to: start },
-    down: Shift { start: block.start, rearranged: extremes.latest, item, to: end - 1 },
+    up: Shift { start: block.start, rearranged: earliest.order, item, to: start },
+    down: Shift { start: block.start, rearranged: latest.order, item, to: end - 1 },
     possible: Stretch { start, end },
   }
 }

@@ -12,12 +12,23 @@ fn verdicts(found: Assessment<Text>) -> List<Verdict?> {
   List.filled_by(found.consensus.order.size, index => found.verdict(index + 1))
 }
 
+// Each item's range, with a ~ if it isn't exact.
+fn ranges(found: Assessment<Text>) -> Text {
+  shown = found.consensus.order.map(item => {
+    range = found.range(item) else return "{item} none"
+    "{item} {if range.is_exact { "" } else { "~" }}{range.best}-{range.worst}"
+  })
+
+  shown.join(", ")
+}
+
 test "a draw for first place leaves the top 1 open" {
   found = consensus.assess([ranking("a b c"), ranking("b a c")])
   expect found.consensus.order == items("a b c")
   expect verdicts(found) == [:open, :firm, :firm]
   expect found.alternative(1) == items("b a c") and found.alternative(2) is none
   expect found.groups() == [items("a b"), items("c")]
+  expect ranges(found) == "a 1-2, b 1-2, c 3-3"
 }
 
 test "an item that met only the winner could be anywhere below, and an uncompared one stays last" {
@@ -26,6 +37,7 @@ test "an item that met only the winner could be anywhere below, and an uncompare
   expect verdicts(found) == [:firm, :open, :open, :open, :firm, none] and found.verdict(0) is none
   expect found.alternative(2) == items("a e b c d x")
   expect found.groups() == [items("a"), items("b c d e")]
+  expect ranges(found) == "a 1-1, b 2-3, c 3-4, d 4-5, e 2-5, x none"
 }
 
 test "a top k can be firm although it cuts a tangle" {
@@ -34,6 +46,7 @@ test "a top k can be firm although it cuts a tangle" {
   expect found.consensus.order == items("a b c d")
   expect found.consensus.items_in(found.consensus.tangles[0]) == items("a b c")
   expect verdicts(found) == [:firm, :open, :open, :firm]
+  expect ranges(found) == "a 1-1, b 2-3, c 3-4, d 2-4"
 }
 
 test "a top k can be open although no move of one item shows it" {
@@ -41,6 +54,7 @@ test "a top k can be open although no move of one item shows it" {
   expect found.consensus.order == items("a b c d e") and found.consensus.disagreement == 10
   expect verdicts(found) == [:open, :open, :open, :open, :firm]
   expect found.alternative(1) == items("b d a e c") or found.alternative(1) == items("d a b e c")
+  expect ranges(found) == "a 1-3, b 1-3, c 3-5, d 1-5, e 3-5"
 }
 
 test "a free move opens a large tangle, and the item that beats it is firm" {
@@ -48,6 +62,7 @@ test "a free move opens a large tangle, and the item that beats it is firm" {
   found = consensus.assess(rankings, Options { exact_limit: 2 })
   expect found.consensus.order == items("w a b c")
   expect verdicts(found) == [:firm, :open, :open, :firm]
+  expect ranges(found) == "w 1-1, a ~2-4, b ~2-4, c ~2-4"
 }
 
 test "a large tangle with no free move is unknown inside" {
@@ -55,6 +70,7 @@ test "a large tangle with no free move is unknown inside" {
   found = consensus.assess(rankings, Options { exact_limit: 2 })
   expect found.consensus.order == items("w a b c")
   expect verdicts(found) == [:firm, :unknown, :unknown, :firm]
+  expect ranges(found) == "w 1-1, a ~2-4, b ~2-4, c ~2-4"
 }
 
 test "two items can trade places although neither can cross the cut alone" {
@@ -73,6 +89,7 @@ test "any other k has no verdict and no alternative" {
 test "if nobody has a say, there's nothing to assess" {
   found = consensus.assess(List.filled(each(0, 1), ranking("a b", weight: 0)))
   expect found.verdict(0) is none and found.verdict(1) is none and found.groups().is_empty()
+  expect found.range("a") is none and found.range("never named") is none
 }
 
 test "invalid rankings are refused, even if they have no say" {

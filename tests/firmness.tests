@@ -39,6 +39,10 @@ fn Trial.has_same_top(self, other: [Int], k: Size) -> Bool {
   Set.of(other[..k]) == Set.of(@order[..k])
 }
 
+fn Trial.range(self, item: Int) -> consensus.PlaceRange {
+  @found.range(item) else panic("{item} was compared, but has no range")
+}
+
 fn Trial.beats(self, winner: Int, loser: Int) -> Bool {
   model.support(@rankings, winner, loser) > model.support(@rankings, loser, winner)
 }
@@ -92,5 +96,55 @@ test "a top k that beats all below is firm, and one that a free move changes is 
     for to in model.free_moves(trial.order, from, trial.rankings) {
       expect every k in min(from, to) + 1..=max(from, to) { trial.found.verdict(k) == :open }
     }
+  }
+}
+
+test "a range has every best order's place, and is only exact if they reach its ends" (seed: u64) {
+  trial = Trial.new(seed)
+  for position, item in trial.order {
+    range = trial.range(item)
+    reached = trial.best_orders.map(best => model.place_in(best, item))
+    expect (reached + [position + 1]).all(place => range.best <= place <= range.worst)
+    expect not range.is_exact or (reached.has(range.best) and reached.has(range.worst))
+  }
+}
+
+test "a range stays in its group, and is exact if that's small or has no tangle" (seed: u64) {
+  trial = Trial.new(seed)
+  limit = trial.options.exact_limit
+  for group in trial.found.groups() {
+    is_small = group.size <= limit and not trial.has_tangle_over(limit, group)
+    for item in group {
+      range = trial.range(item)
+      expect group.has(trial.order[range.best - 1]) and group.has(trial.order[range.worst - 1])
+      expect range.is_exact == (is_small or not trial.has_tangle_over(1, group))
+    }
+  }
+}
+
+// The items below this one by a chain of majorities, with no link between two items of one tangle.
+fn Trial.chained_below(self, first: Int) -> List<Int> {
+  var reached: List<Int> = [first], next = 0
+  while next < reached.size {
+    winner = reached[next]
+    for loser in @order {
+      if @beats(winner, loser)
+          and not @tangles.any(tangle => tangle.has(winner) and tangle.has(loser)) {
+        reached.push_unique(loser)
+      }
+    }
+
+    next += 1
+  }
+
+  reached[1..]
+}
+
+test "a range leaves room for the items that chains put above and below it" (seed: u64) {
+  trial = Trial.new(seed)
+  below = trial.order.map(item => trial.chained_below(item))
+  for position, item in trial.order {
+    expect trial.range(item).best > below.count(losers => losers.has(item))
+    expect trial.range(item).worst <= trial.order.size - below[position].size
   }
 }

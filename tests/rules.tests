@@ -153,7 +153,7 @@ test "rankings with no say only add their own items at the end, and their distan
   }
 }
 
-test "rankings with no say change no verdict or group" (seed: u64) {
+test "rankings with no say change no verdict, group or range" (seed: u64) {
   heard = model.random_rankings(seed, 14).filter(model.has_say)
   var rankings = copy heard, rng = random.new(seed +% 2)
   for _ in 0..rng.between(1, 4) {
@@ -165,6 +165,7 @@ test "rankings with no say change no verdict or group" (seed: u64) {
     found = consensus.assess(rankings, options)
     expect every k in 0..20 { found.verdict(k) == alone.verdict(k) }
     expect found.groups() == alone.groups()
+    expect every item in 0..18 { found.range(item) == alone.range(item) }
   }
 }
 
