@@ -172,16 +172,17 @@ fn extreme_endings(costs: LeadCosts, least: [Int]) -> List<ExtremeEndings> {
   for subset in reverse 0..least.size {
     if not is_ending[subset] { continue }
 
-    size = subset.count_ones()
-    for item in 0..found.size {
-      edit own = found[item]
-      if ((subset >> item) & 1) == 0 {
-        if size > own.longest_without.count_ones() { own.longest_without = subset }
-        continue
-      }
+    var untried = subset
+    while untried != 0 {
+      item = untried.trailing_zeros()
+      untried &= untried - 1
+      if not can_lead(costs, least, subset, item) { continue }
 
-      if size < own.shortest_with.count_ones() { own.shortest_with = subset }
-      if can_lead(costs, least, subset, item) { is_ending[subset - (1 << item)] = true }
+      rest = subset - (1 << item)
+      is_ending[rest] = true
+      edit own = found[item]
+      if subset.count_ones() < own.shortest_with.count_ones() { own.shortest_with = subset }
+      if rest.count_ones() > own.longest_without.count_ones() { own.longest_without = rest }
     }
   }
 
