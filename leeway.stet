@@ -10,13 +10,17 @@ import ./lineup { Lineup, Stretch }
 // `start` on, which `rearranged` numbers from there, and then moves one item to the position `to`.
 pub data Shift { start: Size = 0, rearranged: List<Size> = [], item: Size, to: Size }
 
-pub fn Shift.order(self, item_count: Size) -> List<Size> {
-  var order: List<Size> = List.filled_by(item_count, item => item)
-  for offset, member in @rearranged { order[@start + offset] = @start + member }
+// The items to be rearranged have to be in the consensus's order still, but needn't be together.
+pub fn Shift.apply(self, order: [Size]) -> List<Size> {
+  var shifted = order.map(item => @successor_of(item))
+  shifted.retain(other => other != @item)
+  shifted.insert(@to, @item)
+  shifted
+}
 
-  order.retain(other => other != @item)
-  order.insert(@to, @item)
-  order
+// The item that takes this one's position when they're rearranged.
+fn Shift.successor_of(self, item: Size) -> Size {
+  if @rearranged.get(item - @start) is some(member) { @start + member } else { item }
 }
 
 // `up` and `down` take an item as far as it's been shown to go, and it can't leave `possible`. The

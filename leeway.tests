@@ -21,7 +21,7 @@ test "a shift costs nothing, and goes as far as any free move of its item" (seed
   total = model.disagreement(order, rankings)
   for position, own in leeways {
     for shift in [own.up, own.down] {
-      shifted = shift.order(order.size).map(item => order[item])
+      shifted = shift.apply(List.filled_by(order.size, item => item)).map(item => order[item])
       expect shifted.sorted() == order.sorted() and shifted[shift.to] == order[position]
       expect model.disagreement(shifted, rankings) == total
     }

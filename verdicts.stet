@@ -5,7 +5,7 @@
 // mingle because some item that can be last above the cut has no majority over some item that can
 // be first below it. So there are just two kinds of change to look for.
 
-import ./leeway { Leeway }
+import ./leeway { Leeway, Shift }
 import ./lineup { Lineup, Stretch }
 
 // The top k is firm if every best order begins with the same k items as the consensus, open if an
@@ -88,16 +88,13 @@ fn Verdicts.cut_after(self, k: Int) -> Cut? {
 // The order that shows the top k to be open, if it is.
 pub fn Verdicts.alternative(self, k: Int) -> List<Size>? {
   :open(change) = try @cut_after(k) else return none
-  item_count = @leeways.size
+  order: List<Size> = List.filled_by(@leeways.size, item => item)
   match change {
-    :crossing(item) if item < k => @leeways[item].down.order(item_count)
-    :crossing(item) => @leeways[item].up.order(item_count)
+    :crossing(item) if item < k => @leeways[item].down.apply(order)
+    :crossing(item) => @leeways[item].up.apply(order)
     :trade(upper, lower) => {
-      // Nothing crosses this cut, so both shifts keep the same items above it.
-      var order =
-        @leeways[upper].down.order(item_count)[..k] + @leeways[lower].up.order(item_count)[k..]
-      order.swap(k - 1, k)
-      order
+      one_further = Shift { ..@leeways[lower].up, to: k - 1 }
+      one_further.apply(@leeways[upper].down.apply(order))
     }
   }
 }
