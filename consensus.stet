@@ -289,47 +289,127 @@ pub fn score<Item: Key + Copy + Owned>(order: [Item], rankings: [Ranking<Item>])
 // Only the compared items count, which are those that a ranking with a say names.
 pub type Assessment<Item: Key + Copy + Owned> {
   pub readonly consensus: Consensus<Item>,
-  verdicts: Verdicts,
-  range_of: Map<Item, PlaceRange>,
+  firmness: Firmness<Item>,
 }
+  claim @firmness.verdicts.leeways.size <= @consensus.order.size
+  claim @consensus.order.all_distinct(item => item)
 
 // Finds the same consensus as `find`, and says how firm it is.
 pub fn assess<Item: Key + Copy + Owned>(
   rankings: [Ranking<Item>],
   options: Options = Options {},
 ) -> Assessment<Item> fails RankingError {
+  claim succeeds == input.is_valid(rankings)
+  claim if succeeds and find(rankings, options) returns plain { identical(result.consensus, plain) }
+
+  // There's a verdict for each k from 1 to the number of compared items, and for no other.
+  claim if succeeds {
+    every k: Int {
+      (result.verdict(k) is not none)
+        == (1 <= k <= ranked_in(result.consensus.order, input.with_say(rankings)).size)
+    }
+  }
+
+  // The verdicts are about the compared items, which the consensus begins with.
+  claim if succeeds {
+    result.consensus.order[..result.firmness.verdicts.leeways.size]
+      == ranked_in(result.consensus.order, input.with_say(rankings))
+  }
+
   found = find(rankings, options)
   heard = rankings.filter(input.says_something)
-  named = Set.of(heard.flat_map(ranking => ranking.entries.map(entry => entry.item)))
-  compared = found.order.filter(item => named.has(item))
+  prove identical(heard, input.with_say(rankings))
+  proof input.some_are_valid(rankings)
+  spec compared =
+    found.order.find_where(item => not input.is_ranked(heard, item)) else found.order.size
+  proof only_the_start_is_kept(found.order, compared, item => input.is_ranked(heard, item))
+  firmness = Firmness.of(named_by(heard, found.order), found.tangles, heard, options.exact_limit)
+  Assessment { consensus: found, firmness }
+}
+
+fn named_by<Item: Key + Copy + Owned>(rankings: [Ranking<Item>], order: [Item]) -> List<Item> {
+  claim identical(result, ranked_in(order, rankings))
+
+  var named = Set<Item>()
+  for ranking in rankings {
+    for entry in ranking.entries { named.add(entry.item) }
+  }
+
+  prove every item in order { named.has(item) == input.is_ranked(rankings, item) }
+  order.filter(item => named.has(item))
+}
+
+data Firmness<Item: Key + Copy + Owned> { verdicts: Verdicts, range_of: Map<Item, PlaceRange> }
+
+// `order` and `tangles` are the consensus of these rankings, which all have a say.
+fn Firmness.of(
+  order: [Item],
+  tangles: [Region],
+  take rankings: List<Ranking<Item>>,
+  exact_limit: ExactLimit,
+) -> Firmness<Item> {
+  proved require input.is_valid(rankings) and scoring.has_each_once(order, rankings)
+  proved require every tangle in tangles { tangle.start <= tangle.end <= order.size }
+  proved require every i in 1..tangles.size { tangles[i - 1].end <= tangles[i].start }
+  claim result.verdicts.leeways.size == order.size
 
   // This tallies the rankings again, since `find` saves memory by using up its own tally.
-  lined_up = Lineup.of(compared, found.tangles, heard, options.exact_limit)
+  lined_up = Lineup.of(order, tangles, rankings, exact_limit)
   judged = Verdicts.of(lined_up)
   var range_of = Map<Item, PlaceRange>()
   for group in judged.groups() {
     for offset, range in ranges.in_group(lined_up, judged.leeways, group) {
-      range_of[compared[group.start + offset]] = range
+      range_of[order[group.start + offset]] = range
     }
   }
 
-  Assessment { consensus: found, verdicts: judged, range_of }
+  Firmness { verdicts: judged, range_of }
 }
 
 // The verdict on the top k. It's none unless k is from 1 to the number of compared items.
-pub fn Assessment.verdict(self, k: Int) -> Verdict? { @verdicts.of_top(k) }
+pub fn Assessment.verdict(self, k: Int) -> Verdict? { @firmness.verdicts.of_top(k) }
 
 // If the top k is open, an order that begins with a different k items and disagrees no more than
 // the consensus. It ends with the uncompared items, as the consensus does.
 pub fn Assessment.alternative(self, k: Int) -> List<Item>? {
-  positions = try @verdicts.alternative(k)
+  spec order = @consensus.order
+  claim (result is not none) == (@verdict(k) == :open)
+  claim if result is some(other) {
+    other.size == order.size
+      and other.all_distinct(item => item)
+      and every item in order { other.has(item) }
+  }
+
+  claim if result is some(other) {
+    any item in order { other[..k].has(item) != order[..k].has(item) }
+  }
+
+  spec compared = @firmness.verdicts.leeways.size
+  claim if result is some(other) { other[compared..] == order[compared..] }
+
+  positions = try @firmness.verdicts.alternative(k)
   positions.map(position => @consensus.order[position]) + @consensus.order[positions.size..]
 }
 
 // The compared items in the consensus's order, cut after each top k that's firm.
 pub fn Assessment.groups(self) -> List<List<Item>> {
-  @verdicts.groups().map(group => copy @consensus.order[group.start..group.end])
+  @firmness.verdicts.groups().map(group => copy @consensus.order[group.start..group.end])
 }
 
 // The best and worst place that an item could have. It's none unless the item was compared.
-pub fn Assessment.range(self, item: Item) -> PlaceRange? { @range_of.get(item) }
+pub fn Assessment.range(self, item: Item) -> PlaceRange? { @firmness.range_of.get(item) }
+
+// Adding, moving or removing rankings with no say changes no verdict, group or range.
+pub proof fn only_a_say_makes_firm<Item: Key + Copy + Owned>(
+  rankings: [Ranking<Item>],
+  others: [Ranking<Item>],
+  options: Options,
+) {
+  require identical(input.with_say(others), input.with_say(rankings))
+
+  claim if assess(rankings, options) returns a and assess(others, options) returns b {
+    (every k: Int { a.verdict(k) == b.verdict(k) })
+      and a.groups() == b.groups()
+      and every item: Item { a.range(item) == b.range(item) }
+  }
+}

@@ -4,20 +4,37 @@
 // the bits along the links for the whole batch at once.
 
 const words = 8
+const batch_size = 64 * words
 
 type Bits = [u64; words]
 
 // `links[item]` has the items that it leads straight to, which all have higher numbers.
 pub fn ancestor_counts(links: [List<Size>]) -> List<Int> {
-  var counts = List.filled(links.size, 0)
+  proved require every own in links {
+    every next in own { next < links.size }
+  }
+
+  // This limit is only here to rule out overflow.
+  claim result.size == links.size
+    and every count in result { -1 <= count <= links.size + batch_size }
+
+  // Only an item with links gets a bit, and it mustn't count its own.
+  var counts = links.map(own => if own.is_empty() { 0 } else { -1 })
   var reached_by: List<Bits> = List.filled(links.size, [0; words])
   items: List<Size> = List.filled_by(links.size, item => item)
   sources = items.filter(item => not links[item].is_empty())
-  for batch in sources.chunks(64 * words) {
+  for done in 0..sources.size.ceil_div(batch_size) {
+    invariant every count in counts { -1 <= count <= done * batch_size }
+
+    batch = sources[done * batch_size..].first_items(batch_size)
     for index, source in batch { reached_by[source][index / 64] = u64(1) << (index % 64) }
 
     var furthest = batch[batch.size - 1]
     for item in batch[0]..links.size {
+      invariant every other, count in counts {
+        -1 <= count <= (done + Int(other < item)) * batch_size
+      }
+
       if item > furthest { break }
 
       bits = replace(edit reached_by[item], [0; words])
@@ -30,7 +47,5 @@ pub fn ancestor_counts(links: [List<Size>]) -> List<Int> {
     }
   }
 
-  // Each source has counted its own bit.
-  for source in sources { counts[source] -= 1 }
   counts
 }

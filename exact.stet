@@ -37,9 +37,17 @@ pub data Extremes { earliest: Placing, latest: Placing }
 // An order, and the item's position in it.
 pub data Placing { order: List<Size>, position: Size }
 
+pub spec fn Extremes.fit(self, item_count: Int) -> Bool {
+  places.is_order(@earliest.order, item_count)
+    and places.is_order(@latest.order, item_count)
+    and @earliest.position < item_count
+    and @latest.position < item_count
+}
+
 // Returns the extremes of each item.
 pub fn extremes(block: Majorities) -> List<Extremes> {
   require block.item_count() <= max_items
+  claim result.size == block.contests.size and every own in result { own.fit(result.size) }
 
   costs = LeadCosts.of(Wins.of(block))
   least = least_costs(costs)
@@ -51,7 +59,10 @@ pub fn extremes(block: Majorities) -> List<Extremes> {
 }
 
 fn Placing.of(item: Size, take order: List<Size>) -> Placing {
-  position = order.find(item) else panic("an order has every item")
+  proved require order.has(item)
+  claim result.order == old order and result.order.get(result.position) == item
+
+  position = order.find(item) else never
   Placing { order, position }
 }
 
@@ -161,6 +172,9 @@ data ExtremeEndings { shortest_with: Size, longest_without: Size }
 
 // Finds all the endings, by following every leader that's as good as the best one.
 fn extreme_endings(costs: LeadCosts, least: [Int]) -> List<ExtremeEndings> {
+  proved require costs.wins.is_solved(least)
+  claim result.size == costs.wins.rows.size and are_subsets(result, least.size)
+
   everything = least.size - 1
   var found = List.filled(costs.wins.rows.size, ExtremeEndings {
     shortest_with: everything,
@@ -170,14 +184,25 @@ fn extreme_endings(costs: LeadCosts, least: [Int]) -> List<ExtremeEndings> {
   var is_ending = List.filled(least.size, false)
   is_ending[everything] = true
   for subset in reverse 0..least.size {
+    invariant are_subsets(found, least.size)
+
     if not is_ending[subset] { continue }
 
     var untried = subset
     while untried != 0 {
+      invariant untried <= subset and are_subsets(found, least.size)
+      invariant every item in 0..max_items {
+        if has_item(untried, item) { has_item(subset, item) }
+      }
+
+      decreases untried
+
+      proof lowest_member(untried, costs.wins.rows.size)
       item = untried.trailing_zeros()
       untried &= untried - 1
       if not can_lead(costs, least, subset, item) { continue }
 
+      proof removing_a_member(subset, item)
       rest = subset - (1 << item)
       is_ending[rest] = true
       edit own = found[item]
@@ -191,6 +216,12 @@ fn extreme_endings(costs: LeadCosts, least: [Int]) -> List<ExtremeEndings> {
 
 // Whether some best order of a subset begins with this member.
 inline fn can_lead(costs: LeadCosts, least: [Int], subset: Size, item: Size) -> Bool {
+  proved require costs.wins.is_solved(least) and subset < least.size
+  proved require item < costs.wins.rows.size and has_item(subset, item)
+
+  proof halves_add_up(costs, subset)
+  proof every_leader_fits(costs.wins, least, subset)
+  proof removing_a_member(subset, item)
   low = costs.low[subset & ((1 << costs.low_bits) - 1)]
   high = costs.high[subset >> costs.low_bits]
   low[item] + high[item] + least[subset - (1 << item)] == least[subset]
@@ -198,7 +229,13 @@ inline fn can_lead(costs: LeadCosts, least: [Int], subset: Size, item: Size) -> 
 
 // What's overruled between an ending and the other items doesn't depend on the order of either.
 fn order_ending_with(costs: LeadCosts, least: [Int], ending: Size) -> List<Size> {
-  order_of(costs, least, least.size - 1 - ending) + order_of(costs, least, ending)
+  proved require costs.wins.is_solved(least) and ending < least.size
+  claim places.is_order(result, costs.wins.rows.size)
+
+  front = order_of(costs, least, least.size - 1 - ending)
+  back = order_of(costs, least, ending)
+  proof two_parts_make_an_order(costs.wins, front, back, ending)
+  front + back
 }
 
 data Leader { item: Size, cost: Int }

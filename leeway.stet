@@ -3,8 +3,11 @@
 // An item first goes as far as it can in its own block. If that takes it to the block's edge, it
 // goes on past the items that it has no contest with.
 
+part proofs/leeway
+
 import ./exact
 import ./lineup { Lineup, Stretch }
+import ./places
 
 // A change to the consensus that doesn't raise its disagreement. It rearranges the items from
 // `start` on, which `rearranged` numbers from there, and then moves one item to the position `to`.
@@ -12,14 +15,21 @@ pub data Shift { start: Size = 0, rearranged: List<Size> = [], item: Size, to: S
 
 // The items to be rearranged have to be in the consensus's order still, but needn't be together.
 pub fn Shift.apply(self, order: [Size]) -> List<Size> {
+  proved require @fits(order.size) and places.is_order(order, order.size)
+  claim places.is_order(result, order.size) and result[@to] == @item
+
   var shifted = order.map(item => @successor_of(item))
-  shifted.retain(other => other != @item)
+  proof places.full_lists_are_orders(shifted, order.size)
+  shifted.remove(shifted.find(@item) else never)
   shifted.insert(@to, @item)
+  proof places.full_lists_are_orders(shifted, order.size)
   shifted
 }
 
 // The item that takes this one's position when they're rearranged.
 fn Shift.successor_of(self, item: Size) -> Size {
+  proved require every member in @rearranged { @start + member <= 1 << 56 }
+
   if @rearranged.get(item - @start) is some(member) { @start + member } else { item }
 }
 
@@ -27,12 +37,25 @@ fn Shift.successor_of(self, item: Size) -> Size {
 // two only differ in a large tangle, where just the moves of the item itself are tried.
 pub data Leeway { up: Shift, down: Shift, possible: Stretch }
 
-pub fn Leeway.shown(self) -> Stretch { Stretch { start: @up.to, end: @down.to + 1 } }
+pub fn Leeway.shown(self) -> Stretch {
+  proved require @up.to <= @down.to < 1 << 56
+
+  Stretch { start: @up.to, end: @down.to + 1 }
+}
 
 // Returns each item's leeway.
 pub fn of_all(lineup: Lineup) -> List<Leeway> {
+  claim result.size == lineup.block_of.size and all_fit(result)
+
   var leeways = List<Leeway>(), extremes = List<exact.Extremes>()
   for item, block in lineup.block_of {
+    invariant leeways.size == item
+      and every done, own in leeways { own.fits(done, lineup.block_of.size) }
+    invariant every own in extremes { own.fit(extremes.size) }
+    invariant if item > 0 and 1 < lineup.block_of[item - 1].size() <= lineup.exact_limit {
+      extremes.size == lineup.block_of[item - 1].size()
+    }
+
     if block.size() == 1 {
       leeways.push(alone(lineup, item))
     } else if block.size() > lineup.exact_limit {
@@ -47,6 +70,9 @@ pub fn of_all(lineup: Lineup) -> List<Leeway> {
 }
 
 fn alone(lineup: Lineup, item: Size) -> Leeway {
+  proved require item < lineup.block_of.size
+  claim result.fits(item, lineup.block_of.size)
+
   room = room_for(lineup, item)
   Leeway {
     up: Shift { item, to: room.start },
@@ -56,9 +82,16 @@ fn alone(lineup: Lineup, item: Size) -> Leeway {
 }
 
 fn in_small_tangle(lineup: Lineup, item: Size, extremes: exact.Extremes) -> Leeway {
+  proved require item < lineup.block_of.size and extremes.fit(lineup.block_of[item].size())
+  claim result.fits(item, lineup.block_of.size)
+
   room = room_for(lineup, item)
   block = lineup.block_of[item]
   exact.Extremes { earliest, latest } = extremes
+  if not earliest.position <= item - block.start <= latest.position {
+    panic("the consensus has a small tangle in one of its best orders")
+  }
+
   start = if earliest.position == 0 { room.start } else { block.start + earliest.position }
   end = if latest.position == block.size() - 1 {
     room.end
@@ -74,8 +107,14 @@ fn in_small_tangle(lineup: Lineup, item: Size, extremes: exact.Extremes) -> Leew
 }
 
 fn in_large_tangle(lineup: Lineup, item: Size) -> Leeway {
+  proved require item < lineup.block_of.size
+  claim result.fits(item, lineup.block_of.size)
+
   var above = List<Hurdle>(), below = List<Hurdle>()
   for contest in lineup.majorities.contests[item] {
+    invariant every hurdle in above { hurdle.steps_before <= item }
+    invariant every hurdle in below { hurdle.steps_before <= lineup.block_of.size - 1 - item }
+
     if contest.opponent < item {
       above.push(Hurdle { steps_before: item - contest.opponent - 1, cost: -contest.margin })
     } else {
@@ -95,6 +134,9 @@ data Hurdle { steps_before: Size, cost: Int }
 
 // The most steps that an item can take one way and end with no more disagreement than it began.
 fn longest_free_move(take hurdles: List<Hurdle>, steps_to_end: Size) -> Size {
+  proved require every hurdle in hurdles { hurdle.steps_before <= steps_to_end }
+  claim result <= steps_to_end
+
   hurdles.sort_by_int(hurdle => hurdle.steps_before)
   var longest = 0, cost = i128(0)
   for hurdle in hurdles {
@@ -107,9 +149,15 @@ fn longest_free_move(take hurdles: List<Hurdle>, steps_to_end: Size) -> Size {
 
 // The stretch between an item's nearest opponents outside its block.
 fn room_for(lineup: Lineup, item: Size) -> Stretch {
+  proved require item < lineup.block_of.size
+  claim result.start <= lineup.block_of[item].start
+  claim lineup.block_of[item].end <= result.end <= lineup.block_of.size
+
   block = lineup.block_of[item]
   var start = 0, end = lineup.item_count()
   for contest in lineup.majorities.contests[item] {
+    invariant 0 <= start <= block.start and block.end <= end <= lineup.block_of.size
+
     if contest.opponent < block.start { start = max(start, contest.opponent + 1) }
     if contest.opponent >= block.end { end = min(end, contest.opponent) }
   }

@@ -5,8 +5,9 @@
 // block. It needn't keep a block's items together.
 
 import ./bound { Region }
-import ./input { Ranking }
+import ./input { Entry, Ranking }
 import ./majorities { Contest, Majorities }
+import ./scoring
 import ./solver { ExactLimit }
 
 // The positions `start..end` of an order.
@@ -22,6 +23,15 @@ pub type Lineup {
   pub readonly block_of: List<Stretch>,
   pub readonly exact_limit: ExactLimit,
 }
+  claim @majorities.contests.size == @block_of.size and are_blocks(@block_of)
+
+// Whether each item is in its block, and the item before it has the same one unless it's the first.
+pub spec fn are_blocks(block_of: [Stretch]) -> Bool {
+  every item, block in block_of {
+    block.start <= item < block.end <= block_of.size
+      and (item == block.start or block_of[item - 1] == block)
+  }
+}
 
 // `order` and `tangles` are the consensus of these rankings.
 pub fn Lineup.of<Item: Key + Copy + Owned>(
@@ -30,29 +40,79 @@ pub fn Lineup.of<Item: Key + Copy + Owned>(
   take rankings: List<Ranking<Item>>,
   exact_limit: ExactLimit,
 ) -> Lineup {
-  // Items are numbered by first mention, so this numbers them by position and changes no margin.
-  rankings.insert(0, Ranking<Item>.of_tiers([order], weight: 0))
-  totals = majorities.tally(rankings)
+  proved require input.is_valid(rankings) and scoring.has_each_once(order, rankings)
+  proved require every tangle in tangles { tangle.start <= tangle.end <= order.size }
+  proved require every i in 1..tangles.size { tangles[i - 1].end <= tangles[i].start }
+  claim result.block_of.size == order.size
 
-  var block_of = List.filled_by(order.size, item => Stretch { start: item, end: item + 1 })
-  for tangle in tangles {
+  // Items are numbered by first mention, so this numbers them by position and changes no margin.
+  roll_call = Ranking { entries: order.map(item => Entry { item, rank: 0 }), weight: 0 }
+  spec first = roll_call
+  rankings.insert(0, roll_call)
+  prove identical(rankings, [first] + old rankings)
+  totals = majorities.tally(rankings)
+  prove every position, item in order {
+    rankings[0].entries[position].item == item and totals.items.has(item)
+  }
+
+  proof pigeonhole(order, item => item, totals.items)
+  proof pigeonhole(totals.items, item => item, order)
+  Lineup {
+    majorities: totals.majorities,
+    block_of: blocks_by_item(tangles, order.size),
+    exact_limit,
+  }
+}
+
+fn blocks_by_item(tangles: [Region], item_count: Size) -> List<Stretch> {
+  proved require every tangle in tangles { tangle.start <= tangle.end <= item_count }
+  proved require every i in 1..tangles.size { tangles[i - 1].end <= tangles[i].start }
+  claim result.size == item_count and are_blocks(result)
+
+  var block_of = List.filled_by(item_count, item => Stretch { start: item, end: item + 1 })
+  for done, tangle in tangles {
+    spec reached = if done == 0 { 0 } else { tangles[done - 1].end }
+
+    invariant block_of.size == item_count and are_blocks(block_of)
+    invariant every item in reached..item_count { block_of[item].start == item }
+
     for item in tangle.start..tangle.end {
       block_of[item] = Stretch { start: tangle.start, end: tangle.end }
     }
   }
 
-  Lineup { majorities: totals.majorities, block_of, exact_limit }
+  block_of
 }
 
 pub fn Lineup.item_count(self) -> Size { @block_of.size }
 
 // The majorities among the items of a stretch, which are numbered from its start.
 pub fn Lineup.among(self, stretch: Stretch) -> Majorities {
+  proved require stretch.end <= @block_of.size
+  claim result.contests.size == stretch.size()
+
   rows = @majorities.contests[stretch.start..stretch.end].map(row => inside(row, stretch))
+  spec whole = @majorities.contests
+  prove every i, row in rows {
+    majorities.total_won(row) <= majorities.total_won(whole[stretch.start + i])
+      and majorities.total_at_stake(row) <= Int.max_value()
+      and every contest in row { contest.opponent < rows.size and contest.opponent != i }
+  }
+
+  prove rows.sum(row => majorities.total_won(row))
+    <= whole[stretch.start..stretch.end].sum(row => majorities.total_won(row))
+    <= whole.sum(row => majorities.total_won(row))
   Majorities.of(rows)
 }
 
 fn inside(contests: [Contest], stretch: Stretch) -> List<Contest> {
+  claim majorities.total_won(result) <= majorities.total_won(contests)
+  claim majorities.total_at_stake(result) <= majorities.total_at_stake(contests)
+  claim every kept in result {
+    kept.opponent < stretch.size()
+      and any contest in contests { contest.opponent == stretch.start + kept.opponent }
+  }
+
   contests
     .filter(contest => stretch.has(contest.opponent))
     .map(contest => Contest { ..contest, opponent: contest.opponent - stretch.start })

@@ -13,6 +13,9 @@ import ./lineup { Lineup, Stretch }
 pub data PlaceRange { best: Int, worst: Int, is_exact: Bool }
 
 pub fn in_group(lineup: Lineup, leeways: [Leeway], group: Stretch) -> List<PlaceRange> {
+  proved require group.end <= lineup.block_of.size and leeways.size == lineup.block_of.size
+  claim result.size == group.size()
+
   blocks = lineup.block_of[group.start..group.end]
   if blocks.all(block => block.size() == 1) { return by_chains(lineup, group, is_exact: true) }
 
@@ -29,6 +32,9 @@ pub fn in_group(lineup: Lineup, leeways: [Leeway], group: Stretch) -> List<Place
 }
 
 fn by_subsets(lineup: Lineup, group: Stretch) -> List<PlaceRange> {
+  proved require group.end <= lineup.block_of.size and group.size() <= lineup.exact_limit
+  claim result.size == group.size()
+
   exact.extremes(lineup.among(group)).map(own => PlaceRange {
     best: group.start + own.earliest.position + 1,
     worst: group.start + own.latest.position + 1,
@@ -39,6 +45,9 @@ fn by_subsets(lineup: Lineup, group: Stretch) -> List<PlaceRange> {
 // No best order overrules a majority between blocks, so an item has to leave room for all that
 // chains of those put above and below it. With no tangle, nothing else holds it back.
 fn by_chains(lineup: Lineup, group: Stretch, is_exact: Bool) -> List<PlaceRange> {
+  proved require group.end <= lineup.block_of.size
+  claim result.size == group.size()
+
   size = group.size()
   above =
     descent.ancestor_counts(List.filled_by(size, i => links_down(lineup, group, group.start + i)))
@@ -53,6 +62,9 @@ fn by_chains(lineup: Lineup, group: Stretch, is_exact: Bool) -> List<PlaceRange>
 
 // An item's opponents in the group's later blocks, which it beats, numbered from the group's start.
 fn links_down(lineup: Lineup, group: Stretch, item: Size) -> List<Size> {
+  proved require group.start <= item < group.end <= lineup.block_of.size
+  claim every link in result { link < group.size() }
+
   lineup.majorities.contests[item]
     .filter(contest => lineup.block_of[item].end <= contest.opponent < group.end)
     .map(contest => contest.opponent - group.start)
@@ -60,6 +72,9 @@ fn links_down(lineup: Lineup, group: Stretch, item: Size) -> List<Size> {
 
 // Its opponents in the group's earlier blocks, which beat it, numbered back from the group's end.
 fn links_up(lineup: Lineup, group: Stretch, item: Size) -> List<Size> {
+  proved require group.start <= item < group.end <= lineup.block_of.size
+  claim every link in result { link < group.size() }
+
   lineup.majorities.contests[item]
     .filter(contest => group.start <= contest.opponent < lineup.block_of[item].start)
     .map(contest => group.end - 1 - contest.opponent)

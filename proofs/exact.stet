@@ -49,6 +49,12 @@ spec fn Wins.lists(self, order: [Size], subset: Int) -> Bool {
     and every item in 0..@rows.size { order.has(item) == has_item(subset, item) }
 }
 
+spec fn are_subsets(endings: [ExtremeEndings], subset_count: Int) -> Bool {
+  every own in endings {
+    own.shortest_with < subset_count and own.longest_without < subset_count
+  }
+}
+
 // Facts about bits.
 
 proof fn full_subset_has_all(size: Size) {
@@ -71,6 +77,13 @@ proof fn removing_a_member(subset: Size, member: Size) {
   claim 0 <= subset - (1 << member) < subset
   claim every item in 0..max_items {
     has_item(subset - (1 << member), item) == (has_item(subset, item) and item != member)
+  }
+}
+
+proof fn complement_has_the_rest(subset: Size, size: Size) {
+  require size <= max_items, subset < 1 << size
+  claim every item in 0..max_items {
+    has_item((1 << size) - 1 - subset, item) == (item < size and not has_item(subset, item))
   }
 }
 
@@ -222,6 +235,17 @@ proof fn no_order_costs_less(wins: Wins, least: [Int], order: [Size], subset: Si
     no_order_costs_less(wins, least, order[1..], subset - (1 << order[0]))
     lead_cost_is_a_sum(wins, order, subset, order[0])
   }
+}
+
+proof fn two_parts_make_an_order(wins: Wins, front: [Size], back: [Size], ending: Size) {
+  require ending < 1 << wins.rows.size
+  require wins.lists(front, (1 << wins.rows.size) - 1 - ending), wins.lists(back, ending)
+  claim places.is_order(front + back, wins.rows.size)
+
+  complement_has_the_rest(ending, wins.rows.size)
+  prove every item in 0..wins.rows.size { front.has(item) != back.has(item) }
+  prove every item in back { not front.has(item) }
+  places.full_lists_are_orders(front + back, wins.rows.size)
 }
 
 // The table stands for the block.
