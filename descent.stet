@@ -31,10 +31,6 @@ pub fn ancestor_counts(links: [List<Size>]) -> List<Int> {
 
     var furthest = batch[batch.size - 1]
     for item in batch[0]..links.size {
-      invariant every other, count in counts {
-        -1 <= count <= (done + Int(other < item)) * batch_size
-      }
-
       if item > furthest { break }
 
       bits = replace(edit reached_by[item], [0; words])

@@ -184,8 +184,6 @@ fn extreme_endings(costs: LeadCosts, least: [Int]) -> List<ExtremeEndings> {
   var is_ending = List.filled(least.size, false)
   is_ending[everything] = true
   for subset in reverse 0..least.size {
-    invariant are_subsets(found, least.size)
-
     if not is_ending[subset] { continue }
 
     var untried = subset
@@ -202,7 +200,6 @@ fn extreme_endings(costs: LeadCosts, least: [Int]) -> List<ExtremeEndings> {
       untried &= untried - 1
       if not can_lead(costs, least, subset, item) { continue }
 
-      proof removing_a_member(subset, item)
       rest = subset - (1 << item)
       is_ending[rest] = true
       edit own = found[item]

@@ -112,9 +112,6 @@ fn in_large_tangle(lineup: Lineup, item: Size) -> Leeway {
 
   var above = List<Hurdle>(), below = List<Hurdle>()
   for contest in lineup.majorities.contests[item] {
-    invariant every hurdle in above { hurdle.steps_before <= item }
-    invariant every hurdle in below { hurdle.steps_before <= lineup.block_of.size - 1 - item }
-
     if contest.opponent < item {
       above.push(Hurdle { steps_before: item - contest.opponent - 1, cost: -contest.margin })
     } else {

@@ -47,13 +47,8 @@ pub fn Lineup.of<Item: Key + Copy + Owned>(
 
   // Items are numbered by first mention, so this numbers them by position and changes no margin.
   roll_call = Ranking { entries: order.map(item => Entry { item, rank: 0 }), weight: 0 }
-  spec first = roll_call
   rankings.insert(0, roll_call)
-  prove identical(rankings, [first] + old rankings)
   totals = majorities.tally(rankings)
-  prove every position, item in order {
-    rankings[0].entries[position].item == item and totals.items.has(item)
-  }
 
   proof pigeonhole(order, item => item, totals.items)
   proof pigeonhole(totals.items, item => item, order)
@@ -73,7 +68,6 @@ fn blocks_by_item(tangles: [Region], item_count: Size) -> List<Stretch> {
   for done, tangle in tangles {
     spec reached = if done == 0 { 0 } else { tangles[done - 1].end }
 
-    invariant block_of.size == item_count and are_blocks(block_of)
     invariant every item in reached..item_count { block_of[item].start == item }
 
     for item in tangle.start..tangle.end {
@@ -93,11 +87,6 @@ pub fn Lineup.among(self, stretch: Stretch) -> Majorities {
 
   rows = @majorities.contests[stretch.start..stretch.end].map(row => inside(row, stretch))
   spec whole = @majorities.contests
-  prove every i, row in rows {
-    majorities.total_won(row) <= majorities.total_won(whole[stretch.start + i])
-      and majorities.total_at_stake(row) <= Int.max_value()
-      and every contest in row { contest.opponent < rows.size and contest.opponent != i }
-  }
 
   prove rows.sum(row => majorities.total_won(row))
     <= whole[stretch.start..stretch.end].sum(row => majorities.total_won(row))

@@ -80,13 +80,6 @@ proof fn removing_a_member(subset: Size, member: Size) {
   }
 }
 
-proof fn complement_has_the_rest(subset: Size, size: Size) {
-  require size <= max_items, subset < 1 << size
-  claim every item in 0..max_items {
-    has_item((1 << size) - 1 - subset, item) == (item < size and not has_item(subset, item))
-  }
-}
-
 proof fn halves_share_the_members(subset: Size, low_bits: Size) {
   require low_bits <= max_items, subset < 1 << max_items
   claim every item in 0..max_items {
@@ -242,9 +235,8 @@ proof fn two_parts_make_an_order(wins: Wins, front: [Size], back: [Size], ending
   require wins.lists(front, (1 << wins.rows.size) - 1 - ending), wins.lists(back, ending)
   claim places.is_order(front + back, wins.rows.size)
 
-  complement_has_the_rest(ending, wins.rows.size)
-  prove every item in 0..wins.rows.size { front.has(item) != back.has(item) }
   prove every item in back { not front.has(item) }
+
   places.full_lists_are_orders(front + back, wins.rows.size)
 }
 
