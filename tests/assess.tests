@@ -80,6 +80,27 @@ test "two items can trade places although neither can cross the cut alone" {
   expect found.alternative(2) == items("b d a c")
 }
 
+test "one missing majority between two circles opens the cut, once both are turned" {
+  var rankings = ["a b", "b c", "c a", "d e", "e f", "f d"].map(pair => ranking(pair))
+  for pair in ["a d", "a e", "a f", "b d", "b f", "c d", "c e", "c f"] {
+    rankings.push(ranking(pair))
+  }
+
+  found = consensus.assess(rankings)
+  expect found.consensus.order == items("a b c d e f")
+  expect found.alternative(3) == items("c a e b f d")
+  expect consensus.assess(rankings + [ranking("b e")]).verdict(3) == :firm
+}
+
+test "a winner isn't firm if it never met an item that could lead the large tangle below it" {
+  var rankings = ["w a", "w c", "w d", "w e"].map(pair => ranking(pair))
+  rankings.append([ranking("a b c d e"), ranking("b e c d a"), ranking("d a b e c")])
+  found = consensus.assess(rankings, Options { exact_limit: 2 })
+  expect found.consensus.order[0] == "w" and found.verdict(1) == :unknown
+  expect consensus.score(items("b w d a e c"), rankings).disagreement
+    == found.consensus.disagreement
+}
+
 test "any other k has no verdict and no alternative" {
   found = consensus.assess([ranking("a b"), ranking("b a")])
   k = each(Int.min_value(), -1, 0, 3, Int.max_value())
