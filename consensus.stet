@@ -116,6 +116,13 @@ pub fn find<Item: Key + Copy + Owned>(
       and solver.are_tangles(result.tangles, result.contested, result.order.size, options)
   }
 
+  // The tangles end before the uncompared items begin.
+  claim if succeeds {
+    every tangle in result.tangles {
+      tangle.end <= ranked_in(result.order, input.with_say(rankings)).size
+    }
+  }
+
   // If every tangle is small, the order is optimal.
   claim if succeeds
       and every tangle in result.tangles { tangle.end - tangle.start <= options.exact_limit } {
@@ -320,9 +327,9 @@ pub fn assess<Item: Key + Copy + Owned>(
   heard = rankings.filter(input.says_something)
   prove identical(heard, input.with_say(rankings))
   proof input.some_are_valid(rankings)
-  spec compared =
-    found.order.find_where(item => not input.is_ranked(heard, item)) else found.order.size
-  proof only_the_start_is_kept(found.order, compared, item => input.is_ranked(heard, item))
+
+  // Without this, an importer's proof can fail for some types of item.
+  proof the_compared_items_lead(found.order, rankings)
   firmness = Firmness.of(named_by(heard, found.order), found.tangles, heard, options.exact_limit)
   Assessment { consensus: found, firmness }
 }
@@ -411,5 +418,12 @@ pub proof fn only_a_say_makes_firm<Item: Key + Copy + Owned>(
     (every k: Int { a.verdict(k) == b.verdict(k) })
       and a.groups() == b.groups()
       and every item: Item { a.range(item) == b.range(item) }
+  }
+
+  // The groups are cut from the same items, which takes a long search without this step.
+  prove if assess(rankings, options) returns a and assess(others, options) returns b {
+    identical(a.firmness, b.firmness) and every position in 0..a.firmness.verdicts.leeways.size {
+      a.consensus.order[position] == b.consensus.order[position]
+    }
   }
 }

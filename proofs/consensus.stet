@@ -151,6 +151,27 @@ proof fn the_rest_change_nothing<Item: Key + Copy + Owned>(
   }
 }
 
+proof fn the_compared_items_lead<Item: Key + Copy + Owned>(
+  order: [Item],
+  rankings: [Ranking<Item>],
+) {
+  spec heard = input.with_say(rankings)
+
+  require scoring.has_each_once(order, rankings)
+  require every later in 0..order.size {
+    every earlier in 0..later {
+      input.is_ranked(heard, order[earlier]) or not input.is_ranked(heard, order[later])
+    }
+  }
+
+  claim ranked_in(order, heard).is_prefix_of(order)
+  claim scoring.has_each_once(ranked_in(order, heard), heard)
+
+  end = order.find_where(item => not input.is_ranked(heard, item)) else order.size
+  only_the_start_is_kept(order, end, item => input.is_ranked(heard, item))
+  prove scoring.has_each_once(order, heard)
+}
+
 proof fn only_the_start_is_kept<T: Exact>(xs: [T], end: Int, is_kept: fn(T) -> Bool) {
   require 0 <= end <= xs.size, every i, x in xs { is_kept(x) == (i < end) }
   claim identical(xs.filter(is_kept), xs[..end])
