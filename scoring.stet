@@ -75,6 +75,11 @@ fn positions_of<Item: Key + Copy + Owned>(order: [Item]) -> Map<Item, Int> {
 
   var positions = Map<Item, Int>()
   for position, item in order {
+    // Without this, the proof can fail for an importer whose item is a u8.
+    prove if positions.get(item) is some(earlier) {
+      0 <= earlier < position and order[earlier] == item
+    }
+
     if positions.has(item) { fail OrderError.repeated_item(position) }
     positions[item] = position
   }
