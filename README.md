@@ -1,5 +1,5 @@
 # consensus
-Finds an overall order that disagrees least with many weighted, partial rankings (a Kemeny consensus). It solves small tangles of circular preferences exactly. For larger ones it gives a good order, a lower bound, and the regions where a better order may still exist.
+Finds an overall order that disagrees least with many weighted, partial rankings (a Kemeny consensus). It solves small tangles of circular preferences exactly. For larger ones it gives a good order, a lower bound, and the regions where a better order may still exist. It can also say which places are firm, and which could as well have gone to another item.
 
 Add it to a Stet program with `stet add PATH_TO_THIS_FOLDER local/consensus`.
 
@@ -48,8 +48,59 @@ It fails if a ranking names an item twice, or if the weight of all the pairs in 
 
 `score(order, rankings)` gives the disagreement and distances of an order of your own.
 
+## Which places are firm
+Several orders are often equally good, and `find` just gives one. Before you award a top three, call `assess`, which takes the same rankings and options and refuses the same inputs.
+
+```stet
+assessed = consensus.assess([
+  Ranking<Text>.of(["apple", "cherry", "pecan", "lemon"]),
+  Ranking<Text>.of(["apple", "cherry", "lemon", "pecan"]),
+])
+
+match assessed.verdict(3) {
+  some(:firm) => Console.print("The top three earned it.")
+  some(:open) => Console.print("Another top three is as good.")  // This is printed.
+  some(:unknown) => Console.print("A tangle is too large to tell.")
+  none => Console.print("Fewer than three were compared.")
+}
+
+if assessed.alternative(3) is some(order) {
+  Console.print(order.join(", "))  // apple, cherry, lemon, pecan
+}
+
+if assessed.range("pecan") is some(range) {
+  Console.print("{range.best} to {range.worst}")  // 3 to 4
+}
+```
+
+Only the **compared** items count, which are those that a ranking with a say names. A **best order** is an order of them with the least possible disagreement, and a tangle is **large** if it's over `exact_limit`.
+
+| | |
+|-|-|
+| `consensus` | What `find` returns. |
+| `verdict(k)` | `firm` if every best order begins with the same k items as the consensus, in whatever order. `open` if an order that disagrees no more than the consensus begins with a different k. `unknown` if neither has been shown. It's none unless k is from 1 to the number of compared items. |
+| `alternative(k)` | Such an order, if the verdict is open. It ends with the uncompared items. Each call builds a whole order. |
+| `groups()` | The compared items in the consensus's order, cut after each firm top k. |
+| `range(item)` | A `best` and a `worst` place, where the winner's is 1. Neither the consensus nor any best order puts the item outside them. If it `is_exact`, best orders reach both. An uncompared item has none. |
+
+**A verdict can be unknown** only inside a group that has an item of a large tangle. A top k that cuts a large tangle is never called firm, even if the consensus is optimal. But whatever the tangles, a top k is firm if a majority prefers each of its items to each item below, and open if moving one item changes it at no cost.
+
+**A range can be too wide** only if its group has an item of a tangle, and more items than `exact_limit`. Just those ranges aren't marked exact. They still stay inside the group, and leave room for each item that's above or below by a chain of majorities with no link inside a tangle. A higher `exact_limit` settles more verdicts and ranges.
+
+| Items | Rankings | `find` | `assess` | Its memory |
+|-|-|-|-|-|
+| 1,000 | 9 complete, in near agreement | 0.07 s | 0.1 s | 25 MB |
+| 1,000 | 9 complete, at random | 1.1 s | 1.2 s | 40 MB |
+| 10,000 | 2 complete, in near agreement | 2.5 s | 3 s | 3 GB |
+| 40,000 | 3 of a top three, with the rest tied | 0.01 s | 0.02 s | 20 MB |
+| 1,000,000 | 5 of a top 20, with the rest tied | 7 s | 15 s | 4.5 GB |
+| 100,001 | A chain of matches, and an item that met only its winner | 0.03 s | 0.2 s | 65 MB |
+| 1,000,001 | The same | 0.6 s | 17 s | 0.5 GB |
+
+So it usually takes about twice as long as `find`, and a few hundred bytes more for each item. Two things can cost more. Counting the chains in one huge group takes time for its items times its majorities, as the last row shows. And a group within `exact_limit` that mixes a tangle's items with others is solved like a tangle of the group's size, which takes 0.03 s for 20 items, and doubles with each item more, up to 9 GiB for 30.
+
 ## How it works, and how fast
-It totals a margin for each pair (majorities.stet), skipping large ties (crowds.stet), and splits the items into independent blocks (blocks.stet). A small block is solved over its subsets (exact.stet). A large one is improved by moving items, with simulated annealing (moves.stet), and bounded by sharing the margins among circles (bound.stet). The total is then counted afresh from the rankings (scoring.stet). The terms and lemmas of the proofs are in places.stet, sums.stet and proofs/.
+It totals a margin for each pair (majorities.stet), skipping large ties (crowds.stet), and splits the items into independent blocks (blocks.stet). A small block is solved over its subsets (exact.stet). A large one is improved by moving items, with simulated annealing (moves.stet), and bounded by sharing the margins among circles (bound.stet). The total is then counted afresh from the rankings (scoring.stet). `assess` sets the majorities out along the consensus (lineup.stet), and finds how far each item can go at no cost (leeway.stet). That gives the verdicts (verdicts.stet), and each group then gets its ranges from its subsets or its chains (ranges.stet and descent.stet). The terms and lemmas of the proofs are in places.stet, sums.stet and proofs/.
 
 A ranking takes time for its entries and for the pairs that it ranks, and none for the pairs that it ties or leaves out. So k items with no ties take k² time, and a top five with the rest tied takes about 5k. There's no limit on a ranking's length, but each pair that has a majority takes about 50 bytes. Two complete rankings of 10,000 items take 6 s and 2.7 GB even if they agree, and 30,000 items would need about 24 GB. These times are on one core, with the default options:
 
@@ -61,7 +112,7 @@ A ranking takes time for its entries and for the pairs that it ranks, and none f
 | 5,000 | 9 complete, in one tangle | 28 s, and 1.2 GB | 0.1% |
 | 3,000 | 500 of a top five, with the rest tied | 0.5 s | none |
 | 50,000 | 5 of a top 20, with the rest tied | 0.5 s | none |
-| 1,000,000 | 5 of a top 20, with the rest tied | 25 s, and 4.5 GB | none |
+| 1,000,000 | 5 of a top 20, with the rest tied | 7 s, and 4.5 GB | none |
 | 100,000 | 100,000 of five similar items | 0.8 s | 0.02% |
 | 10,000 | 100,000 noisy matches of two | 0.8 s | 63% |
 
@@ -79,13 +130,21 @@ These are claims on `find` and `score` themselves (consensus.stet), for all rank
 - Another order only gains by rearranging contested regions, and by no more than their gaps. The gaps add up to the disagreement less the lower bound.
 - Rankings are refused for the two reasons above and no others. `score` also refuses exactly those orders that repeat an item or leave out a ranked one.
 
+These are proved of `assess`:
+- It refuses the same rankings as `find`, and gives the same consensus.
+- There's a verdict for each k from 1 to the number of compared items, and for no other.
+- There's an alternative just when the verdict is open. It has each item once and a different top k, and ends with the same uncompared items. That it scores no worse is only tested.
+- Rankings with no say change no verdict, group or range. That the firm verdicts and the ranges are right is only tested.
+
 It's also proved that where an order puts an item doesn't change its distance from a ranking that leaves that item out (scoring.stet), that no index in the package is out of range and no total overflows, and that every loop ends.
 
 The proofs take the claims of Stet's own libraries as given, and cover calls that return. They're checked here with Int or Text as the item, and not for every type. An importer's `stet add` and `stet prove` prove the part about indexes, overflow and loops again, which takes about a minute the first time.
 
-**Checked on every call.** The blocks come from the `graph` library, which doesn't prove what they are. So `find` checks that no majority leads from a later block to an earlier one, and that each item of a tangle is beaten inside it. The proofs rest on that check, which panics if it fails. The only other panics that the package writes are four in moves.stet, for an item that has nowhere to go. That none of the five is reached is only tested. A call can also panic by running out of memory, by passing the size limits of a Map or of `graph`, or on a weight, an option or a region that's out of range.
+**Checked on every call.** The blocks come from the `graph` library, which doesn't prove what they are. So `find` checks that no majority leads from a later block to an earlier one, and that each item of a tangle is beaten inside it. The proofs rest on that check, which panics if it fails. The only other panics that the package writes are four in moves.stet, for an item that has nowhere to go, and one in leeway.stet. That checks that the consensus has each item of a small tangle between the earliest and latest positions that were found for it, and the proofs about alternatives rest on it. That none of the six is reached is only tested. A call can also panic by running out of memory, by passing the size limits of a Map or of `graph`, or on a weight, an option or a region that's out of range.
 
 **Only tested,** mostly against plain models (tests/model.tests):
+- that no best order contradicts a firm verdict or a range, that best orders reach the ends of an exact range, and that an alternative scores no worse. tests/firmness.tests checks those against every best order of up to nine items, along with where the groups are cut, and all that's said above about when a verdict can be unknown or a range too wide
+- that just the compared items have a range, and that `assess` is quick on 1,000 items, on the top three and on the shorter chain (test/firmness.stet)
 - that the tangles are exactly the groups whose majorities go in circles, and so no larger than they need be, and that each has its own regions' gap
 - how good a large tangle's order and bound are: that no move of one item improves the order, that annealing helps, and the gaps in the table above, apart from the row of 5,000 and those with ties
 - that a long, narrow tangle takes time in proportion to its length (test/chains.stet). No limit on the number of moves is proved
