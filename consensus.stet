@@ -12,6 +12,7 @@ import ./bound
 import ./input
 import ./lineup { Lineup }
 import ./majorities
+import ./outlier
 import ./places
 import ./ranges
 import ./scoring
@@ -47,6 +48,9 @@ pub type Consensus<Item: Key + Copy + Owned> {
   // The parts of those tangles where a better order hasn't been ruled out. Their gaps add up to the
   // disagreement less the lower bound.
   pub readonly contested: List<Region>,
+  // The position of the ranking that was set aside, if one was. All the rest is then as if that
+  // ranking had weight 0.
+  pub readonly set_aside: Size?,
 }
 
 // Whether it's been proven that no order disagrees less. If not, the order may still be a best one.
@@ -72,17 +76,23 @@ pub fn find<Item: Key + Copy + Owned>(
     every item in result.order { input.is_ranked(rankings, item) }
   }
 
+  // The claims below are about the rankings as they count, with weight 0 for one that's set aside.
+  claim if succeeds and result.set_aside is some(index) {
+    options.set_aside_outlier and index < rankings.size
+  }
+
+  spec counted = input.setting_aside(rankings, result.set_aside)
   claim if succeeds {
-    scoring.is_exact(result.disagreement, result.distances, result.order, rankings)
+    scoring.is_exact(result.disagreement, result.distances, result.order, counted)
   }
 
   // No order disagrees less than the lower bound, so one that's called optimal can't be beaten.
   claim if succeeds {
     every other: List<Item> {
-      if scoring.has_each_once(other, rankings) {
-        scoring.disagreement(other, rankings) >= result.lower_bound
+      if scoring.has_each_once(other, counted) {
+        scoring.disagreement(other, counted) >= result.lower_bound
           and (not result.is_optimal()
-            or scoring.disagreement(other, rankings) >= result.disagreement)
+            or scoring.disagreement(other, counted) >= result.disagreement)
       }
     }
   }
@@ -91,8 +101,8 @@ pub fn find<Item: Key + Copy + Owned>(
   // every other that was compared.
   claim if succeeds {
     every item: Item {
-      if input.beats_every_other(rankings, item)
-          or input.beats_every_other(input.with_say(rankings), item) {
+      if input.beats_every_other(counted, item)
+          or input.beats_every_other(input.with_say(counted), item) {
         result.order.first() == item
       }
     }
@@ -102,8 +112,8 @@ pub fn find<Item: Key + Copy + Owned>(
   claim if succeeds {
     every later in 0..result.order.size {
       every earlier in 0..later {
-        input.is_ranked(input.with_say(rankings), result.order[earlier])
-          or not input.is_ranked(input.with_say(rankings), result.order[later])
+        input.is_ranked(input.with_say(counted), result.order[earlier])
+          or not input.is_ranked(input.with_say(counted), result.order[later])
       }
     }
   }
@@ -119,7 +129,7 @@ pub fn find<Item: Key + Copy + Owned>(
   // The tangles end before the uncompared items begin.
   claim if succeeds {
     every tangle in result.tangles {
-      tangle.end <= ranked_in(result.order, input.with_say(rankings)).size
+      tangle.end <= ranked_in(result.order, input.with_say(counted)).size
     }
   }
 
@@ -132,8 +142,8 @@ pub fn find<Item: Key + Copy + Owned>(
   // Another order only gains by rearranging contested regions, and by no more than their gaps.
   claim if succeeds {
     every other: List<Item> {
-      if scoring.has_each_once(other, rankings) {
-        result.disagreement - scoring.disagreement(other, rankings)
+      if scoring.has_each_once(other, counted) {
+        result.disagreement - scoring.disagreement(other, counted)
           <= result.contested.sum(region => if is_rearranged(result.order, region, other) {
             region.gap
           } else {
@@ -145,10 +155,28 @@ pub fn find<Item: Key + Copy + Owned>(
 
   // The rankings with a say decide everything but the end of the order and the distances.
   claim if succeeds {
-    result.begins_with(arrange(input.with_say(rankings), options), rankings)
+    result.begins_with(
+      arrange(input.with_say(counted), Options { ..options, set_aside_outlier: false }),
+      counted,
+    )
   }
 
   input.validate(rankings)
+  plain = Options { ..options, set_aside_outlier: false }
+  first = find_as_weighted(rankings, plain)
+  if not options.set_aside_outlier { return first }
+
+  set_aside = outlier.choose(rankings, first.distances) else return first
+  Consensus { ..find_as_weighted(input.setting_aside(rankings, set_aside), plain), set_aside }
+}
+
+// The consensus with no ranking set aside.
+fn find_as_weighted<Item: Key + Copy + Owned>(
+  rankings: [Ranking<Item>],
+  options: Options,
+) -> Consensus<Item> {
+  proved require input.is_valid(rankings) and input.are_short(rankings)
+
   proof input.some_are_valid(rankings)
 
   // The solver never sees a ranking with no say, since even a mention would sway its choice of
@@ -172,6 +200,7 @@ pub fn find<Item: Key + Copy + Owned>(
     distances: counted.distances,
     tangles: found.tangles,
     contested: found.contested,
+    set_aside: none,
   }
 }
 
@@ -309,27 +338,31 @@ pub fn assess<Item: Key + Copy + Owned>(
   claim succeeds == input.is_valid(rankings)
   claim if succeeds and find(rankings, options) returns plain { identical(result.consensus, plain) }
 
+  spec counted = input.setting_aside(rankings, result.consensus.set_aside)
+
   // There's a verdict for each k from 1 to the number of compared items, and for no other.
   claim if succeeds {
     every k: Int {
       (result.verdict(k) is not none)
-        == (1 <= k <= ranked_in(result.consensus.order, input.with_say(rankings)).size)
+        == (1 <= k <= ranked_in(result.consensus.order, input.with_say(counted)).size)
     }
   }
 
   // The verdicts are about the compared items, which the consensus begins with.
   claim if succeeds {
     result.consensus.order[..result.firmness.verdicts.leeways.size]
-      == ranked_in(result.consensus.order, input.with_say(rankings))
+      == ranked_in(result.consensus.order, input.with_say(counted))
   }
 
   found = find(rankings, options)
-  heard = rankings.filter(input.says_something)
-  prove identical(heard, input.with_say(rankings))
-  proof input.some_are_valid(rankings)
+  var heard = input.setting_aside(rankings, found.set_aside)
+  spec weighted = heard
+  heard.retain(input.says_something)
+  prove identical(heard, input.with_say(weighted))
+  proof input.some_are_valid(weighted)
 
   // Without this, an importer's proof can fail for some types of item.
-  proof the_compared_items_lead(found.order, rankings)
+  proof the_compared_items_lead(found.order, weighted)
   firmness = Firmness.of(named_by(heard, found.order), found.tangles, heard, options.exact_limit)
   Assessment { consensus: found, firmness }
 }

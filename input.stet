@@ -93,6 +93,18 @@ pub fn says_something<Item: Key + Copy + Owned>(ranking: Ranking<Item>) -> Bool 
   ranking.weight > 0 and ranking.entries.any(entry => entry.rank != first.rank)
 }
 
+// A copy of the rankings in which the one that's set aside, if any, has weight 0.
+pub fn setting_aside<Item: Key + Copy + Owned>(
+  rankings: [Ranking<Item>],
+  set_aside: Size?,
+) -> List<Ranking<Item>> {
+  proved require if set_aside is some(index) { index < rankings.size }
+
+  var counted = copy rankings
+  if set_aside is some(index) { counted[index].weight = 0 }
+  counted
+}
+
 pub spec fn is_valid<Item: Key + Copy + Owned>(rankings: [Ranking<Item>]) -> Bool {
   weight_of_pairs(rankings) <= Int.max_value()
     and every ranking in rankings { ranking.entries.all_distinct(entry => entry.item) }

@@ -19,6 +19,8 @@ pub data Options {
   exact_limit: ExactLimit = 20,
   // How long to work on a larger tangle, as a number of passes over its pairs.
   effort: Effort = 100,
+  // Whether to give weight 0 to the one ranking that goes against the panel, if there is one.
+  set_aside_outlier: Bool = false,
 }
 
 // `order` has the items' numbers.

@@ -4,7 +4,7 @@ import consensus { Options, Ranking, Region }
 import ./model
 
 test "the defaults are those that the README gives" {
-  expect Options {} == Options { exact_limit: 20, effort: 100 }
+  expect Options {} == Options { exact_limit: 20, effort: 100, set_aside_outlier: false }
 }
 
 fn circle(size: Size) -> List<Ranking<Int>> {

@@ -1,0 +1,90 @@
+// Worked examples of setting aside the ranking that goes against the panel.
+
+import consensus { Distance, EntryIndex, Options, Ranking }
+
+const on = Options { set_aside_outlier: true }
+
+fn items(text: Str) -> List<Text> { text.words().map(word => copy word) }
+
+fn ranking(text: Str, weight: consensus.Weight = 1) -> Ranking<Text> {
+  Ranking<Text>.of(items(text), weight)
+}
+
+fn tasting() -> List<Ranking<Text>> {
+  [ranking("b a c d"), ranking("a b c d"), ranking("a b c d"), ranking("d c b a")]
+}
+
+test "a backwards form counts by default" {
+  assessed = consensus.assess(tasting())
+  found = assessed.consensus
+  expect found.set_aside is none and found.order == items("b a c d") and found.disagreement == 7
+  expect assessed.verdict(1) == :open
+}
+
+test "a backwards form is set aside, and measured against the new consensus" {
+  assessed = consensus.assess(tasting(), on)
+  found = each(assessed.consensus, consensus.find(tasting(), on))
+  expect found.set_aside == 3 and found.order == items("a b c d")
+  expect found.disagreement == 1 and found.is_optimal() and assessed.verdict(1) == :firm
+  expect found.distances[3] == Distance { ranked_pairs: 6, reversed_pairs: 6, cost: 0 }
+  expect consensus.score(found.order, tasting()).disagreement == 7
+}
+
+test "a share of exactly a half isn't set aside" {
+  found = consensus.find([ranking("a b c d"), ranking("a b c d"), ranking("c b a d")], on)
+  expect found.set_aside is none and found.order == items("a b c d") and found.disagreement == 3
+}
+
+test "only the largest share is set aside, however short and light its ranking" {
+  found = consensus.find([ranking("a b c d e", 5), ranking("e d"), ranking("d c b a e", 2)], on)
+  expect found.set_aside == 1 and found.order == items("a b c d e") and found.disagreement == 12
+}
+
+test "none is set aside if two have the largest share" {
+  found = consensus.find([ranking("a b c", 3), ranking("c b a"), ranking("b a")], on)
+  expect found.set_aside is none and found.order == items("a b c") and found.disagreement == 4
+}
+
+test "neither of two rankings is set aside" {
+  found = consensus.find([ranking("a b", 2), ranking("b a")], on)
+  expect found.set_aside is none and found.order == items("a b") and found.disagreement == 1
+}
+
+test "an item that only the outlier names comes last, and has no range" {
+  rankings = [ranking("x d c b a"), ranking("a b c d"), ranking("a b c d")]
+  expect consensus.find(rankings).order == items("x a b c d")
+
+  assessed = consensus.assess(rankings, on)
+  found = assessed.consensus
+  expect found.set_aside == 0 and found.order == items("a b c d x") and found.disagreement == 0
+  expect assessed.range("x") is none and assessed.verdict(5) is none
+}
+
+test "rankings are refused even if setting one aside would mend them" {
+  heavy = [ranking("a b", 1 << 62), ranking("a b", (1 << 62) - 1), ranking("b a")]
+  options = each(Options {}, on)
+  expect consensus.find(heavy, options) fails :weights_too_large
+  expect consensus.assess(heavy, options) fails :weights_too_large
+}
+
+test "a backwards form is still refused for repeating an item" {
+  rankings = [ranking("a b c"), ranking("a b c"), ranking("c b a a")]
+  expect consensus.find(rankings, on) fails :repeated_item(EntryIndex { ranking: 2, entry: 3 })
+}
+
+test "a trainee with as large a share, or a larger one, doesn't shield a backwards form" {
+  trainee = ranking(each("d c b a", "d c a b"), 0)
+  found = consensus.find([trainee] + tasting(), on)
+  expect found.set_aside == 4 and found.order == items("a b c d") and found.disagreement == 1
+}
+
+test "a ranking with no say doesn't get one of two judges set aside" {
+  third = each(ranking("a b", 0), ranking("a"), ranking(""), Ranking<Text>.of_tiers([["a", "b"]]))
+  found = consensus.find([ranking("a b", 2), ranking("b a"), third], on)
+  expect found.set_aside is none and found.disagreement == 1
+}
+
+test "a trainee who alone goes against the panel is named, which changes nothing else" {
+  found = consensus.find([ranking("a b c"), ranking("c b a", 0), ranking("b a c")], on)
+  expect found.set_aside == 1 and found.order == items("a b c") and found.disagreement == 1
+}
