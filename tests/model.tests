@@ -263,3 +263,37 @@ pub fn random_circles(seed: u64, item_count: Size) -> List<Ranking<Int>> {
   rng.shuffle(edit matches)
   matches
 }
+
+// Of three or more rankings, at the positions in `panel`, the only one with the largest share of
+// reversed pairs, if that's over a half.
+pub fn outlier(order: [Int], rankings: [Ranking<Int>], panel: [Int]) -> Int? {
+  if panel.size < 3 { return none }
+
+  reversed = rankings.map(ranking => disagreement(order, [Ranking { ..ranking, weight: 1 }]))
+  kept = rankings.map(ranking => disagreement(order.reversed(), [Ranking { ..ranking, weight: 1 }]))
+  measured = panel.filter(index => reversed[index] + kept[index] > 0)
+  largest = measured.filter(a => measured.all(b => reversed[a] * kept[b] >= reversed[b] * kept[a]))
+  [only] = largest else return none
+  if reversed[only] > kept[only] { only } else { none }
+}
+
+// Up to six tasters who roughly agree on the items in `0..item_count`. Some skip or tie items, some
+// have weight 0, and some fill in the form backwards.
+pub fn random_tasting(seed: u64, item_count: Size) -> List<Ranking<Int>> {
+  var rng = random.new(seed), rankings = List<Ranking<Int>>()
+  for _ in 0..rng.between(2, 6) {
+    direction = if rng.chance(0.3) { -1 } else { 1 }
+    percent_ranked = rng.between(10, 150)
+    var entries = List<Entry<Int>>()
+    for item in 0..item_count {
+      if rng.below(100) < percent_ranked {
+        entries.push(Entry { item, rank: direction * (item + rng.below(4)) })
+      }
+    }
+
+    rng.shuffle(edit entries)
+    rankings.push(Ranking { entries, weight: rng.between(0, 3) })
+  }
+
+  rankings
+}
