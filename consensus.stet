@@ -81,7 +81,7 @@ pub fn find<Item: Key + Copy + Owned>(
     options.set_aside_outlier and index < rankings.size
   }
 
-  spec counted = input.setting_aside(rankings, result.set_aside)
+  spec counted = input.as_counted(rankings, result.set_aside)
   claim if succeeds {
     scoring.is_exact(result.disagreement, result.distances, result.order, counted)
   }
@@ -155,19 +155,52 @@ pub fn find<Item: Key + Copy + Owned>(
 
   // The rankings with a say decide everything but the end of the order and the distances.
   claim if succeeds {
-    result.begins_with(
-      arrange(input.with_say(counted), Options { ..options, set_aside_outlier: false }),
-      counted,
-    )
+    result.begins_with(arrange(input.with_say(counted), options.keeping_all()), counted)
+  }
+
+  // They also decide which of them is set aside.
+  spec heard = input.with_say(rankings)
+  claim if succeeds and options.set_aside_outlier {
+    alone = arrange(heard, options.keeping_all())
+    identical(input.with_say(counted), outlier.remaining(heard, alone.order))
+  }
+
+  // The choice goes by the consensus that's given with the option off.
+  claim if succeeds {
+    input.are_short(rankings) and find_as_weighted(rankings, options.keeping_all()) returns _
+  }
+
+  claim if succeeds {
+    plain = find_as_weighted(rankings, options.keeping_all())
+    if options.set_aside_outlier {
+      outlier.is_choice(result.set_aside, rankings, plain.distances)
+    } else {
+      identical(result, plain)
+    }
   }
 
   input.validate(rankings)
-  plain = Options { ..options, set_aside_outlier: false }
-  first = find_as_weighted(rankings, plain)
+  proof input.some_are_valid(rankings)
+  first = find_as_weighted(rankings, options.keeping_all())
   if not options.set_aside_outlier { return first }
 
-  set_aside = outlier.choose(rankings, first.distances) else return first
-  Consensus { ..find_as_weighted(input.setting_aside(rankings, set_aside), plain), set_aside }
+  proof scoring.only_ranked_pairs_are_reversed(
+    first.disagreement, first.distances, first.order, rankings,
+  )
+  set_aside = outlier.choose(rankings, first.distances)
+  proof outlier.only_a_say_decides_what_remains(
+    set_aside,
+    rankings,
+    first.distances,
+    ranked_in(first.order, heard),
+    first.order,
+  )
+  if set_aside is none { return first }
+
+  proof input.setting_aside_keeps_the_items(rankings, set_aside)
+  proof input.some_are_valid(input.as_counted(rankings, set_aside))
+  second = find_as_weighted(input.setting_aside(rankings, set_aside), options.keeping_all())
+  Consensus { ..second, set_aside }
 }
 
 // The consensus with no ranking set aside.
@@ -176,6 +209,30 @@ fn find_as_weighted<Item: Key + Copy + Owned>(
   options: Options,
 ) -> Consensus<Item> {
   proved require input.is_valid(rankings) and input.are_short(rankings)
+  claim result.set_aside is none
+  claim scoring.is_exact(result.disagreement, result.distances, result.order, rankings)
+  claim result.disagreement == scoring.disagreement(result.order, rankings)
+
+  spec heard = input.with_say(rankings)
+  claim arrange(heard, options) returns _
+  claim result.begins_with(arrange(heard, options), rankings)
+  claim arrange(heard, options).holds(result.order, rankings, options)
+  claim if (every tangle in result.tangles { tangle.end - tangle.start <= options.exact_limit }) {
+    result.is_optimal()
+  }
+
+  claim every item: Item {
+    if input.beats_every_other(heard, item) { result.order.first() == item }
+  }
+
+  spec compared = ranked_in(result.order, heard).size
+  claim every position, item in result.order {
+    input.is_ranked(heard, item) == (position < compared)
+  }
+
+  claim every tangle in result.tangles { tangle.end <= compared }
+  claim ranked_in(result.order, heard).is_prefix_of(result.order)
+  claim scoring.has_each_once(ranked_in(result.order, heard), heard)
 
   proof input.some_are_valid(rankings)
 
@@ -187,6 +244,8 @@ fn find_as_weighted<Item: Key + Copy + Owned>(
     arrange(rankings.filter(input.says_something), options)
   }
 
+  prove if rankings.all(input.says_something) { identical(heard, rankings) }
+  prove arrange(heard, options) returns _ and identical(arrange(heard, options), found)
   spec arranged = found
   order = found.order + uncompared(found.order, rankings)
   counted = scoring.score(order, rankings) catch _ { never }
@@ -278,12 +337,12 @@ pub proof fn only_a_say_counts<Item: Key + Copy + Owned>(
   others: [Ranking<Item>],
   options: Options,
 ) {
-  spec heard = input.with_say(rankings)
-
-  require identical(input.with_say(others), heard)
+  require identical(input.with_say(others), input.with_say(rankings))
 
   claim if find(rankings, options) returns a and find(others, options) returns b {
-    ranked_in(a.order, heard) == ranked_in(b.order, heard)
+    heard = input.with_say(input.as_counted(rankings, a.set_aside))
+    identical(input.with_say(input.as_counted(others, b.set_aside)), heard)
+      and ranked_in(a.order, heard) == ranked_in(b.order, heard)
       and a.disagreement == b.disagreement
       and a.lower_bound == b.lower_bound
       and a.tangles == b.tangles
@@ -338,7 +397,7 @@ pub fn assess<Item: Key + Copy + Owned>(
   claim succeeds == input.is_valid(rankings)
   claim if succeeds and find(rankings, options) returns plain { identical(result.consensus, plain) }
 
-  spec counted = input.setting_aside(rankings, result.consensus.set_aside)
+  spec counted = input.as_counted(rankings, result.consensus.set_aside)
 
   // There's a verdict for each k from 1 to the number of compared items, and for no other.
   claim if succeeds {
@@ -359,6 +418,7 @@ pub fn assess<Item: Key + Copy + Owned>(
   spec weighted = heard
   heard.retain(input.says_something)
   prove identical(heard, input.with_say(weighted))
+  proof input.setting_aside_keeps_the_items(rankings, found.set_aside)
   proof input.some_are_valid(weighted)
 
   // Without this, an importer's proof can fail for some types of item.
@@ -453,10 +513,47 @@ pub proof fn only_a_say_makes_firm<Item: Key + Copy + Owned>(
       and every item: Item { a.range(item) == b.range(item) }
   }
 
+  only_a_say_counts(rankings, others, options)
+
   // The groups are cut from the same items, which takes a long search without this step.
   prove if assess(rankings, options) returns a and assess(others, options) returns b {
     identical(a.firmness, b.firmness) and every position in 0..a.firmness.verdicts.leeways.size {
       a.consensus.order[position] == b.consensus.order[position]
     }
+  }
+}
+
+// The ranking to set aside is chosen by the distances that the same call gives with the option off.
+pub proof fn the_outlier_is_set_aside<Item: Key + Copy + Owned>(
+  rankings: [Ranking<Item>],
+  options: Options,
+) {
+  require options.set_aside_outlier
+
+  spec off = Options { ..options, set_aside_outlier: false }
+  claim if find(rankings, options) returns found and find(rankings, off) returns plain {
+    outlier.is_choice(found.set_aside, rankings, plain.distances)
+  }
+}
+
+// Apart from naming it, setting a ranking aside is giving it weight 0 with the option off.
+pub proof fn setting_aside_is_giving_no_weight<Item: Key + Copy + Owned>(
+  rankings: [Ranking<Item>],
+  by_hand: [Ranking<Item>],
+  options: Options,
+) {
+  spec off = Options { ..options, set_aside_outlier: false }
+
+  claim if find(rankings, options) returns a
+      and find(by_hand, off) returns b
+      and identical(by_hand, input.as_counted(rankings, a.set_aside)) {
+    identical(b, Consensus { ..a, set_aside: none })
+  }
+
+  claim if assess(rankings, options) returns a
+      and assess(by_hand, off) returns b
+      and identical(by_hand, input.as_counted(rankings, a.consensus.set_aside)) {
+    identical(b.consensus, Consensus { ..a.consensus, set_aside: none })
+      and identical(b.firmness, a.firmness)
   }
 }

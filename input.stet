@@ -99,10 +99,25 @@ pub fn setting_aside<Item: Key + Copy + Owned>(
   set_aside: Size?,
 ) -> List<Ranking<Item>> {
   proved require if set_aside is some(index) { index < rankings.size }
+  claim identical(result, as_counted(rankings, set_aside))
 
   var counted = copy rankings
   if set_aside is some(index) { counted[index].weight = 0 }
   counted
+}
+
+pub spec fn as_counted<Item: Key + Copy + Owned>(
+  rankings: [Ranking<Item>],
+  set_aside: Size?,
+) -> [Ranking<Item>] {
+  claim result.size == rankings.size and every index, ranking in rankings {
+    identical(result[index].entries, ranking.entries)
+      and result[index].weight == if set_aside == index { 0 } else { ranking.weight }
+  }
+
+  at = set_aside else return rankings
+  if at >= rankings.size { return rankings }
+  rankings[..at] + [Ranking { ..rankings[at], weight: 0 }] + rankings[at + 1..]
 }
 
 pub spec fn is_valid<Item: Key + Copy + Owned>(rankings: [Ranking<Item>]) -> Bool {
@@ -180,6 +195,17 @@ pub spec fn count_ranked<Item: Key + Copy + Owned>(entries: [Entry<Item>]) -> In
 pub proof fn some_are_valid<Item: Key + Copy + Owned>(rankings: [Ranking<Item>]) {
   require is_valid(rankings)
   claim is_valid(with_say(rankings))
+}
+
+pub proof fn setting_aside_keeps_the_items<Item: Key + Copy + Owned>(
+  rankings: [Ranking<Item>],
+  set_aside: Size?,
+) {
+  spec counted = as_counted(rankings, set_aside)
+
+  claim if is_valid(rankings) { is_valid(counted) }
+  claim if are_short(rankings) { are_short(counted) }
+  claim every item: Item { is_ranked(counted, item) == is_ranked(rankings, item) }
 }
 
 proof fn no_say_gives_no_support<Item: Key + Copy + Owned>(

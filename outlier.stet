@@ -2,6 +2,8 @@
 //
 // A ranking's share is its reversed pairs divided by its ranked pairs, whatever its weight.
 
+part proofs/outlier
+
 import ./input { Ranking }
 import ./scoring { Distance }
 
@@ -9,7 +11,8 @@ const smallest_panel = 3
 
 // Returns the position of the ranking to set aside, given each one's distance from the consensus.
 pub fn choose<Item: Key + Copy + Owned>(rankings: [Ranking<Item>], distances: [Distance]) -> Size? {
-  proved require distances.size == rankings.size
+  proved require distances.size == rankings.size and are_shares(distances)
+  claim is_choice(result, rankings, distances)
 
   // A ranking with no say mustn't change the result, so it can't shield another or make up the
   // numbers. It can still be named itself, if no other is.
@@ -21,7 +24,11 @@ pub fn choose<Item: Key + Copy + Owned>(rankings: [Ranking<Item>], distances: [D
 
 // Finds the member of a panel whose share is over a half, and larger than any other member's.
 fn among(is_member: [Bool], distances: [Distance]) -> Size? {
-  proved require distances.size == is_member.size
+  proved require distances.size == is_member.size and are_shares(distances)
+  claim if result is some(index) { index < distances.size }
+  claim every index in 0..distances.size {
+    (result == index) == stands_out(index, is_member, distances)
+  }
 
   if is_member.count(member => member) < smallest_panel { return none }
 
@@ -29,6 +36,9 @@ fn among(is_member: [Bool], distances: [Distance]) -> Size? {
   var largest = Distance { ranked_pairs: 2, reversed_pairs: 1, cost: 0 }
   var holder: Size? = none
   for index, distance in distances {
+    invariant leads(largest, holder, is_member, distances, index)
+
+    proof one_more_share(largest, holder, is_member, distances, index)
     if not is_member[index] or distance.ranked_pairs == 0 { continue }
 
     if has_larger_share(distance, largest) {
@@ -39,10 +49,64 @@ fn among(is_member: [Bool], distances: [Distance]) -> Size? {
     }
   }
 
+  prove every index in 0..distances.size {
+    (holder == index) == stands_out(index, is_member, distances)
+  } by {
+    only_the_holder_stands_out(largest, holder, is_member, distances, index)
+  }
+
   holder
 }
 
 // This multiplies across, since `fraction()` can round two different shares to the same float.
 fn has_larger_share(a: Distance, b: Distance) -> Bool {
   i128(a.reversed_pairs) * b.ranked_pairs > i128(b.reversed_pairs) * a.ranked_pairs
+}
+
+// The claims are written in terms of these definitions.
+
+// Whether `choice` is the ranking that stands out among those with a say, or failing that, one with
+// no say that stands out among them all, or failing that, none.
+pub spec fn is_choice<Item: Key + Copy + Owned>(
+  choice: Size?,
+  rankings: [Ranking<Item>],
+  distances: [Distance],
+) -> Bool {
+  opaque
+
+  heard = rankings.map(ranking => input.has_say(ranking))
+  everyone = rankings.map(_ => true)
+  (if choice is some(index) { index < rankings.size } else { true })
+    and every index in 0..rankings.size {
+      (choice == index)
+        == if heard[index] {
+          stands_out(index, heard, distances)
+        } else {
+          stands_out(index, everyone, distances)
+            and every other in 0..rankings.size { not stands_out(other, heard, distances) }
+        }
+    }
+}
+
+// Whether this is one of at least three members, and its share is over a half, and larger than that
+// of every other member that has a share.
+spec fn stands_out(index: Int, is_member: [Bool], distances: [Distance]) -> Bool {
+  0 <= index < distances.size
+    and distances.size == is_member.size
+    and is_member[index]
+    and is_member.count(member => member) >= 3
+    and 2 * distances[index].reversed_pairs > distances[index].ranked_pairs
+    and every other, distance in distances {
+      if other != index and is_member[other] and distance.ranked_pairs > 0 {
+        exceeds(distances[index], distance)
+      }
+    }
+}
+
+spec fn exceeds(a: Distance, b: Distance) -> Bool {
+  a.reversed_pairs * b.ranked_pairs > b.reversed_pairs * a.ranked_pairs
+}
+
+pub spec fn are_shares(distances: [Distance]) -> Bool {
+  every distance in distances { 0 <= distance.reversed_pairs <= distance.ranked_pairs }
 }

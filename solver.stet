@@ -23,6 +23,9 @@ pub data Options {
   set_aside_outlier: Bool = false,
 }
 
+// The same options, with no ranking set aside.
+internal fn Options.keeping_all(self) -> Options { Options { ..self, set_aside_outlier: false } }
+
 // `order` has the items' numbers.
 pub data Solution {
   order: List<Size> = [],

@@ -85,9 +85,26 @@ pub proof fn later_items_cost_nothing<Item: Key + Copy + Owned>(
 ) {
   require has_each_once(order, rankings), order.is_prefix_of(longer)
   claim disagreement(longer, rankings) == disagreement(order, rankings)
+  claim every ranking in rankings {
+    count_reversed(longer, ranking.entries) == count_reversed(order, ranking.entries)
+  }
 
   prove every item in order { longer.find(item) == order.find(item) }
   prove every ranking in rankings {
     count_reversed(longer, ranking.entries) == count_reversed(order, ranking.entries)
+  }
+}
+
+pub proof fn only_ranked_pairs_are_reversed<Item: Key + Copy + Owned>(
+  total: Int,
+  distances: [Distance],
+  order: [Item],
+  rankings: [Ranking<Item>],
+) {
+  require is_exact(total, distances, order, rankings)
+  claim every distance in distances { 0 <= distance.reversed_pairs <= distance.ranked_pairs }
+
+  prove every ranking in rankings {
+    0 <= count_reversed(order, ranking.entries) <= input.count_ranked(ranking.entries)
   }
 }
