@@ -198,7 +198,6 @@ pub fn find<Item: Key + Copy + Owned>(
   if set_aside is none { return first }
 
   proof input.setting_aside_keeps_the_items(rankings, set_aside)
-  proof input.some_are_valid(input.as_counted(rankings, set_aside))
   second = find_as_weighted(input.setting_aside(rankings, set_aside), options.keeping_all())
   Consensus { ..second, set_aside }
 }

@@ -38,7 +38,6 @@ fn among(is_member: [Bool], distances: [Distance]) -> Size? {
   for index, distance in distances {
     invariant leads(largest, holder, is_member, distances, index)
 
-    proof one_more_share(largest, holder, is_member, distances, index)
     if not is_member[index] or distance.ranked_pairs == 0 { continue }
 
     if has_larger_share(distance, largest) {
@@ -47,12 +46,6 @@ fn among(is_member: [Bool], distances: [Distance]) -> Size? {
     } else if not has_larger_share(largest, distance) {
       holder = none
     }
-  }
-
-  prove every index in 0..distances.size {
-    (holder == index) == stands_out(index, is_member, distances)
-  } by {
-    only_the_holder_stands_out(largest, holder, is_member, distances, index)
   }
 
   holder

@@ -38,61 +38,6 @@ spec fn reaches(index: Int, largest: Distance, is_member: [Bool], distances: [Di
     and not exceeds(largest, distance)
 }
 
-proof fn shares_are_ordered(a: Distance, b: Distance, c: Distance) {
-  require a.ranked_pairs > 0, b.ranked_pairs > 0, c.ranked_pairs > 0
-  claim if exceeds(a, c) { exceeds(a, b) or exceeds(b, c) }
-}
-
-proof fn one_more_share(
-  largest: Distance,
-  holder: Size?,
-  is_member: [Bool],
-  distances: [Distance],
-  done: Size,
-) {
-  require leads(largest, holder, is_member, distances, done), done < distances.size
-
-  spec next = distances[done]
-  claim if is_member[done] and next.ranked_pairs > 0 and exceeds(next, largest) {
-    leads(next, done, is_member, distances, done + 1)
-  }
-
-  if is_member[done] and next.ranked_pairs > 0 and exceeds(next, largest) {
-    shares_are_ordered(next, Distance { ranked_pairs: 2, reversed_pairs: 1, cost: 0 }, largest)
-    prove every i in 0..done {
-      if is_member[i] and distances[i].ranked_pairs > 0 { exceeds(next, distances[i]) }
-    } by {
-      shares_are_ordered(next, distances[i], largest)
-    }
-  }
-}
-
-proof fn only_the_holder_stands_out(
-  largest: Distance,
-  holder: Size?,
-  is_member: [Bool],
-  distances: [Distance],
-  index: Size,
-) {
-  require leads(largest, holder, is_member, distances, distances.size), are_shares(distances)
-  require is_member.count(member => member) >= 3
-  claim (holder == index) == stands_out(index, is_member, distances)
-
-  if stands_out(index, is_member, distances) {
-    shares_are_ordered(distances[index], largest, Distance {
-      ranked_pairs: 2,
-      reversed_pairs: 1,
-      cost: 0,
-    })
-
-    prove every other in 0..distances.size {
-      if reaches(other, largest, is_member, distances) { other == index }
-    } by {
-      shares_are_ordered(distances[index], largest, distances[other])
-    }
-  }
-}
-
 // The rankings with a say that aren't set aside, given their consensus. This uses no positions,
 // since rankings with no say would shift those.
 pub spec fn remaining<Item: Key + Copy + Owned>(
@@ -159,7 +104,6 @@ proof fn standing_out_needs_no_position<Item: Key + Copy + Owned>(
   claim stands_out(index, is_heard, distances) == is_outlier(rankings[index], heard, order)
 
   own = rankings[index]
-  prove is_heard.count(member => member) == heard.size
   prove heard.count(other => is_as_far(other, own, order))
     == rankings.count(other => input.has_say(other) and is_as_far(other, own, order))
   prove every i, other in rankings {
@@ -206,7 +150,6 @@ pub proof fn only_a_say_decides_what_remains<Item: Key + Copy + Owned>(
   claim identical(input.with_say(input.as_counted(rankings, choice)), remaining(heard, order))
 
   scoring.later_items_cost_nothing(order, longer, heard)
-  prove are_measured(rankings, distances, order)
   prove every index, ranking in rankings {
     if input.has_say(ranking) { (choice == index) == is_outlier(ranking, heard, order) }
   } by {

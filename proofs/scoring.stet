@@ -103,8 +103,4 @@ pub proof fn only_ranked_pairs_are_reversed<Item: Key + Copy + Owned>(
 ) {
   require is_exact(total, distances, order, rankings)
   claim every distance in distances { 0 <= distance.reversed_pairs <= distance.ranked_pairs }
-
-  prove every ranking in rankings {
-    0 <= count_reversed(order, ranking.entries) <= input.count_ranked(ranking.entries)
-  }
 }
