@@ -413,9 +413,15 @@ pub fn assess<Item: Key + Copy + Owned>(
   }
 
   found = find(rankings, options)
-  var heard = input.setting_aside(rankings, found.set_aside)
-  spec weighted = heard
-  heard.retain(input.says_something)
+
+  // Setting aside copies every ranking, so it's skipped if it can be.
+  heard = if found.set_aside is none {
+    rankings.filter(input.says_something)
+  } else {
+    input.setting_aside(rankings, found.set_aside).filter(input.says_something)
+  }
+
+  spec weighted = input.as_counted(rankings, found.set_aside)
   prove identical(heard, input.with_say(weighted))
   proof input.setting_aside_keeps_the_items(rankings, found.set_aside)
   proof input.some_are_valid(weighted)
@@ -513,6 +519,14 @@ pub proof fn only_a_say_makes_firm<Item: Key + Copy + Owned>(
   }
 
   only_a_say_counts(rankings, others, options)
+
+  // Both calls judge the same order by the same rankings, whichever is set aside.
+  prove if assess(rankings, options) returns a and assess(others, options) returns b {
+    heard = input.with_say(input.as_counted(rankings, a.consensus.set_aside))
+    identical(input.with_say(input.as_counted(others, b.consensus.set_aside)), heard)
+      and identical(ranked_in(a.consensus.order, heard), ranked_in(b.consensus.order, heard))
+      and identical(a.consensus.tangles, b.consensus.tangles)
+  }
 
   // The groups are cut from the same items, which takes a long search without this step.
   prove if assess(rankings, options) returns a and assess(others, options) returns b {
