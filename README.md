@@ -1,5 +1,5 @@
 # consensus
-Finds an overall order that disagrees least with many weighted, partial rankings (a Kemeny consensus). It solves small tangles of circular preferences exactly. For larger ones it gives a good order, a lower bound, and the regions where a better order may still exist. It can also say which places are firm, and which could as well have gone to another item.
+Finds an overall order that disagrees least with many weighted, partial rankings (a Kemeny consensus). It solves small tangles of circular preferences exactly. For larger ones it gives a good order, a lower bound, and the regions where a better order may still exist. It can also say which places are firm, and which could as well have gone to another item, and set aside one ranking that goes against the panel.
 
 Add it to a Stet program with `stet add PATH_TO_THIS_FOLDER local/consensus`.
 
@@ -38,6 +38,7 @@ A ranking **has a say** if its weight is above 0 and it ranks some item above an
 | `tangles` | The stretches of the order whose majorities go in circles, solved or not. |
 | `contested` | The parts of those where a better order isn't ruled out. Another order can only gain by rearranging such a region, and by no more than its `gap`. |
 | `items_in(region)` | The items of a tangle or a contested region. |
+| `set_aside` | The position of the ranking that was set aside, counted from 0, or none. |
 
 It fails if a ranking names an item twice, or if the weight of all the pairs in all the rankings, tied or not, doesn't fit in an Int.
 
@@ -45,6 +46,7 @@ It fails if a ranking names an item twice, or if the weight of all the pairs in 
 |-|-|-|
 | `exact_limit` | 20 | Tangles of up to this many items are solved exactly. Each item more doubles the time and memory, and the most is 30, which takes 40 s and 8 GiB. |
 | `effort` | 100 | How many passes to spend on annealing a larger tangle, and up to as many again on its bound. Whatever the effort, single items are also moved until no move helps. |
+| `set_aside_outlier` | false | Whether to set aside the one ranking that goes against the panel, by the rule below. |
 
 `score(order, rankings)` gives the disagreement and distances of an order of your own.
 
@@ -99,8 +101,36 @@ Only the **compared** items count, which are those that a ranking with a say nam
 
 So it usually takes about twice as long as `find`, and a few hundred bytes more for each item. Two things can cost more. Counting the chains in one huge group takes time for its items times its majorities, as the last row shows. And a group within `exact_limit` that mixes a tangle's items with others is solved like a tangle of the group's size, which takes 0.03 s for 20 items, and doubles with each item more, up to 9 GiB for 30.
 
+## Setting aside a ranking that goes against the panel
+Now and then a judge fills in the form backwards. `set_aside_outlier` deals with that, in both `find` and `assess`.
+
+```stet
+found = consensus.find([
+  Ranking<Text>.of(["b", "a", "c", "d"]),
+  Ranking<Text>.of(["a", "b", "c", "d"]),
+  Ranking<Text>.of(["a", "b", "c", "d"]),
+  Ranking<Text>.of(["d", "c", "b", "a"]),
+], consensus.Options { set_aside_outlier: true })
+
+Console.print(found.order.join(", "))  // a, b, c, d. With the option off, b is first.
+if found.set_aside is some(index) { Console.print("Set aside: {index}") }  // Set aside: 3
+```
+
+Each ranking is measured against the consensus that you'd get with the option off. Its **share** is its reversed pairs divided by its ranked pairs, whatever its weight, and one with no ranked pairs has none. Shares are compared exactly. The ranking with the largest share is set aside, unless:
+- that share is a half or less, or
+- two or more rankings have it, or
+- there are fewer than three rankings.
+
+**A ranking with no say still changes nothing.** So the rule is applied to just the rankings with a say: a trainee with weight 0 can't shield a backwards form, or be the third ranking that gets one of two judges set aside. If that finds none, and the rule picks a ranking with weight 0 from the whole list, `set_aside` names that one.
+
+This happens once, however far another ranking is from the new consensus. Apart from `set_aside`, the whole result is what you'd get with the option off and that ranking's weight at 0. So its distance is from the new consensus and costs 0, and an item that only it compared goes to the end and has no range.
+
+The same inputs are refused as with the option off, by the weights that you gave. `score` sets nothing aside, so give that ranking weight 0 before you compare a score with the consensus's disagreement.
+
+If a ranking is set aside, the consensus is found twice, which takes about twice as long and little more memory. Ten complete rankings of 1,000 items, with much noise, take 2.1 s in place of 1.1 s. It can take longer if the rankings that remain are more tangled than they were with the outlier.
+
 ## How it works, and how fast
-It totals a margin for each pair (majorities.stet), skipping large ties (crowds.stet), and splits the items into independent blocks (blocks.stet). A small block is solved over its subsets (exact.stet). A large one is improved by moving items, with simulated annealing (moves.stet), and bounded by sharing the margins among circles (bound.stet). The total is then counted afresh from the rankings (scoring.stet). `assess` sets the majorities out along the consensus (lineup.stet), and finds how far each item can go at no cost (leeway.stet). That gives the verdicts (verdicts.stet), and each group then gets its ranges from its subsets or its chains (ranges.stet and descent.stet). The terms and lemmas of the proofs are in places.stet, sums.stet and proofs/.
+It totals a margin for each pair (majorities.stet), skipping large ties (crowds.stet), and splits the items into independent blocks (blocks.stet). A small block is solved over its subsets (exact.stet). A large one is improved by moving items, with simulated annealing (moves.stet), and bounded by sharing the margins among circles (bound.stet). The total is then counted afresh from the rankings (scoring.stet), and their distances show which to set aside (outlier.stet). `assess` sets the majorities out along the consensus (lineup.stet), and finds how far each item can go at no cost (leeway.stet). That gives the verdicts (verdicts.stet), and each group then gets its ranges from its subsets or its chains (ranges.stet and descent.stet). The terms and lemmas of the proofs are in places.stet, sums.stet and proofs/.
 
 A ranking takes time for its entries and for the pairs that it ranks, and none for the pairs that it ties or leaves out. So k items with no ties take k² time, and a top five with the rest tied takes about 5k. There's no limit on a ranking's length, but each pair that has a majority takes about 50 bytes. Two complete rankings of 10,000 items take 6 s and 2.7 GB even if they agree, and 30,000 items would need about 24 GB. These times are on one core, with the default options:
 
@@ -119,7 +149,7 @@ A ranking takes time for its entries and for the pairs that it ranks, and none f
 As the last row shows, the bound is weak for one huge tangle in which few pairs were compared, and nearly all of it is then reported as contested. More `effort` does little there. It does help if the search for the bound ran out of passes, as it can when one item has met thousands of others.
 
 ## What's proved
-These are claims on `find` and `score` themselves (consensus.stet), for all rankings and options:
+These are claims on `find` and `score` themselves (consensus.stet), for all rankings and options. A ranking that's set aside counts in them as having weight 0, except in what's refused.
 - The consensus has every ranked item exactly once, and nothing else.
 - The disagreement and each distance's counts and cost are exact, from both `find` and `score`.
 - No order disagrees less than the lower bound, so a result that's called optimal can't be beaten.
@@ -136,6 +166,11 @@ These are proved of `assess`:
 - There's an alternative just when the verdict is open. It has each item once and a different top k, and ends with the same uncompared items. That it scores no worse is only tested.
 - Rankings with no say change no verdict, group or range. That the firm verdicts and the ranges are right is only tested.
 
+These are proved of setting a ranking aside, in both calls:
+- With the option on, `set_aside` is exactly the ranking that the rule above picks, or none if it picks none. With it off, it's none.
+- The rest of the result is identical to that of a call with the option off and that ranking's weight at 0.
+- Rankings with no say don't change which ranking with a say is set aside, or whether one is.
+
 It's also proved that where an order puts an item doesn't change its distance from a ranking that leaves that item out (scoring.stet), that no index in the package is out of range and no total overflows, and that every loop ends.
 
 The proofs take the claims of Stet's own libraries as given, and cover calls that return. They're checked here with Int or Text as the item, and not for every type. An importer's `stet add` and `stet prove` prove the part about indexes, overflow and loops again, which takes about a minute the first time.
@@ -148,6 +183,7 @@ The proofs take the claims of Stet's own libraries as given, and cover calls tha
 - that the tangles are exactly the groups whose majorities go in circles, and so no larger than they need be, and that each has its own regions' gap
 - how good a large tangle's order and bound are: that no move of one item improves the order, that annealing helps, and the gaps in the table above, apart from the row of 5,000 and those with ties
 - that a long, narrow tangle takes time in proportion to its length (test/chains.stet). No limit on the number of moves is proved
+- that setting a ranking aside doesn't take much more than twice as long (test/set_aside.stet, which allows six times)
 - that tied pairs take no time (test/ties.stet)
 - which of the equally good orders is chosen, and that the uncompared items are in order of first mention
 - the default options, which entry or position an error names, `fraction()` and `items_in`
