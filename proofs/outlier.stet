@@ -106,6 +106,8 @@ proof fn standing_out_needs_no_position<Item: Key + Copy + Owned>(
   own = rankings[index]
   prove heard.count(other => is_as_far(other, own, order))
     == rankings.count(other => input.has_say(other) and is_as_far(other, own, order))
+
+  // The rankings that `is_outlier` counts are the members whose share this one doesn't exceed.
   prove every i, other in rankings {
     (input.has_say(other) and is_as_far(other, own, order))
       == (is_heard[i]
