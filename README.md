@@ -153,29 +153,37 @@ These are claims on `find` and `score` themselves (consensus.stet), for all rank
 - The consensus has every ranked item exactly once, and nothing else.
 - The disagreement and each distance's counts and cost are exact, from both `find` and `score`.
 - No order disagrees less than the lower bound, so a result that's called optimal can't be beaten.
-- An item that a majority prefers to every other comes first, and so does one that it prefers to every other that was compared.
+- An item that a majority prefers to every other comes first. It only has to beat the items that were compared.
 - An item that nobody with a say compared comes after every item that somebody did.
-- Two calls with the same options, and the same rankings with a say in the same order, put the compared items in the same order. They have the same disagreement, lower bound, tangles and contested regions.
+- Adding, moving or removing rankings with no say doesn't change the order of the compared items, the disagreement, the lower bound, the tangles or the contested regions.
 - If every reported tangle is within `exact_limit`, the result is optimal. Each contested region lies inside a tangle that's over the limit.
 - Another order only gains by rearranging contested regions, and by no more than their gaps. The gaps add up to the disagreement less the lower bound.
-- Rankings are refused for the two reasons above and no others. `score` also refuses exactly those orders that repeat an item or leave out a ranked one.
+- Rankings are refused exactly when one names an item twice, or the weights are too large. `score` also refuses exactly those orders that repeat an item or leave out a ranked one.
 
-These are proved of `assess`:
+Less is proved of `assess`. **That its verdicts and ranges are right, and that an alternative scores no worse, is only tested.** These are proved:
 - It refuses the same rankings as `find`, and gives the same consensus.
 - There's a verdict for each k from 1 to the number of compared items, and for no other.
-- There's an alternative just when the verdict is open. It has each item once and a different top k, and ends with the same uncompared items. That it scores no worse is only tested.
-- Rankings with no say change no verdict, group or range. That the firm verdicts and the ranges are right is only tested.
+- There's an alternative just when the verdict is open. It has each item once and a different top k, and ends with the same uncompared items.
+- Rankings with no say change no verdict, group or range.
 
 These are proved of setting a ranking aside, in both calls:
 - With the option on, `set_aside` is exactly the ranking that the rule above picks, or none if it picks none. With it off, it's none.
 - The rest of the result is identical to that of a call with the option off and that ranking's weight at 0.
 - Rankings with no say don't change which ranking with a say is set aside, or whether one is.
 
-It's also proved that where an order puts an item doesn't change its distance from a ranking that leaves that item out (scoring.stet), that no index in the package is out of range and no total overflows, and that every loop ends.
+These are proved too:
+- If a ranking leaves an item out, its distance from an order is the same wherever that item goes (scoring.stet).
+- No index in the package is out of range, no total overflows, and every loop ends.
 
-The proofs take the claims of Stet's own libraries as given, and cover calls that return. They're checked here with Int or Text as the item, and not for every type. An importer's `stet add` and `stet prove` prove the part about indexes, overflow and loops again, which takes about a minute the first time.
+The proofs take the claims of Stet's own libraries as given, and cover calls that return. They're checked here with Int or Text as the item, and not for every type.
 
-**Checked on every call.** The blocks come from the `graph` library, which doesn't prove what they are. So `find` checks that no majority leads from a later block to an earlier one, and that each item of a tangle is beaten inside it. The proofs rest on that check, which panics if it fails. The only other panics that the package writes are four in moves.stet, for an item that has nowhere to go, and one in leeway.stet. That checks that the consensus has each item of a small tangle between the earliest and latest positions that were found for it, and the proofs about alternatives rest on it. That none of the six is reached is only tested. A call can also panic by running out of memory, by passing the size limits of a Map or of `graph`, or on a weight, an option or a region that's out of range.
+**An importer can't yet repeat all the proofs.** A program that imports the package has to prove the part about indexes, overflow and loops again, which takes about a minute the first time. Its `stet prove` passes for most types of item, but if it calls `find` or `assess`, its `stet release` fails. So does `stet prove deps`. REVIEWS.md has the details.
+
+**Checked on every call.** The proofs rest on two checks, which panic if they fail:
+- `find` checks the blocks that it gets from the `graph` library: no majority leads from a later block to an earlier one, and each item of a tangle is beaten inside it.
+- `assess` checks that the consensus has each item of a small tangle between the earliest and latest positions that were found for it (leeway.stet). The proofs about alternatives need that.
+
+There are also four panics in moves.stet, for an item that has nowhere to go. That none of these six is reached is only tested. A call can also panic by running out of memory, by passing the size limits of a Map or of `graph`, or on a weight, an option or a region that's out of range.
 
 **Only tested,** mostly against plain models (tests/model.tests):
 - that no best order contradicts a firm verdict or a range, that best orders reach the ends of an exact range, and that an alternative scores no worse. tests/firmness.tests checks those against every best order of up to nine items, along with where the groups are cut, and all that's said above about when a verdict can be unknown or a range too wide
