@@ -1,0 +1,78 @@
+#!/bin/sh
+# Tries the whole package from programs that import it. An importer checks the generic code again
+# for its own type of item, so one type can fail where another passes.
+
+. "$(dirname "$0")/../test/support/importer.sh"
+
+# Releases an example that README.md gives without its `main`.
+release_example() {
+  new_program "example $1"
+  printf 'import local/consensus { Ranking }\n\nfn main() {\n%s\n}\n' \
+    "$(readme_example "$1" | sed 's/^./  &/')" > src/main.stet
+  passes stet release
+}
+
+# Uses every call, method and option, given a declaration of `Item` and two values of it.
+try_item() {
+  new_program "$1"
+  cat > src/main.stet <<END
+import local/consensus { Entry, Options, Ranking }
+
+$1
+
+fn main() {
+  a: Item = $2
+  b: Item = $3
+  rankings = [
+    Ranking<Item>.of([a, b], weight: 2),
+    Ranking<Item>.of_tiers([[a], [b]]),
+    Ranking<Item> { entries: [Entry { item: a, rank: 2 }, Entry { item: b, rank: 1 }] },
+  ]
+
+  found = consensus.find(rankings)
+  tangled = found.tangles.sum(tangle => found.items_in(tangle).size)
+  Console.print("{found.order == [a, b]} {found.disagreement} {found.is_optimal()} {tangled}")
+
+  scored = consensus.score([b, a], rankings)
+  Console.print("{scored.disagreement} {scored.distances.filter_map(each => each.fraction())}")
+
+  options = Options { exact_limit: 5, effort: 5, set_aside_outlier: true }
+  assessed = consensus.assess(rankings, options)
+  Console.print("{assessed.consensus.set_aside == 2} {assessed.verdict(1) == :firm}")
+  Console.print("{assessed.alternative(1) is none} {assessed.groups().size}")
+  Console.print("{assessed.range(b)?.best == 2}")
+}
+END
+  passes stet release
+  passes prints <<END
+true 1 true 0
+3 [1, 1, 0]
+true true
+true 2
+true
+END
+}
+
+release_example 2
+passes prints <<END
+Another top three is as good.
+apple, cherry, lemon, pecan
+3 to 4
+END
+
+release_example 3
+passes prints <<END
+a, b, c, d
+Set aside: 3
+END
+
+try_item 'type Item = Int' 1 2
+try_item 'type Item = Text' '"a"' '"b"'
+try_item 'type Item = Bool' true false
+try_item 'type Item = u8' 1 2
+try_item 'type Item = List<u8>' '[1]' '[1, 2]'
+try_item 'type Item = (Int, Text)' '(1, "a")' '(1, "b")'
+try_item 'data Item { name: Text, year: Int }' 'Item { name: "a", year: 1 }' 'Item { name: "a", year: 2 }'
+try_item 'type Item = yes | no' :yes :no
+
+[ "$failures" = 0 ]
