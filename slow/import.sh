@@ -12,6 +12,25 @@ release_example() {
   passes stet release
 }
 
+# Proves a program that prints the order which this expression gives for `votes`.
+prove_yes_or_no() {
+  new_program "$1"
+  cat > src/main.stet <<END
+import local/consensus { Ranking }
+
+fn main() {
+  votes = [Ranking<Bool>.of([true, false])]
+  Console.print("{$1}")
+}
+END
+  passes stet prove
+  passes stet prove --thorough
+  passes stet release
+  passes prints <<END
+[true, false]
+END
+}
+
 # Uses every call, method and option, given a declaration of `Item` and two values of it.
 try_item() {
   new_program "$1"
@@ -43,6 +62,8 @@ fn main() {
   Console.print("{assessed.range(b)?.best == 2}")
 }
 END
+  passes stet prove
+  passes stet prove --thorough
   passes stet release
   passes prints <<END
 true 1 true 0
@@ -65,6 +86,9 @@ passes prints <<END
 a, b, c, d
 Set aside: 3
 END
+
+prove_yes_or_no 'consensus.assess(votes).consensus.order'
+prove_yes_or_no 'consensus.find(votes).order'
 
 try_item 'type Item = Int' 1 2
 try_item 'type Item = Text' '"a"' '"b"'
