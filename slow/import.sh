@@ -74,6 +74,10 @@ true
 END
 }
 
+new_program "the first example"
+readme_example 1 > src/main.stet
+passes stet prove deps
+
 release_example 2
 passes prints <<END
 Another top three is as good.
