@@ -248,8 +248,9 @@ fn find_as_weighted<Item: Key + Copy + Owned>(
   spec arranged = found
   order = found.order + uncompared(found.order, rankings)
   counted = scoring.score(order, rankings) catch _ { never }
-  prove counted.disagreement == scoring.disagreement(order, rankings)
+  proof scoring.the_costs_add_up(counted.disagreement, counted.distances, order, rankings)
   proof the_rest_change_nothing(arranged, order, rankings, options)
+  proof solver.small_tangles_leave_no_gap(arranged.tangles, arranged.contested, order.size, options)
 
   Consensus {
     order,

@@ -203,3 +203,15 @@ proof fn one_more_bound_fits(
 
   claim solution.bound.least_overruled + found.least_overruled <= Int.max_value()
 }
+
+pub proof fn small_tangles_leave_no_gap(
+  tangles: [Region],
+  contested: [Region],
+  size: Int,
+  options: Options,
+) {
+  require are_tangles(tangles, contested, size, options)
+  claim if (every tangle in tangles { tangle.end - tangle.start <= options.exact_limit }) {
+    bound.total_gap(contested) == 0
+  }
+}
