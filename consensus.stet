@@ -413,6 +413,15 @@ pub fn assess<Item: Key + Copy + Owned>(
       == ranked_in(result.consensus.order, input.with_say(counted))
   }
 
+  // They're worked out from just those items, the tangles and the rankings with a say.
+  claim if succeeds {
+    panel = input.with_say(counted)
+    order = ranked_in(result.consensus.order, panel)
+    tangles = result.consensus.tangles
+    Firmness.of(order, tangles, panel, options.exact_limit) returns _
+      and identical(result.firmness, Firmness.of(order, tangles, panel, options.exact_limit))
+  }
+
   found = find(rankings, options)
 
   // Setting aside copies every ranking, so it's skipped if it can be.
