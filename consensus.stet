@@ -9,8 +9,9 @@ must terminate
 part proofs/consensus
 
 import ./bound
+import ./guards
 import ./input
-import ./lineup { Lineup }
+import ./lineup { Lineup, Stretch }
 import ./majorities
 import ./outlier
 import ./places
@@ -247,7 +248,7 @@ fn find_as_weighted<Item: Key + Copy + Owned>(
   prove arrange(heard, options) returns _ and identical(arrange(heard, options), found)
   spec arranged = found
   order = found.order + uncompared(found.order, rankings)
-  counted = scoring.score(order, rankings) catch _ { never }
+  counted = scoring.score(order, rankings) catch _ { guards.unreachable() }
   proof scoring.the_costs_add_up(counted.disagreement, counted.distances, order, rankings)
   proof the_rest_change_nothing(arranged, order, rankings, options)
   proof solver.small_tangles_leave_no_gap(arranged.tangles, arranged.contested, order.size, options)
@@ -281,7 +282,7 @@ fn arrange<Item: Key + Copy + Owned>(
   majorities.Tally { items, majorities: whole, unavoidable } = take majorities.tally(rankings)
   spec original = whole
   solution = solver.solve(whole, options)
-  order = solution.order.map(number => items[number])
+  order = solution.order.map(number => items[guards.below(number, items.size)])
 
   spec contested = solution.bound.contested
 
@@ -297,10 +298,26 @@ fn arrange<Item: Key + Copy + Owned>(
     gaps_are_kept_or_rearranged(order, solution.order, items, contested, other)
   }
 
+  // An importer whose item is a Bool can't prove the claim in one piece.
+  proof {
+    prove every item in order { input.is_ranked(rankings, item) }
+    prove every item: Item {
+      if input.beats_every_other(rankings, item) { order.first() == item }
+    }
+
+    prove scoring.disagreement(order, rankings)
+      == unavoidable + solution.bound.least_overruled + bound.total_gap(contested)
+    prove every other: List<Item> {
+      if scoring.has_each_once(other, rankings) {
+        scoring.disagreement(other, rankings) >= unavoidable + solution.bound.least_overruled
+      }
+    }
+  }
+
   proof scoring.disagreement_fits(order, rankings)
   Arrangement {
     order,
-    lower_bound: unavoidable + solution.bound.least_overruled,
+    lower_bound: guards.add(unavoidable, solution.bound.least_overruled),
     tangles: solution.tangles,
     contested: solution.bound.contested,
   }
@@ -474,7 +491,7 @@ fn Firmness.of(
   var range_of = Map<Item, PlaceRange>()
   for group in judged.groups() {
     for offset, range in ranges.in_group(lined_up, judged.leeways, group) {
-      range_of[order[group.start + offset]] = range
+      range_of[order[guards.below(group.start + offset, order.size)]] = range
     }
   }
 
@@ -503,12 +520,24 @@ pub fn Assessment.alternative(self, k: Int) -> List<Item>? {
   claim if result is some(other) { other[compared..] == order[compared..] }
 
   positions = try @firmness.verdicts.alternative(k)
-  positions.map(position => @consensus.order[position]) + @consensus.order[positions.size..]
+  items = @consensus.order
+  positions.map(position => items[guards.below(position, items.size)])
+    + items[guards.at_most(positions.size, items.size)..]
 }
 
 // The compared items in the consensus's order, cut after each top k that's firm.
 pub fn Assessment.groups(self) -> List<List<Item>> {
-  @firmness.verdicts.groups().map(group => copy @consensus.order[group.start..group.end])
+  cut_into(@firmness.verdicts.groups(), @compared())
+}
+
+fn Assessment.compared(self) -> [Item] {
+  @consensus.order[..guards.at_most(@firmness.verdicts.leeways.size, @consensus.order.size)]
+}
+
+fn cut_into<Item: Key + Copy + Owned>(groups: [Stretch], order: [Item]) -> List<List<Item>> {
+  proved require every group in groups { group.end <= order.size }
+
+  groups.map(group => copy order[group.start..guards.at_most(group.end, order.size)])
 }
 
 // The best and worst place that an item could have. It's none unless the item was compared.
@@ -540,9 +569,7 @@ pub proof fn only_a_say_makes_firm<Item: Key + Copy + Owned>(
 
   // The groups are cut from the same items, which takes a long search without this step.
   prove if assess(rankings, options) returns a and assess(others, options) returns b {
-    identical(a.firmness, b.firmness) and every position in 0..a.firmness.verdicts.leeways.size {
-      a.consensus.order[position] == b.consensus.order[position]
-    }
+    identical(a.firmness, b.firmness) and identical(a.compared(), b.compared())
   }
 }
 

@@ -1,5 +1,7 @@
 // What the contributors say, and which of it is refused.
 
+import ./guards
+
 // How many times a ranking's preferences count. A weight of 0 gives it no say.
 pub type Weight = Int where it >= 0
 
@@ -102,7 +104,7 @@ pub fn setting_aside<Item: Key + Copy + Owned>(
   claim identical(result, as_counted(rankings, set_aside))
 
   var counted = copy rankings
-  if set_aside is some(index) { counted[index].weight = 0 }
+  if set_aside is some(index) { counted[guards.below(index, counted.size)].weight = 0 }
   counted
 }
 

@@ -4,6 +4,7 @@
 
 part proofs/outlier
 
+import ./guards
 import ./input { Ranking }
 import ./scoring { Distance }
 
@@ -19,7 +20,7 @@ pub fn choose<Item: Key + Copy + Owned>(rankings: [Ranking<Item>], distances: [D
   if among(rankings.map(input.says_something), distances) is some(index) { return index }
 
   index = try among(rankings.map(_ => true), distances)
-  if input.says_something(rankings[index]) { none } else { index }
+  if input.says_something(rankings[guards.below(index, rankings.size)]) { none } else { index }
 }
 
 // Finds the member of a panel whose share is over a half, and larger than any other member's.

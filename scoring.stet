@@ -4,6 +4,7 @@
 part proofs/scoring
 
 import ./crowds
+import ./guards
 import ./input { Entry, Ranking }
 import ./sums
 
@@ -54,13 +55,14 @@ pub fn score<Item: Key + Copy + Owned>(order: [Item], rankings: [Ranking<Item>])
     // Both claims hold for the rankings that are done.
     invariant is_exact(disagreement, distances, order, rankings[..index])
     invariant has_each_once(order, rankings[..index])
+    invariant 0 <= disagreement <= input.weight_of_pairs(rankings[..index])
 
     placed = place(ranking.entries, positions, index)
     proof positions_show_reversals(order, ranking.entries, placed)
     proof one_more_ranking_fits(rankings, index)
     distance = distance_of(placed, crowds.rank_of_crowd(ranking.entries), ranking.weight)
     proof one_more_distance(disagreement, distances, order, rankings, distance)
-    disagreement += distance.cost
+    disagreement = guards.add(disagreement, distance.cost)
     distances.push(distance)
   }
 
