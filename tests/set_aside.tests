@@ -1,6 +1,6 @@
 // Worked examples of setting aside the ranking that goes against the panel.
 
-import consensus { Distance, EntryIndex, Options, Ranking }
+import consensus { Consensus, Distance, Entry, EntryIndex, Options, Ranking }
 
 const on = Options { set_aside_outlier: true }
 
@@ -12,6 +12,10 @@ fn ranking(text: Str, weight: consensus.Weight = 1) -> Ranking<Text> {
 
 fn tasting() -> List<Ranking<Text>> {
   [ranking("b a c d"), ranking("a b c d"), ranking("a b c d"), ranking("d c b a")]
+}
+
+fn either_call(rankings: [Ranking<Text>]) -> Consensus<Text> {
+  each(consensus.find(rankings, on), consensus.assess(rankings, on).consensus)
 }
 
 test "a backwards form counts by default" {
@@ -80,11 +84,28 @@ test "a trainee with as large a share, or a larger one, doesn't shield a backwar
 
 test "a ranking with no say doesn't get one of two judges set aside" {
   third = each(ranking("a b", 0), ranking("a"), ranking(""), Ranking<Text>.of_tiers([["a", "b"]]))
-  found = consensus.find([ranking("a b", 2), ranking("b a"), third], on)
+  found = either_call([ranking("a b", 2), ranking("b a"), third])
   expect found.set_aside is none and found.disagreement == 1
 }
 
-test "a trainee who alone goes against the panel is named, which changes nothing else" {
-  found = consensus.find([ranking("a b c"), ranking("c b a", 0), ranking("b a c")], on)
-  expect found.set_aside == 1 and found.order == items("a b c") and found.disagreement == 1
+test "a trainee whom nobody contradicts isn't named, however its entries are listed" {
+  entries: List<Entry<Text>> = [Entry { item: "x", rank: 2 }, Entry { item: "y", rank: 1 }]
+  is_as_listed = each(true, false)
+  trainee = Ranking { entries: if is_as_listed { entries } else { entries.reversed() }, weight: 0 }
+  found = either_call([ranking("a b"), ranking("a b"), trainee])
+  expect found.set_aside is none and found.disagreement == 0
+  expect found.order == items(if is_as_listed { "a b x y" } else { "a b y x" })
+  expect found.distances[2]
+    == Distance { ranked_pairs: 1, reversed_pairs: Int(is_as_listed), cost: 0 }
+}
+
+test "a trainee who alone goes against the panel is measured, but isn't named" {
+  found = either_call(List.filled(3, ranking("a b c")) + [ranking("c b a", 0)])
+  expect found.set_aside is none and found.order == items("a b c")
+  expect found.distances[3] == Distance { ranked_pairs: 3, reversed_pairs: 3, cost: 0 }
+}
+
+test "a trainee doesn't tie for the largest share" {
+  found = either_call([ranking("a b c"), ranking("a b c"), ranking("c b a"), ranking("c b a", 0)])
+  expect found.set_aside == 2 and found.disagreement == 0
 }
