@@ -77,11 +77,12 @@ pub fn find<Item: Key + Copy + Owned>(
     every item in result.order { input.is_ranked(rankings, item) }
   }
 
-  // The claims below are about the rankings as they count, with weight 0 for one that's set aside.
+  // A ranking with no say is never named as set aside.
   claim if succeeds and result.set_aside is some(index) {
-    options.set_aside_outlier and index < rankings.size
+    options.set_aside_outlier and index < rankings.size and input.has_say(rankings[index])
   }
 
+  // The claims below are about the rankings as they count, with weight 0 for one that's set aside.
   spec counted = input.as_counted(rankings, result.set_aside)
   claim if succeeds {
     scoring.is_exact(result.disagreement, result.distances, result.order, counted)

@@ -23,28 +23,28 @@ fn expect_same_outcome(a: Assessment<Int>, b: Assessment<Int>) {
   expect every item in 0..item_count { a.range(item) == b.range(item) }
 }
 
-test "the largest share of all decides, unless a ranking with no say would change the result" {
-  var followed = 0, trainees = 0, overruled = 0
+test "the largest share among the rankings with a say decides" {
+  var chosen = 0, trainees = 0, overruled = 0
   for seed in 0..1000 {
     rankings = model.random_tasting(u64(seed), item_count)
     order = assess(rankings, u64(seed), false).consensus.order
     all = List.filled_by(rankings.size, index => index)
     heard = all.filter(index => model.has_say(rankings[index]))
-    of_all = model.outlier(order, rankings, all)
     of_heard = model.outlier(order, rankings, heard)
+    expect assess(rankings, u64(seed), true).consensus.set_aside == of_heard
 
-    set_aside = assess(rankings, u64(seed), true).consensus.set_aside
-    if heard.filter(index => index != of_all) != heard.filter(index => index != of_heard) {
-      expect set_aside == of_heard
+    // The draws have to include many that would go wrong if every ranking took part.
+    of_all = model.outlier(order, rankings, all)
+    if of_all is some(index) and not heard.has(index) {
+      trainees += 1
+    } else if of_all != of_heard {
       overruled += 1
-      continue
+    } else if of_heard is not none {
+      chosen += 1
     }
-
-    expect set_aside == of_all
-    if of_heard is not none { followed += 1 } else if of_all is not none { trainees += 1 }
   }
 
-  expect followed >= 50 and trainees >= 50 and overruled >= 50
+  expect chosen >= 50 and trainees >= 50 and overruled >= 50
 }
 
 test "the result is that of giving the ranking weight 0, with the option off" (seed: u64) {
