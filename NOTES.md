@@ -1,8 +1,5 @@
 # Notes
 
-## Open question about the spec
-- **May a ranking with no say decide which ranking is set aside?** The ticket measures each ranking "whatever its weight", and asks for three rankings. But then a trainee with weight 0 could shield a backwards form by having as large a share, and an empty ranking could get one of two judges set aside. Both break rules 8 and 12, so those win: the ticket's rule is applied to just the rankings with a say. If that finds none, and the rule picks a ranking with weight 0 from the whole list, that one is named, as the ticket asks, since this changes nothing else.
-
 ## Rules that must always hold
 1. Every item that anyone ranked is in the consensus exactly once, and nothing else is.
 2. The disagreement total, and each contributor's distance, are exactly what I'd get by counting the reversed pairs myself.
@@ -18,9 +15,9 @@
 12. A ranking with no say changes no verdict, group or range.
 13. At most one ranking is set aside, and I'm told which. With the option off, none is.
 14. Apart from telling me that, the result is exactly what I'd get with the option off and that ranking's weight at 0. So in the rules above, it has weight 0 and no say.
+15. A ranking with no say is never named as set aside, and never changes which one is.
 
 ## Other rules
-- A ranking with no ranked pairs has no share, so it's never set aside and never ties for the largest share.
 - A majority is counted among the rankings that have both items, so it needn't be half of all the weight. An item that was never compared with some other isn't preferred to it.
 - Ties are allowed, and express no opinion, so neither order of a tied pair costs anything.
 - A region is contested when a better order hasn't been ruled out there. A tangle that's been solved exactly isn't contested, even if several orders of it are equally good.

@@ -116,14 +116,20 @@ Console.print(found.order.join(", "))  // a, b, c, d. With the option off, b is 
 if found.set_aside is some(index) { Console.print("Set aside: {index}") }  // Set aside: 3
 ```
 
-Each ranking is measured against the consensus that you'd get with the option off. Its **share** is its reversed pairs divided by its ranked pairs, whatever its weight, and one with no ranked pairs has none. Shares are compared exactly. The ranking with the largest share is set aside, unless:
+Each ranking with a say is measured against the consensus that you'd get with the option off. Its **share** is its reversed pairs divided by its ranked pairs, whatever its weight. Shares are compared exactly. The ranking with the largest share is set aside, unless:
 - that share is a half or less, or
 - two or more rankings have it, or
-- there are fewer than three rankings.
+- fewer than three rankings have a say.
 
-**A ranking with no say still changes nothing.** So the rule is applied to just the rankings with a say: a trainee with weight 0 can't shield a backwards form, or be the third ranking that gets one of two judges set aside. If that finds none, and the rule picks a ranking with weight 0 from the whole list, `set_aside` names that one.
+**Only rankings with a say take part.** One with no say, such as a trainee's with weight 0, is never set aside or named, never ties for the largest share, and doesn't count toward the three. It still gets its distance.
 
-This happens once, however far another ranking is from the new consensus. Apart from `set_aside`, the whole result is what you'd get with the option off and that ranking's weight at 0. So its distance is from the new consensus and costs 0, and an item that only it compared goes to the end and has no range.
+**The rule is a guess,** so look at the ranking that it names before you rely on the result.
+- Where several orders are equally good, the order of the forms can decide who goes, and so which places are then called firm. [a, b], [b, c] and [c, a] are a dead heat, yet the last is set aside, and a is firmly first. Listed as [b, c], [c, a] and [a, b], they put b firmly first.
+- A backwards form that outweighs the rest gets an honest judge set aside. Of [a, b, c, d], [b, a, c, d], and [d, c, b, a] with weight 3, the first goes.
+- A very short ranking can go in a backwards form's place. Add [d, c] to the example above, and that pair is set aside, while the backwards form counts.
+- Where each judge sees few items, a backwards form may be missed, or an honest one set aside.
+
+At most one ranking is set aside, however far another is from the new consensus. Apart from `set_aside`, the whole result is what you'd get with the option off and that ranking's weight at 0. So its distance is from the new consensus and costs 0, and an item that only it compared goes to the end and has no range.
 
 The same inputs are refused as with the option off, by the weights that you gave. `score` sets nothing aside, so give that ranking weight 0 before you compare a score with the consensus's disagreement.
 
@@ -169,7 +175,7 @@ Less is proved of `assess`. **That its verdicts and ranges are right, and that a
 These are proved of setting a ranking aside, in both calls:
 - With the option on, `set_aside` is exactly the ranking that the rule above picks, or none if it picks none. With it off, it's none.
 - The rest of the result is identical to that of a call with the option off and that ranking's weight at 0.
-- Rankings with no say don't change which ranking with a say is set aside, or whether one is.
+- A ranking with no say is never set aside, and doesn't change which ranking is, or whether one is.
 
 These are proved too:
 - If a ranking leaves an item out, its distance from an order is the same wherever that item goes (scoring.stet).

@@ -4,7 +4,6 @@
 
 part proofs/outlier
 
-import ./guards
 import ./input { Ranking }
 import ./scoring { Distance }
 
@@ -14,13 +13,9 @@ const smallest_panel = 3
 pub fn choose<Item: Key + Copy + Owned>(rankings: [Ranking<Item>], distances: [Distance]) -> Size? {
   proved require distances.size == rankings.size and are_shares(distances)
   claim is_choice(result, rankings, distances)
+  claim if result is some(index) { index < rankings.size and input.has_say(rankings[index]) }
 
-  // A ranking with no say mustn't change the result, so it can't shield another or make up the
-  // numbers. It can still be named itself, if no other is.
-  if among(rankings.map(input.says_something), distances) is some(index) { return index }
-
-  index = try among(rankings.map(_ => true), distances)
-  if input.says_something(rankings[guards.below(index, rankings.size)]) { none } else { index }
+  among(rankings.map(input.says_something), distances)
 }
 
 // Finds the member of a panel whose share is over a half, and larger than any other member's.
@@ -59,8 +54,7 @@ fn has_larger_share(a: Distance, b: Distance) -> Bool {
 
 // The claims are written in terms of these definitions.
 
-// Whether `choice` is the ranking that stands out among those with a say, or failing that, one with
-// no say that stands out among them all, or failing that, none.
+// Whether `choice` is the ranking that stands out among those with a say, or none if none does.
 pub spec fn is_choice<Item: Key + Copy + Owned>(
   choice: Size?,
   rankings: [Ranking<Item>],
@@ -69,17 +63,8 @@ pub spec fn is_choice<Item: Key + Copy + Owned>(
   opaque
 
   heard = rankings.map(ranking => input.has_say(ranking))
-  everyone = rankings.map(_ => true)
   (if choice is some(index) { index < rankings.size } else { true })
-    and every index in 0..rankings.size {
-      (choice == index)
-        == if heard[index] {
-          stands_out(index, heard, distances)
-        } else {
-          stands_out(index, everyone, distances)
-            and every other in 0..rankings.size { not stands_out(other, heard, distances) }
-        }
-    }
+    and every index in 0..rankings.size { (choice == index) == stands_out(index, heard, distances) }
 }
 
 // Whether this is one of at least three members, and its share is over a half, and larger than that

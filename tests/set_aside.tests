@@ -109,3 +109,17 @@ test "a trainee doesn't tie for the largest share" {
   found = either_call([ranking("a b c"), ranking("a b c"), ranking("c b a"), ranking("c b a", 0)])
   expect found.set_aside == 2 and found.disagreement == 0
 }
+
+test "in a dead heat, the order of the forms decides who goes, and who is firmly first" {
+  circle = [ranking("a b"), ranking("b c"), ranking("c a"), ranking("a b")]
+  (start, winner) = each((0, "a"), (1, "b"))
+  assessed = consensus.assess(circle[start..start + 3], on)
+  expect assessed.consensus.set_aside == 2
+  expect assessed.consensus.order[0] == winner and assessed.verdict(1) == :firm
+}
+
+test "a backwards form stays if it outweighs the rest, or a short ranking goes in its place" {
+  heavy = [ranking("a b c d"), ranking("b a c d"), ranking("d c b a", 3)]
+  expect consensus.find(heavy, on).set_aside == 0
+  expect consensus.find(tasting() + [ranking("d c")], on).set_aside == 4
+}

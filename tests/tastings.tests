@@ -35,7 +35,7 @@ test "the largest share among the rankings with a say decides" {
 
     // The draws have to include many that would go wrong if every ranking took part.
     of_all = model.outlier(order, rankings, all)
-    if of_all is some(index) and not heard.has(index) {
+    if of_heard is none and of_all is some(index) and not heard.has(index) {
       trainees += 1
     } else if of_all != of_heard {
       overruled += 1
