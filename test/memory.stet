@@ -44,5 +44,12 @@ fn main() {
   var rankings = List.filled(voter_count, Ranking<Text>.of(proposals))
   rankings.push(Ranking<Text>.of(proposals.reversed()))
   input_megabytes = peak_megabytes()
-  check_calls("all have a say", rankings, input_megabytes)
+  _ = consensus.score(proposals, rankings)
+  check_peak("score", input_megabytes)
+
+  // Rankings with no say are kept apart from the others, and either kind may be the many.
+  for trainee_count in [0, 1, voter_count - 2] {
+    for edit ranking in rankings[..trainee_count] { ranking.weight = 0 }
+    check_calls("{trainee_count} with no say", rankings, input_megabytes)
+  }
 }
