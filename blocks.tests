@@ -1,6 +1,6 @@
 import ./input { Ranking }
-import ./majorities { tally }
 import ./tests/model
+import ./tests/tallies { tally }
 
 fn blocks_of(lists: [List<Text>]) -> List<List<Text>> {
   totals = tally(lists.map(list => Ranking<Text>.of(list)))

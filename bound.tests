@@ -1,7 +1,7 @@
 import random
 import ./input { Ranking }
-import ./majorities { tally }
 import ./tests/model
+import ./tests/tallies { tally }
 
 // Bounds the order 0, 1, 2, … against these wins, each of which is a winner, a loser and a margin.
 fn bound_of(item_count: Size, wins: [(Int, Int, Int)], steps: Size = 100) -> Bound {

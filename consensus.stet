@@ -183,7 +183,9 @@ pub fn find<Item: Key + Copy + Owned>(
 
   input.validate(rankings)
   proof input.some_are_valid(rankings)
-  first = find_as_weighted(rankings, options.keeping_all())
+  first = find_as_weighted(input.borrow_each(rankings), options.keeping_all())
+  prove find_as_weighted(rankings, options.keeping_all()) returns _
+    and identical(find_as_weighted(rankings, options.keeping_all()), first)
   if not options.set_aside_outlier { return first }
 
   proof scoring.only_ranked_pairs_are_reversed(
@@ -197,16 +199,17 @@ pub fn find<Item: Key + Copy + Owned>(
     ranked_in(first.order, heard),
     first.order,
   )
-  if set_aside is none { return first }
+  index = set_aside else return first
 
+  weightless = Ranking { ..rankings[guards.below(index, rankings.size)], weight: 0 }
   proof input.setting_aside_keeps_the_items(rankings, set_aside)
-  second = find_as_weighted(input.setting_aside(rankings, set_aside), options.keeping_all())
+  second = find_as_weighted(input.setting_aside(rankings, index, weightless), options.keeping_all())
   Consensus { ..second, set_aside }
 }
 
 // The consensus with no ranking set aside.
 fn find_as_weighted<Item: Key + Copy + Owned>(
-  rankings: [Ranking<Item>],
+  rankings: [read Ranking<Item>],
   options: Options,
 ) -> Consensus<Item> {
   proved require input.is_valid(rankings) and input.are_short(rankings)
@@ -237,15 +240,8 @@ fn find_as_weighted<Item: Key + Copy + Owned>(
 
   proof input.some_are_valid(rankings)
 
-  // The solver never sees a ranking with no say, since even a mention would sway its choice of
-  // order. Filtering copies the rankings, so it's skipped if it can be.
-  found = if rankings.all(input.says_something) {
-    arrange(rankings, options)
-  } else {
-    arrange(rankings.filter(input.says_something), options)
-  }
-
-  prove if rankings.all(input.says_something) { identical(heard, rankings) }
+  // The solver never sees a ranking with no say, since even a mention would sway its choice.
+  found = arrange(input.those_heard(rankings), options)
   prove arrange(heard, options) returns _ and identical(arrange(heard, options), found)
   spec arranged = found
   order = found.order + uncompared(found.order, rankings)
@@ -274,7 +270,7 @@ data Arrangement<Item: Key + Copy + Owned> {
 }
 
 fn arrange<Item: Key + Copy + Owned>(
-  rankings: [Ranking<Item>],
+  rankings: [read Ranking<Item>],
   options: Options,
 ) -> Arrangement<Item> {
   proved require input.is_valid(rankings)
@@ -325,26 +321,27 @@ fn arrange<Item: Key + Copy + Owned>(
 }
 
 // The items that only rankings with no say name, in order of first mention.
-fn uncompared<Item: Key + Copy + Owned>(compared: [Item], rankings: [Ranking<Item>]) -> List<Item> {
+fn uncompared<Item: Key + Copy + Owned>(
+  compared: [Item],
+  rankings: [read Ranking<Item>],
+) -> List<Item> {
   proved require scoring.has_each_once(compared, input.with_say(rankings))
   claim scoring.has_each_once(compared + result, rankings)
   claim every item in result { input.is_ranked(rankings, item) }
 
-  named = rankings
-    .filter(ranking => not input.says_something(ranking))
-    .flat_map(ranking => ranking.entries.map(entry => entry.item))
+  named = input.items_of(rankings.filter(ranking => not input.says_something(ranking)))
   prove every item in named { input.is_ranked(rankings, item) }
   prove every ranking in rankings {
     input.has_say(ranking) or every entry in ranking.entries { named.has(entry.item) }
   }
 
   if named.is_empty() { return [] }
-  rest = Set.of(named).difference(Set.of(compared)).keys()
+  rest = named.difference(Set.of(compared)).keys()
   prove every item: Item {
     rest.has(item) == (named.has(item) and not compared.has(item))
   }
 
-  proof the_rest_complete_an_order(compared, rest, named, rankings)
+  proof the_rest_complete_an_order(compared, rest, named.keys(), rankings)
   rest
 }
 
@@ -395,7 +392,7 @@ pub fn score<Item: Key + Copy + Owned>(order: [Item], rankings: [Ranking<Item>])
   claim succeeds == (input.is_valid(rankings) and scoring.has_each_once(order, rankings))
 
   input.validate(rankings)
-  scoring.score(order, rankings)
+  scoring.score(order, input.borrow_each(rankings))
 }
 
 // A consensus, with which of its places are firm and which could as well have gone to another item.
@@ -441,34 +438,23 @@ pub fn assess<Item: Key + Copy + Owned>(
   }
 
   found = find(rankings, options)
-
-  // Setting aside copies every ranking, so it's skipped if it can be.
-  heard = if found.set_aside is none {
-    rankings.filter(input.says_something)
-  } else {
-    input.setting_aside(rankings, found.set_aside).filter(input.says_something)
-  }
-
+  heard = input.those_heard(input.borrow_each(rankings), found.set_aside)
   spec weighted = input.as_counted(rankings, found.set_aside)
-  prove identical(heard, input.with_say(weighted))
   proof input.setting_aside_keeps_the_items(rankings, found.set_aside)
   proof input.some_are_valid(weighted)
 
   // Without this, an importer's proof can fail for some types of item.
   proof the_compared_items_lead(found.order, weighted)
-  firmness = Firmness.of(named_by(heard, found.order), found.tangles, heard, options.exact_limit)
+  compared = named_by(heard, found.order)
+  prove identical(compared, ranked_in(found.order, input.with_say(weighted)))
+  firmness = Firmness.of(compared, found.tangles, heard, options.exact_limit)
   Assessment { consensus: found, firmness }
 }
 
-fn named_by<Item: Key + Copy + Owned>(rankings: [Ranking<Item>], order: [Item]) -> List<Item> {
+fn named_by<Item: Key + Copy + Owned>(rankings: [read Ranking<Item>], order: [Item]) -> List<Item> {
   claim identical(result, ranked_in(order, rankings))
 
-  var named = Set<Item>()
-  for ranking in rankings {
-    for entry in ranking.entries { named.add(entry.item) }
-  }
-
-  prove every item in order { named.has(item) == input.is_ranked(rankings, item) }
+  named = input.items_of(rankings)
   order.filter(item => named.has(item))
 }
 
@@ -478,7 +464,7 @@ data Firmness<Item: Key + Copy + Owned> { verdicts: Verdicts, range_of: Map<Item
 fn Firmness.of(
   order: [Item],
   tangles: [Region],
-  take rankings: List<Ranking<Item>>,
+  rankings: [read Ranking<Item>],
   exact_limit: ExactLimit,
 ) -> Firmness<Item> {
   proved require input.is_valid(rankings) and scoring.has_each_once(order, rankings)

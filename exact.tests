@@ -1,6 +1,6 @@
 import ./input { Ranking }
-import ./majorities { tally }
 import ./tests/model
+import ./tests/tallies { tally }
 
 test "a circle is broken at its weakest majority" {
   circle =

@@ -95,19 +95,72 @@ pub fn says_something<Item: Key + Copy + Owned>(ranking: Ranking<Item>) -> Bool 
   ranking.weight > 0 and ranking.entries.any(entry => entry.rank != first.rank)
 }
 
-// A copy of the rankings in which the one that's set aside, if any, has weight 0.
+// The package passes the rankings around as borrows, so that it can leave some out, or put one in,
+// without copying the others.
+pub fn borrow_each<Item: Key + Copy + Owned>(
+  rankings: [Ranking<Item>],
+) -> List<read Ranking<Item>> {
+  claim identical(result, rankings)
+
+  rankings.map(ranking => ranking)
+}
+
+// Borrows the rankings, with a weightless copy in place of the one that's set aside.
 pub fn setting_aside<Item: Key + Copy + Owned>(
   rankings: [Ranking<Item>],
-  set_aside: Size?,
-) -> List<Ranking<Item>> {
-  proved require if set_aside is some(index) { index < rankings.size }
-  claim identical(result, as_counted(rankings, set_aside))
+  index: Size,
+  weightless: Ranking<Item>,
+) -> List<read Ranking<Item>> {
+  proved require index < rankings.size
+    and identical(weightless, Ranking { ..rankings[index], weight: 0 })
+  claim identical(result, as_counted(rankings, index))
 
-  var counted = copy rankings
-  if set_aside is some(index) { counted[guards.below(index, counted.size)].weight = 0 }
+  var counted = borrow_each(rankings)
+  counted[guards.below(index, counted.size)] = weightless
   counted
 }
 
+// The rankings with a say, apart from any that's set aside.
+pub fn those_heard<Item: Key + Copy + Owned>(
+  rankings: [read Ranking<Item>],
+  set_aside: Size? = none,
+) -> List<read Ranking<Item>> {
+  spec counted = as_counted(rankings, set_aside)
+  claim identical(result, with_say(counted))
+
+  var heard = List<read Ranking<Item>>()
+  for index, ranking in rankings {
+    invariant identical(heard, with_say(counted[..index]))
+
+    if set_aside != index and says_something(ranking) { heard.push(ranking) }
+  }
+
+  heard
+}
+
+// The items that some rankings name, in order of first mention.
+pub fn items_of<Item: Key + Copy + Owned>(rankings: [read Ranking<Item>]) -> Set<Item> {
+  claim every item: Item { result.has(item) == is_ranked(rankings, item) }
+
+  var items = Set<Item>()
+  for index, ranking in rankings {
+    invariant every item: Item { items.has(item) == is_ranked(rankings[..index], item) }
+
+    for done, entry in ranking.entries {
+      invariant every item: Item {
+        items.has(item)
+          == (is_ranked(rankings[..index], item)
+            or ranking.entries[..done].any(each => each.item == item))
+      }
+
+      items.add(entry.item)
+    }
+  }
+
+  items
+}
+
+// The rankings, with weight 0 for the one that's set aside, if any.
 pub spec fn as_counted<Item: Key + Copy + Owned>(
   rankings: [Ranking<Item>],
   set_aside: Size?,

@@ -1,9 +1,11 @@
 import ./consensus { Options, Ranking }
+import ./input
 import ./tests/model
 
 fn leeways_in(rankings: [Ranking<Int>], options: Options) -> (List<Int>, List<Leeway>) {
   found = consensus.find(rankings, options)
-  (found.order, of_all(Lineup.of(found.order, found.tangles, rankings, options.exact_limit)))
+  lineup = Lineup.of(found.order, found.tangles, input.borrow_each(rankings), options.exact_limit)
+  (found.order, of_all(lineup))
 }
 
 test "an item only leaves a small tangle if a best order has it at the edge" {

@@ -37,7 +37,7 @@ pub spec fn are_blocks(block_of: [Stretch]) -> Bool {
 pub fn Lineup.of<Item: Key + Copy + Owned>(
   order: [Item],
   tangles: [Region],
-  take rankings: List<Ranking<Item>>,
+  take rankings: List<read Ranking<Item>>,
   exact_limit: ExactLimit,
 ) -> Lineup {
   proved require input.is_valid(rankings) and scoring.has_each_once(order, rankings)

@@ -169,7 +169,7 @@ pub data Tally<Item: Key + Copy + Owned> {
   unavoidable: Int,
 }
 
-pub fn tally<Item: Key + Copy + Owned>(rankings: [Ranking<Item>]) -> Tally<Item> {
+pub fn tally<Item: Key + Copy + Owned>(rankings: [read Ranking<Item>]) -> Tally<Item> {
   proved require input.is_valid(rankings)
   claim result.majorities.contests.size == result.items.size
   claim scoring.has_each_once(result.items, rankings)
@@ -233,7 +233,7 @@ fn count_votes(rankings: [Ranking<Size>], item_count: Size) -> (Majorities, Int)
 }
 
 fn number_items<Item: Key + Copy + Owned>(
-  rankings: [Ranking<Item>],
+  rankings: [read Ranking<Item>],
 ) -> (List<Item>, List<Ranking<Size>>) {
   claim result.0.all_distinct(item => item)
   claim every item in result.0 { input.is_ranked(rankings, item) }

@@ -1,8 +1,9 @@
 import random
 import ./tests/model
+import ./tests/tallies
 
 test "only the rankings that have both items vote on a pair" {
-  totals = tally([
+  totals = tallies.tally([
     Ranking<Text>.of(["b", "a"], weight: 2),
     Ranking<Text>.of(["a", "b"], weight: 5),
     Ranking<Text>.of(["c"], weight: 100),
@@ -15,7 +16,7 @@ test "only the rankings that have both items vote on a pair" {
 
 test "every margin agrees with the model" (seed: u64) {
   rankings = each(model.random_rankings(seed, 8), model.random_ballots(seed, 30))
-  totals = tally(rankings)
+  totals = tallies.tally(rankings)
   for number, item in totals.items {
     for opponent, other in totals.items {
       margin = model.support(rankings, item, other) - model.support(rankings, other, item)
@@ -27,7 +28,7 @@ test "every margin agrees with the model" (seed: u64) {
 
 test "an order pays what's unavoidable, and the margins that it overrules" (seed: u64) {
   rankings = model.random_rankings(seed, 8)
-  totals = tally(rankings)
+  totals = tallies.tally(rankings)
   var order: List<Size> = List.filled_by(totals.items.size, number => number)
   var rng = random.new(seed)
   rng.shuffle(edit order)

@@ -1,8 +1,8 @@
 import random
 import ./exact
 import ./input { Ranking }
-import ./majorities { tally }
 import ./tests/model
+import ./tests/tallies { tally }
 
 test "a long circle is only broken at its weakest majority" (seed: u64) {
   var rng = random.new(seed)

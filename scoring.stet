@@ -42,7 +42,7 @@ OrderError is Shown {
 // An entry's rank in its ranking, and its item's position in the order.
 data Placed { rank: Int, position: Int }
 
-pub fn score<Item: Key + Copy + Owned>(order: [Item], rankings: [Ranking<Item>]) -> Score {
+pub fn score<Item: Key + Copy + Owned>(order: [Item], rankings: [read Ranking<Item>]) -> Score {
   proved require input.is_valid(rankings) and input.are_short(rankings)
   claim succeeds == has_each_once(order, rankings)
   claim if succeeds {
