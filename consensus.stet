@@ -184,8 +184,6 @@ pub fn find<Item: Key + Copy + Owned>(
   input.validate(rankings)
   proof input.some_are_valid(rankings)
   first = find_as_weighted(input.borrow_each(rankings), options.keeping_all())
-  prove find_as_weighted(rankings, options.keeping_all()) returns _
-    and identical(find_as_weighted(rankings, options.keeping_all()), first)
   if not options.set_aside_outlier { return first }
 
   proof scoring.only_ranked_pairs_are_reversed(

@@ -144,8 +144,6 @@ pub fn items_of<Item: Key + Copy + Owned>(rankings: [read Ranking<Item>]) -> Set
 
   var items = Set<Item>()
   for index, ranking in rankings {
-    invariant every item: Item { items.has(item) == is_ranked(rankings[..index], item) }
-
     for done, entry in ranking.entries {
       invariant every item: Item {
         items.has(item)

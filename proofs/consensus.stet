@@ -143,8 +143,6 @@ proof fn the_rest_change_nothing<Item: Key + Copy + Owned>(
           <= gaps_rearranged(order, found.contested, other)
     }
   } by {
-    prove scoring.has_each_once(other, heard)
-
     // The other order pays the same to the rankings with a say, so their bound covers it.
     scoring.no_say_costs_nothing(other, rankings)
     later_items_are_in_no_region(found.order, order, found.contested, other)

@@ -27,19 +27,6 @@ proof fn positions_show_reversals<Item: Key + Copy + Owned>(
   claim input.count_ranked(entries) == count_ranked(placed)
 }
 
-proof fn one_more_distance<Item: Key + Copy + Owned>(
-  total: Int,
-  distances: [Distance],
-  order: [Item],
-  rankings: [Ranking<Item>],
-  next: Distance,
-) {
-  require distances.size < rankings.size,
-    is_exact(total, distances, order, rankings[..distances.size])
-  require is_distance(next, order, rankings[distances.size])
-  claim is_exact(total + next.cost, distances + [next], order, rankings[..distances.size + 1])
-}
-
 // A ranking can't cost more than the weight of its pairs, which `validate` has found room for.
 proof fn one_more_ranking_fits<Item: Key + Copy + Owned>(rankings: [Ranking<Item>], index: Size) {
   require input.is_valid(rankings), input.are_short(rankings), index < rankings.size
