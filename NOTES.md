@@ -16,6 +16,7 @@
 13. At most one ranking is set aside, and I'm told which. With the option off, none is.
 14. Apart from telling me that, the result is exactly what I'd get with the option off and that ranking's weight at 0. So in the rules above, it has weight 0 and no say.
 15. A ranking with no say is never named as set aside, and never changes which one is.
+16. A program that imports the package can be proved and released, and can repeat its proofs, with no edit to it and no check turned off. README.md has to name any kind of item for which that fails.
 
 ## Other rules
 - A majority is counted among the rankings that have both items, so it needn't be half of all the weight. An item that was never compared with some other isn't preferred to it.
@@ -23,6 +24,7 @@
 - A region is contested when a better order hasn't been ruled out there. A tangle that's been solved exactly isn't contested, even if several orders of it are equally good.
 - Among equally good orders, first mention decides, but only a mention by a ranking with a say. An item in a tie is mentioned there, but doesn't meet the items that it's tied with. First mention can also change how good a large tangle's order and bound are. Two neighbors in the consensus may never have been compared.
 - There's no limit on a ranking's length. README.md has to give the time and memory that long ones take.
+- With many voters, `assess`, setting aside, or both together take at most one and a half times the memory of a plain `find`, beyond the rankings themselves.
 - `effort` doesn't limit the final moves, so no move of a single item ever improves the consensus, even with an effort of 0.
 - The bound may be weak on a huge, sparse tangle, so long as README.md says so.
 - A verdict may be unknown only inside a group that has an item of a large tangle. Whatever the tangles, the top k is firm if a majority prefers each of its items to each item below, and open if moving one item changes it at no cost.

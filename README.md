@@ -136,7 +136,7 @@ The same inputs are refused as with the option off, by the weights that you gave
 If a ranking is set aside, the consensus is found twice, which takes about twice as long and little more memory. Ten complete rankings of 1,000 items, with much noise, take 2.1 s in place of 1.1 s. It can take longer if the rankings that remain are more tangled than they were with the outlier.
 
 ## How it works, and how fast
-It totals a margin for each pair (majorities.stet), skipping large ties (crowds.stet), and splits the items into independent blocks (blocks.stet). A small block is solved over its subsets (exact.stet). A large one is improved by moving items, with simulated annealing (moves.stet), and bounded by sharing the margins among circles (bound.stet). The total is then counted afresh from the rankings (scoring.stet), and their distances show which to set aside (outlier.stet). `assess` sets the majorities out along the consensus (lineup.stet), and finds how far each item can go at no cost (leeway.stet). That gives the verdicts (verdicts.stet), and each group then gets its ranges from its subsets or its chains (ranges.stet and descent.stet). The terms and lemmas of the proofs are in places.stet, sums.stet and proofs/.
+It totals a margin for each pair (majorities.stet), skipping large ties (crowds.stet), and splits the items into independent blocks (blocks.stet). A small block is solved over its subsets (exact.stet). A large one is improved by moving items, with simulated annealing (moves.stet), and bounded by sharing the margins among circles (bound.stet). The total is then counted afresh from the rankings (scoring.stet), and their distances show which to set aside (outlier.stet). `assess` sets the majorities out along the consensus (lineup.stet), and finds how far each item can go at no cost (leeway.stet). That gives the verdicts (verdicts.stet), and each group then gets its ranges from its subsets or its chains (ranges.stet and descent.stet). The terms and lemmas of the proofs are in places.stet, sums.stet and proofs/, and guards.stet has the guards that an importer's release would refuse in generic code.
 
 A ranking takes time for its entries and for the pairs that it ranks, and none for the pairs that it ties or leaves out. So k items with no ties take k² time, and a top five with the rest tied takes about 5k. There's no limit on a ranking's length, but each pair that has a majority takes about 50 bytes. Two complete rankings of 10,000 items take 6 s and 2.7 GB even if they agree, and 30,000 items would need about 24 GB. These times are on one core, with the default options:
 
@@ -153,6 +153,8 @@ A ranking takes time for its entries and for the pairs that it ranks, and none f
 | 10,000 | 100,000 noisy matches of two | 0.8 s | 63% |
 
 As the last row shows, the bound is weak for one huge tangle in which few pairs were compared, and nearly all of it is then reported as contested. More `effort` does little there. It does help if the search for the bound ran out of passes, as it can when one item has met thousands of others.
+
+No call copies the rankings, apart from one that's set aside, but totaling them takes about 40 bytes for each entry. If 200,000 voters each rank 20 items, `find` takes 160 MB beyond the rankings themselves. `assess`, setting aside, or both together take about 200 MB.
 
 ## What's proved
 These are claims on `find` and `score` themselves (consensus.stet), for all rankings and options. A ranking that's set aside counts in them as having weight 0, except in what's refused.
@@ -183,7 +185,7 @@ These are proved too:
 
 The proofs take the claims of Stet's own libraries as given, and cover calls that return. They're checked here with Int or Text as the item, and not for every type.
 
-**An importer can't yet repeat all the proofs.** A program that imports the package has to prove the part about indexes, overflow and loops again, which takes about a minute the first time. Its `stet prove` passes for most types of item, but if it calls `find` or `assess`, its `stet release` fails. So does `stet prove deps`. REVIEWS.md has the details.
+**A program that imports the package can be proved and released.** It proves the part about indexes, overflow and loops again for its own type of item, which takes about a minute the first time. Its `stet prove deps` repeats all of the package's own proofs. That these pass is tested: test/import.sh releases the first example, and slow/import.sh releases the other two, runs `stet prove deps`, and proves and releases a program that makes every call. It does that with Int, Text, Bool, u8, a list of bytes, a tuple, a record and a variant as the item, and no type is known to fail. It takes about five minutes, so the gate leaves it out. Run it after any change to generic code or its proofs.
 
 **Checked on every call.** The proofs rest on two checks, which panic if they fail:
 - `find` checks the blocks that it gets from the `graph` library: no majority leads from a later block to an earlier one, and each item of a tangle is beaten inside it.
@@ -198,6 +200,7 @@ There are also four panics in moves.stet, for an item that has nowhere to go. Th
 - how good a large tangle's order and bound are: that no move of one item improves the order, that annealing helps, and the gaps in the table above, apart from the row of 5,000 and those with ties
 - that a long, narrow tangle takes time in proportion to its length (test/chains.stet). No limit on the number of moves is proved
 - that setting a ranking aside doesn't take much more than twice as long (test/set_aside.stet, which allows six times)
+- the memory that each call takes with 200,000 voters (test/memory.stet, which allows 225 MB)
 - that tied pairs take no time (test/ties.stet)
 - which of the equally good orders is chosen, and that the uncompared items are in order of first mention
 - the default options, which entry or position an error names, `fraction()` and `items_in`
