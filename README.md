@@ -154,7 +154,7 @@ A ranking takes time for its entries and for the pairs that it ranks, and none f
 
 As the last row shows, the bound is weak for one huge tangle in which few pairs were compared, and nearly all of it is then reported as contested. More `effort` does little there. It does help if the search for the bound ran out of passes, as it can when one item has met thousands of others.
 
-No call copies the rankings, apart from one that's set aside, but totaling them takes about 40 bytes for each entry. If 200,000 voters each rank 20 items, `find` takes 160 MB beyond the rankings themselves. `assess`, setting aside, or both together take about 200 MB.
+No call copies the rankings, apart from one that's set aside, but totaling them takes about 40 bytes for each entry. If 200,000 voters each rank 20 items, `find` takes 160 MB beyond the rankings themselves. `assess`, setting aside, or both together take up to 170 MB.
 
 ## What's proved
 These are claims on `find` and `score` themselves (consensus.stet), for all rankings and options. A ranking that's set aside counts in them as having weight 0, except in what's refused.

@@ -261,6 +261,7 @@ fn Numbering.number_all(edit self, entries: [Entry<Item>]) -> List<Entry<Size>> 
   claim every item in @items[old @items.size..] { entries.any(entry => entry.item == item) }
 
   var numbered = List<Entry<Size>>()
+  numbered.reserve_exact(entries.size)
   for entry in entries {
     numbered.push(Entry { item: @number(entry.item), rank: entry.rank })
   }
@@ -283,7 +284,7 @@ fn mentions_by_item(rankings: [Ranking<Size>], item_count: Size) -> List<List<En
   claim result.size == item_count
   claim every item in 0..item_count { are_mentions(result[item], rankings, item, rankings.size) }
 
-  var mentions = List.filled(item_count, List<EntryIndex>())
+  var mentions = room_for_mentions(rankings, item_count)
   for index, ranking in rankings {
     invariant every item in 0..item_count { are_mentions(mentions[item], rankings, item, index) }
 
@@ -302,6 +303,24 @@ fn mentions_by_item(rankings: [Ranking<Size>], item_count: Size) -> List<List<En
   }
 
   mentions
+}
+
+// An empty list for each item, with room for its mentions. Long lists that grow side by side leave
+// gaps in memory, which would raise the peak of each tally after the first.
+fn room_for_mentions(rankings: [Ranking<Size>], item_count: Size) -> List<List<EntryIndex>> {
+  proved require can_be_counted(rankings, item_count)
+  claim result.size == item_count and every mentions in result { mentions.is_empty() }
+
+  var counts = List.filled(item_count, 0)
+  for ranking in rankings {
+    for entry in ranking.entries { counts[entry.item] += 1 }
+  }
+
+  counts.map(count => {
+    var mentions = List<EntryIndex>()
+    mentions.reserve_exact(count)
+    mentions
+  })
 }
 
 // The rank of a ranking's crowd, and the ranking without it.
