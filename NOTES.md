@@ -24,7 +24,7 @@
 - A region is contested when a better order hasn't been ruled out there. A tangle that's been solved exactly isn't contested, even if several orders of it are equally good.
 - Among equally good orders, first mention decides, but only a mention by a ranking with a say. An item in a tie is mentioned there, but doesn't meet the items that it's tied with. First mention can also change how good a large tangle's order and bound are. Two neighbors in the consensus may never have been compared.
 - There's no limit on a ranking's length. README.md has to give the time and memory that long ones take.
-- With many voters, `assess`, setting aside, or both together take at most one and a half times the memory of a plain `find`, beyond the rankings themselves.
+- With many voters and few items, `assess`, setting aside, or both together take at most one and a half times the memory of a plain `find`, beyond the rankings themselves.
 - `effort` doesn't limit the final moves, so no move of a single item ever improves the consensus, even with an effort of 0.
 - The bound may be weak on a huge, sparse tangle, so long as README.md says so.
 - A verdict may be unknown only inside a group that has an item of a large tangle. Whatever the tangles, the top k is firm if a majority prefers each of its items to each item below, and open if moving one item changes it at no cost.

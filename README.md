@@ -185,7 +185,7 @@ These are proved too:
 
 The proofs take the claims of Stet's own libraries as given, and cover calls that return. They're checked here with Int or Text as the item, and not for every type.
 
-**A program that imports the package can be proved and released.** It proves the part about indexes, overflow and loops again for its own type of item, which along with `stet add` takes about two minutes the first time. Its `stet prove deps` repeats all of the package's own proofs. That these pass is tested: slow/import.sh releases this page's three examples, runs `stet prove deps`, and proves and releases a program that makes every call. It does that with Int, Text, Bool, u8, a list of bytes, a tuple, a record and a variant as the item, and no type is known to fail. The script takes about six minutes, so the gate leaves it out. Run it after any change to generic code or its proofs.
+**A program that imports the package can be proved and released.** It proves the part about indexes, overflow and loops again for its own type of item, which along with `stet add` takes about two minutes the first time. Its `stet prove deps` repeats all of the package's own proofs. That these pass is tested: slow/import.sh releases this page's three examples, runs `stet prove deps`, and proves and releases a program that makes every call. It does that with Int, Text, Bool, u8, a list of bytes, a tuple, a record and a variant as the item, and no type is known to fail. The script takes about seven minutes, so the gate leaves it out. Run it after any change to generic code or its proofs.
 
 **Checked on every call.** The proofs rest on two checks, which panic if they fail:
 - `find` checks the blocks that it gets from the `graph` library: no majority leads from a later block to an earlier one, and each item of a tangle is beaten inside it.
