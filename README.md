@@ -22,7 +22,7 @@ fn main() {
 demo/main.stet is a longer example. An item can be of any type that can be a Map's key.
 
 ## What goes in and comes out
-A ranking prefers a to b only if it has both and ranks a better. An order's **disagreement** adds up the weight of each such preference that it reverses. Weights are whole numbers from 0 up. If you have ranks as numbers, build a `Ranking { entries, weight }` from `Entry { item, rank }`, where lower is better.
+A ranking prefers a to b only if it has both and ranks a better. An order's **disagreement** adds up the weight of each such preference that it reverses. Weights are whole numbers from 0 up, and `Weight.of(n)` tests a number from outside. A majority is counted among the rankings that have both items, so it needn't be half of all the weight, and an item isn't preferred to one that it was never compared with. If you have ranks as numbers, build a `Ranking { entries, weight }` from `Entry { item, rank }`, where lower is better.
 
 A ranking **has a say** if its weight is above 0 and it ranks some item above another. The consensus begins with exactly the order that those rankings would give by themselves, and has their totals, tangles and contested regions. The items that only the other rankings name follow, in order of first mention. A ranking with no say is still checked, and still gets its distance, so you can give a trainee judge weight 0.
 
@@ -36,9 +36,11 @@ A ranking **has a say** if its weight is above 0 and it ranks some item above an
 | `is_optimal()` | Whether those two are equal. If they aren't, the order may still be a best one. |
 | `distances` | For each ranking, its `ranked_pairs`, `reversed_pairs`, weighted `cost` and `fraction()` reversed. |
 | `tangles` | The stretches of the order whose majorities go in circles, solved or not. |
-| `contested` | The parts of those where a better order isn't ruled out. Another order can only gain by rearranging such a region, and by no more than its `gap`. |
+| `contested` | The parts of those where a better order isn't ruled out. Another order can only gain by rearranging such a region, and by no more than its `gap`. A tangle that's been solved exactly isn't contested, even if several orders of it are equally good. |
 | `items_in(region)` | The items of a tangle or a contested region. |
 | `set_aside` | The position of the ranking that was set aside, counted from 0, or none. |
+
+Two neighbors in the order may never have been compared, and the order of the rankings can change how good a large tangle's order and bound are.
 
 It fails if a ranking names an item twice, or if the weight of all the pairs in all the rankings, tied or not, doesn't fit in an Int.
 
