@@ -195,7 +195,7 @@ The proofs take the claims of Stet's own libraries as given, and cover calls tha
 
 There are also four panics in moves.stet, for an item that has nowhere to go. That none of these six is reached is only tested. A call can also panic by running out of memory, by passing the size limits of a Map or of `graph`, or on a weight, an option or a region that's out of range.
 
-**Only tested,** mostly against plain models (tests/model.tests):
+**Only tested,** mostly against plain models (tests/helpers/model.tests):
 - that no best order contradicts a firm verdict or a range, that best orders reach the ends of an exact range, and that an alternative scores no worse. tests/firmness.tests checks those against every best order of up to nine items, along with where the groups are cut, and all that's said above about when a verdict can be unknown or a range too wide
 - that just the compared items have a range, and that `assess` is quick on 1,000 items, on the top three and on the shorter chain (test/firmness.stet)
 - that the tangles are exactly the groups whose majorities go in circles, and so no larger than they need be, and that each has its own regions' gap

@@ -1,6 +1,6 @@
 import ./input { Ranking }
-import ./tests/model
-import ./tests/tallies { tally }
+import ./tests/helpers/inputs
+import ./tests/helpers/tallies { tally }
 
 fn blocks_of(lists: [List<Text>]) -> List<List<Text>> {
   totals = tally(lists.map(list => Ranking<Text>.of(list)))
@@ -17,7 +17,7 @@ test "items that are tied or never compared don't share a block" {
 }
 
 test "whatever the order inside the blocks, no majority between them is overruled" (seed: u64) {
-  whole = tally(model.random_rankings(seed, 12)).majorities
+  whole = tally(inputs.random_rankings(seed, 12)).majorities
   blocks = split(whole)
   order = blocks.flat_map(block => block.members)
   expect order.sorted() == List.filled_by(whole.item_count(), item => item)

@@ -1,7 +1,8 @@
 import random
 import ./input { Ranking }
-import ./tests/model
-import ./tests/tallies { tally }
+import ./tests/helpers/inputs
+import ./tests/helpers/model
+import ./tests/helpers/tallies { tally }
 
 // Bounds the order 0, 1, 2, … against these wins, each of which is a winner, a loser and a margin.
 fn bound_of(item_count: Size, wins: [(Int, Int, Int)], steps: Size = 100) -> Bound {
@@ -38,7 +39,7 @@ test "with no steps, every upset is contested" {
 }
 
 test "no order beats the bound, even if it's made from a bad order or cut short" (seed: u64) {
-  rankings = model.random_rankings(seed, 6)
+  rankings = inputs.random_rankings(seed, 6)
   totals = tally(rankings)
   var order: List<Size> = List.filled_by(totals.items.size, item => item), rng = random.new(seed)
   rng.shuffle(edit order)

@@ -1,6 +1,7 @@
 import ./input { Ranking }
-import ./tests/model
-import ./tests/tallies { tally }
+import ./tests/helpers/inputs
+import ./tests/helpers/model
+import ./tests/helpers/tallies { tally }
 
 test "a circle is broken at its weakest majority" {
   circle =
@@ -13,7 +14,7 @@ test "a margin as large as an Int holds is handled" {
 }
 
 test "the order is as good as the best of all permutations" (seed: u64) {
-  rankings = model.random_rankings(seed, 6)
+  rankings = inputs.random_rankings(seed, 6)
   totals = tally(rankings)
   order = best_order(totals.majorities).map(number => totals.items[number])
   expect order.sorted() == model.items_of(rankings)
@@ -21,7 +22,7 @@ test "the order is as good as the best of all permutations" (seed: u64) {
 }
 
 test "an item's extremes are best orders, and no other puts it earlier or later" (seed: u64) {
-  rankings = model.random_rankings(seed, 6)
+  rankings = inputs.random_rankings(seed, 6)
   totals = tally(rankings)
   best_orders = model.best_orders(rankings)
   found = extremes(totals.majorities)

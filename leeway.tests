@@ -1,6 +1,7 @@
 import ./consensus { Options, Ranking }
 import ./input
-import ./tests/model
+import ./tests/helpers/inputs
+import ./tests/helpers/model
 
 fn leeways_in(rankings: [Ranking<Int>], options: Options) -> (List<Int>, List<Leeway>) {
   found = consensus.find(rankings, options)
@@ -18,7 +19,7 @@ test "an item only leaves a small tangle if a best order has it at the edge" {
 }
 
 test "a shift costs nothing, and goes as far as any free move of its item" (seed: u64) {
-  rankings = model.random_rankings(seed, 9).filter(model.has_say)
+  rankings = inputs.random_rankings(seed, 9).filter(model.has_say)
   (order, leeways) = leeways_in(rankings, Options { exact_limit: each(0, 20), effort: 0 })
   total = model.disagreement(order, rankings)
   for position, own in leeways {

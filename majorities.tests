@@ -1,6 +1,7 @@
 import random
-import ./tests/model
-import ./tests/tallies
+import ./tests/helpers/inputs
+import ./tests/helpers/model
+import ./tests/helpers/tallies
 
 test "only the rankings that have both items vote on a pair" {
   totals = tallies.tally([
@@ -15,7 +16,7 @@ test "only the rankings that have both items vote on a pair" {
 }
 
 test "every margin agrees with the model" (seed: u64) {
-  rankings = each(model.random_rankings(seed, 8), model.random_ballots(seed, 30))
+  rankings = each(inputs.random_rankings(seed, 8), inputs.random_ballots(seed, 30))
   totals = tallies.tally(rankings)
   for number, item in totals.items {
     for opponent, other in totals.items {
@@ -27,7 +28,7 @@ test "every margin agrees with the model" (seed: u64) {
 }
 
 test "an order pays what's unavoidable, and the margins that it overrules" (seed: u64) {
-  rankings = model.random_rankings(seed, 8)
+  rankings = inputs.random_rankings(seed, 8)
   totals = tallies.tally(rankings)
   var order: List<Size> = List.filled_by(totals.items.size, number => number)
   var rng = random.new(seed)

@@ -1,8 +1,9 @@
 import random
 import ./exact
 import ./input { Ranking }
-import ./tests/model
-import ./tests/tallies { tally }
+import ./tests/helpers/inputs
+import ./tests/helpers/model
+import ./tests/helpers/tallies { tally }
 
 test "a long circle is only broken at its weakest majority" (seed: u64) {
   var rng = random.new(seed)
@@ -53,7 +54,7 @@ test "a linked line agrees with a plain list, however many moves go to one place
 }
 
 test "no move of one item improves the order" (seed: u64) {
-  rankings = model.random_rankings(seed, 25)
+  rankings = inputs.random_rankings(seed, 25)
   totals = tally(rankings)
   order = good_order(totals.majorities).map(number => totals.items[number])
   expect order.sorted() == model.items_of(rankings)
@@ -61,7 +62,7 @@ test "no move of one item improves the order" (seed: u64) {
 }
 
 test "annealing keeps that, and never makes the order worse" (seed: u64, passes: u8) {
-  rankings = model.random_rankings(seed, 25) + [Ranking<Int>.of([25, 26])]
+  rankings = inputs.random_rankings(seed, 25) + [Ranking<Int>.of([25, 26])]
   totals = tally(rankings)
   before = good_order(totals.majorities)
   after = anneal(totals.majorities, before, passes % 8)
@@ -72,7 +73,7 @@ test "annealing keeps that, and never makes the order worse" (seed: u64, passes:
 test "annealing mostly finds a best order where single moves get stuck, despite a huge weight" {
   var stuck = 0, freed = 0
   for seed in 0..100 {
-    rankings = model.random_rankings(u64(seed), 12) + [Ranking<Int>.of([12, 0], 1_000_000)]
+    rankings = inputs.random_rankings(u64(seed), 12) + [Ranking<Int>.of([12, 0], 1_000_000)]
     block = tally(rankings).majorities
     least = block.overruled_by(exact.best_order(block))
     order = good_order(block)

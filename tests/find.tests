@@ -1,5 +1,5 @@
 import consensus { EntryIndex, Options, Ranking, Region }
-import ./model
+import ./helpers/inputs
 
 test "the cities of Tennessee are ranked as in the textbook" {
   found = consensus.find([
@@ -68,7 +68,7 @@ test "weights that add up to the largest Int don't overflow" {
 }
 
 test "weights that are as large as they can be give the same total, scaled up" (seed: u64) {
-  matches = model.random_matches(seed, 9)
+  matches = inputs.random_matches(seed, 9)
   scale = Int.max_value() / matches.sum(ranking => ranking.weight)
   heavy = matches.map(ranking => Ranking { ..ranking, weight: ranking.weight * scale })
   least = consensus.find(matches).disagreement * scale

@@ -2,7 +2,8 @@
 
 import consensus { Assessment, Options, Ranking }
 import random
-import ./model
+import ./helpers/inputs
+import ./helpers/model
 
 // `order` and `best_orders` have just the compared items.
 data Trial {
@@ -17,9 +18,9 @@ data Trial {
 fn Trial.new(seed: u64) -> Trial {
   var rng = random.new(seed +% 1)
   rankings = if rng.chance(0.3) {
-    model.random_rankings(seed, 7)
+    inputs.random_rankings(seed, 7)
   } else {
-    model.random_circles(seed, 9)
+    inputs.random_circles(seed, 9)
   }
 
   options = Options { exact_limit: rng.between(2, 7), effort: rng.below(2) }

@@ -1,7 +1,8 @@
 // What `find` does with tangles on either side of the exact limit, and with its effort.
 
 import consensus { Options, Ranking, Region }
-import ./model
+import ./helpers/inputs
+import ./helpers/model
 
 test "the defaults are those that the README gives" {
   expect Options {} == Options { exact_limit: 20, effort: 100, set_aside_outlier: false }
@@ -19,7 +20,7 @@ test "by default, a tangle of 20 is solved exactly and one of 21 isn't" {
 }
 
 test "the model's two ways of finding the least disagreement agree" (seed: u64) {
-  rankings = model.random_rankings(seed, 6)
+  rankings = inputs.random_rankings(seed, 6)
   expect model.least_by_subsets(rankings) == model.least_disagreement(rankings)
 }
 
@@ -28,7 +29,7 @@ test "the model's two ways of finding the least disagreement agree" (seed: u64) 
 test "a tangle that's too large to permute still gets the least disagreement" {
   var stuck = 0
   for seed in 0..12 {
-    rankings = model.random_matches(u64(seed), 13 + seed % 2)
+    rankings = inputs.random_matches(u64(seed), 13 + seed % 2)
     least = model.least_by_subsets(rankings)
     found = consensus.find(rankings, Options { effort: 0 })
     expect found.is_optimal() and found.disagreement == least
@@ -43,7 +44,7 @@ test "a tangle that's too large to permute still gets the least disagreement" {
 test "the default effort mostly finds a best order where single moves get stuck" {
   var stuck = 0, freed = 0
   for seed in 0..30 {
-    rankings = model.random_matches(u64(seed), 12)
+    rankings = inputs.random_matches(u64(seed), 12)
     least = consensus.find(rankings).disagreement
     if consensus.find(rankings, Options { exact_limit: 0, effort: 0 }).disagreement == least {
       continue

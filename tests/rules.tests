@@ -2,7 +2,8 @@
 
 import consensus { Consensus, Entry, Options, Ranking, Region }
 import random
-import ./model
+import ./helpers/inputs
+import ./helpers/model
 
 // Options that often treat even a small tangle as a large one, and often give up early.
 fn hasty_options(seed: u64) -> Options {
@@ -11,7 +12,7 @@ fn hasty_options(seed: u64) -> Options {
 }
 
 test "each item is placed once, and the totals are exact" (seed: u64) {
-  rankings = each(model.random_rankings(seed, 20), model.random_ballots(seed, 30))
+  rankings = each(inputs.random_rankings(seed, 20), inputs.random_ballots(seed, 30))
   found = consensus.find(rankings, hasty_options(seed))
   expect found.order.sorted() == model.items_of(rankings)
   expect found.disagreement == model.disagreement(found.order, rankings)
@@ -25,18 +26,18 @@ test "each item is placed once, and the totals are exact" (seed: u64) {
 }
 
 test "however little effort is spent, no move of one item improves the consensus" (seed: u64) {
-  rankings = model.random_rankings(seed, 20)
+  rankings = inputs.random_rankings(seed, 20)
   expect not model.has_better_move(consensus.find(rankings, hasty_options(seed)).order, rankings)
 }
 
 test "small tangles give an optimal order" (seed: u64) {
-  rankings = model.random_rankings(seed, 6)
+  rankings = inputs.random_rankings(seed, 6)
   found = consensus.find(rankings)
   expect found.is_optimal() and found.disagreement == model.least_disagreement(rankings)
 }
 
 test "the tangles are exactly the groups whose majorities go in circles" (seed: u64) {
-  rankings = model.random_rankings(seed, 12)
+  rankings = inputs.random_rankings(seed, 12)
   found = consensus.find(rankings, hasty_options(seed))
   expect found.tangles.map(tangle => found.items_in(tangle).sorted()).sorted()
     == model.tangles(rankings)
@@ -44,14 +45,14 @@ test "the tangles are exactly the groups whose majorities go in circles" (seed: 
 
 test "a tangle's gap is that of the contested regions inside it" (seed: u64) {
   // Two unrelated sets of rankings give more than one tangle.
-  others = model.random_rankings(seed +% 1, 10).map(ranking => {
+  others = inputs.random_rankings(seed +% 1, 10).map(ranking => {
     Ranking {
       ..ranking,
       entries: ranking.entries.map(entry => Entry { ..entry, item: entry.item + 10 }),
     }
   })
 
-  found = consensus.find(model.random_rankings(seed, 10) + others, hasty_options(seed))
+  found = consensus.find(inputs.random_rankings(seed, 10) + others, hasty_options(seed))
   for tangle in found.tangles {
     inside = found.contested.filter(region => tangle.start <= region.start < tangle.end)
     expect tangle.gap == inside.sum(region => region.gap)
@@ -59,7 +60,7 @@ test "a tangle's gap is that of the contested regions inside it" (seed: u64) {
 }
 
 test "a large tangle's bound and total lie on either side of the exact answer" (seed: u64) {
-  rankings = model.random_rankings(seed, 12)
+  rankings = inputs.random_rankings(seed, 12)
   least = consensus.find(rankings).disagreement
   for options in [hasty_options(seed), Options { exact_limit: 0 }] {
     found = consensus.find(rankings, options)
@@ -73,7 +74,7 @@ fn is_rearranged(found: Consensus<Int>, region: Region, order: [Int]) -> Bool {
 }
 
 test "no order gains more than the gaps of the regions that it rearranges" (seed: u64) {
-  rankings = model.random_rankings(seed, 6)
+  rankings = inputs.random_rankings(seed, 6)
   found = consensus.find(rankings, hasty_options(seed))
   for order in model.permutations(found.order) {
     rearranged = found.contested.filter(region => is_rearranged(found, region, order))
@@ -83,7 +84,7 @@ test "no order gains more than the gaps of the regions that it rearranges" (seed
 }
 
 test "an item that beats every other, however narrowly, comes first" (seed: u64, pick: u8) {
-  var rankings = model.random_rankings(seed, 25)
+  var rankings = inputs.random_rankings(seed, 25)
   winner = Int(pick) % 25
   for other in 0..25 {
     if other == winner { continue }
@@ -104,7 +105,7 @@ test "an item that a heavy ranking leaves out can still come first or last" {
 
 test "first mention decides among equally good orders, and a tie isn't a meeting" (seed: u64) {
   rankings =
-    each(model.random_rankings(seed, 10), model.random_ballots(seed, 40)).filter(model.has_say)
+    each(inputs.random_rankings(seed, 10), inputs.random_ballots(seed, 40)).filter(model.has_say)
   found = consensus.find(rankings, hasty_options(seed))
 
   // A tangle stands where the last of its items is listed, and has an order of its own.
@@ -131,7 +132,7 @@ fn without_say(edit rng: random.Rng, item_count: Size) -> Ranking<Int> {
 }
 
 test "rankings with no say only add their own items at the end, and their distances" (seed: u64) {
-  heard = model.random_rankings(seed, 14).filter(model.has_say)
+  heard = inputs.random_rankings(seed, 14).filter(model.has_say)
   var rankings = copy heard, rng = random.new(seed +% 2)
   for _ in 0..rng.between(1, 4) {
     rankings.insert(rng.between(0, rankings.size), without_say(edit rng, 18))
@@ -154,7 +155,7 @@ test "rankings with no say only add their own items at the end, and their distan
 }
 
 test "rankings with no say change no verdict, group or range" (seed: u64) {
-  heard = model.random_rankings(seed, 14).filter(model.has_say)
+  heard = inputs.random_rankings(seed, 14).filter(model.has_say)
   var rankings = copy heard, rng = random.new(seed +% 2)
   for _ in 0..rng.between(1, 4) {
     rankings.insert(rng.between(0, rankings.size), without_say(edit rng, 18))
@@ -170,7 +171,7 @@ test "rankings with no say change no verdict, group or range" (seed: u64) {
 }
 
 test "a ranking says no more than the pairs that it has" (seed: u64) {
-  rankings = model.random_rankings(seed, 10)
+  rankings = inputs.random_rankings(seed, 10)
   var pairs = List<Ranking<Int>>()
   for ranking in rankings {
     for index, a in ranking.entries {

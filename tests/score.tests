@@ -1,6 +1,7 @@
 import consensus { Distance, Entry, EntryIndex, OrderError, Ranking }
 import random
-import ./model
+import ./helpers/inputs
+import ./helpers/model
 
 test "each reversed pair costs its ranking's weight" {
   score = consensus.score<Text>(
@@ -54,7 +55,8 @@ test "an order that repeats or leaves out an item is refused" {
 }
 
 test "a score agrees with the model" (seed: u64) {
-  (size, rankings) = each((8, model.random_rankings(seed, 8)), (30, model.random_ballots(seed, 30)))
+  (size, rankings) =
+    each((8, inputs.random_rankings(seed, 8)), (30, inputs.random_ballots(seed, 30)))
   var order = List.filled_by(size, item => item), rng = random.new(seed)
   rng.shuffle(edit order)
 

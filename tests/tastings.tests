@@ -2,7 +2,8 @@
 
 import consensus { Assessment, Options, Ranking }
 import random
-import ./model
+import ./helpers/inputs
+import ./helpers/model
 
 const item_count = 7
 
@@ -26,7 +27,7 @@ fn expect_same_outcome(a: Assessment<Int>, b: Assessment<Int>) {
 test "the largest share among the rankings with a say decides" {
   var chosen = 0, trainees = 0, overruled = 0
   for seed in 0..1000 {
-    rankings = model.random_tasting(u64(seed), item_count)
+    rankings = inputs.random_tasting(u64(seed), item_count)
     order = assess(rankings, u64(seed), false).consensus.order
     all = List.filled_by(rankings.size, index => index)
     heard = all.filter(index => model.has_say(rankings[index]))
@@ -49,7 +50,7 @@ test "the largest share among the rankings with a say decides" {
 
 test "the result is that of giving the ranking weight 0, with the option off" (seed: u64) {
   var rankings =
-    each(model.random_tasting(seed, item_count), model.random_circles(seed, item_count))
+    each(inputs.random_tasting(seed, item_count), inputs.random_circles(seed, item_count))
   found = assess(rankings, seed, true)
   if found.consensus.set_aside is some(index) { rankings[index].weight = 0 }
 
@@ -62,7 +63,7 @@ test "the result is that of giving the ranking weight 0, with the option off" (s
 }
 
 test "with the option on, rankings with no say still change nothing" (seed: u64) {
-  rankings = model.random_tasting(seed, item_count)
+  rankings = inputs.random_tasting(seed, item_count)
   heard = rankings.filter(model.has_say)
   expect_same_outcome(assess(rankings, seed, true), assess(heard, seed, true))
 }

@@ -1,5 +1,5 @@
-import ../input { Ranking }
-import ../majorities { Tally }
+import ../../input { Ranking }
+import ../../majorities { Tally }
 
 // Tallies rankings that a test owns, where the package passes borrows.
 pub fn tally<Item: Key + Copy + Owned>(rankings: [Ranking<Item>]) -> Tally<Item> {
