@@ -1,12 +1,7 @@
 // Worked examples of verdicts and ranges.
 
 import consensus { Assessment, EntryIndex, Options, Ranking, Verdict }
-
-fn items(text: Str) -> List<Text> { text.words().map(word => copy word) }
-
-fn ranking(text: Str, weight: consensus.Weight = 1) -> Ranking<Text> {
-  Ranking<Text>.of(items(text), weight)
-}
+import ./helpers/shorthand { items, ranking }
 
 fn verdicts(found: Assessment<Text>) -> List<Verdict?> {
   List.filled_by(found.consensus.order.size, index => found.verdict(index + 1))

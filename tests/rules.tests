@@ -119,25 +119,9 @@ test "first mention decides among equally good orders, and a tie isn't a meeting
   expect found.order == order
 }
 
-// A ranking of some of the items in `0..item_count`, which has no say for one of the three reasons.
-fn without_say(edit rng: random.Rng, item_count: Size) -> Ranking<Int> {
-  var items = List.filled_by(item_count, item => item)
-  rng.shuffle(edit items)
-  items.truncate(rng.between(0, item_count))
-  match rng.below(3) {
-    0 => Ranking<Int>.of(items, weight: 0)
-    1 => Ranking<Int>.of(items.first_items(1), weight: 5)
-    else => Ranking<Int>.of_tiers([items], weight: 5)
-  }
-}
-
 test "rankings with no say only add their own items at the end, and their distances" (seed: u64) {
   heard = inputs.random_rankings(seed, 14).filter(model.has_say)
-  var rankings = copy heard, rng = random.new(seed +% 2)
-  for _ in 0..rng.between(1, 4) {
-    rankings.insert(rng.between(0, rankings.size), without_say(edit rng, 18))
-  }
-
+  rankings = inputs.with_some_unheard(heard, seed +% 2, 18)
   for options in [Options {}, hasty_options(seed)] {
     alone = consensus.find(heard, options)
     var order = copy alone.order
@@ -156,11 +140,7 @@ test "rankings with no say only add their own items at the end, and their distan
 
 test "rankings with no say change no verdict, group or range" (seed: u64) {
   heard = inputs.random_rankings(seed, 14).filter(model.has_say)
-  var rankings = copy heard, rng = random.new(seed +% 2)
-  for _ in 0..rng.between(1, 4) {
-    rankings.insert(rng.between(0, rankings.size), without_say(edit rng, 18))
-  }
-
+  rankings = inputs.with_some_unheard(heard, seed +% 2, 18)
   for options in [Options {}, hasty_options(seed)] {
     alone = consensus.assess(heard, options)
     found = consensus.assess(rankings, options)

@@ -1,14 +1,9 @@
 // Worked examples of setting aside the ranking that goes against the panel.
 
 import consensus { Consensus, Distance, Entry, EntryIndex, Options, Ranking }
+import ./helpers/shorthand { items, ranking }
 
 const on = Options { set_aside_outlier: true }
-
-fn items(text: Str) -> List<Text> { text.words().map(word => copy word) }
-
-fn ranking(text: Str, weight: consensus.Weight = 1) -> Ranking<Text> {
-  Ranking<Text>.of(items(text), weight)
-}
 
 fn tasting() -> List<Ranking<Text>> {
   [ranking("b a c d"), ranking("a b c d"), ranking("a b c d"), ranking("d c b a")]

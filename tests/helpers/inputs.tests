@@ -108,3 +108,25 @@ pub fn random_tasting(seed: u64, item_count: Size) -> List<Ranking<Int>> {
 
   rankings
 }
+
+// Puts up to four rankings with no say, of items in `0..item_count`, anywhere among these.
+pub fn with_some_unheard(heard: [Ranking<Int>], seed: u64, item_count: Size) -> List<Ranking<Int>> {
+  var rankings = copy heard, rng = random.new(seed)
+  for _ in 0..rng.between(1, 4) {
+    rankings.insert(rng.between(0, rankings.size), without_say(edit rng, item_count))
+  }
+
+  rankings
+}
+
+// A ranking of some of the items in `0..item_count`, which has no say for one of the three reasons.
+fn without_say(edit rng: random.Rng, item_count: Size) -> Ranking<Int> {
+  var items = List.filled_by(item_count, item => item)
+  rng.shuffle(edit items)
+  items.truncate(rng.between(0, item_count))
+  match rng.below(3) {
+    0 => Ranking<Int>.of(items, weight: 0)
+    1 => Ranking<Int>.of(items.first_items(1), weight: 5)
+    else => Ranking<Int>.of_tiers([items], weight: 5)
+  }
+}
