@@ -196,13 +196,13 @@ The proofs take the claims of Stet's own libraries as given, and cover calls tha
 There are also four panics in moves.stet, for an item that has nowhere to go. That none of these six is reached is only tested. A call can also panic by running out of memory, by passing the size limits of a Map or of `graph`, or on a weight, an option or a region that's out of range.
 
 **Only tested,** mostly against plain models (tests/helpers/model.tests):
-- that no best order contradicts a firm verdict or a range, that best orders reach the ends of an exact range, and that an alternative scores no worse. tests/firmness.tests checks those against every best order of up to nine items, along with where the groups are cut, and all that's said above about when a verdict can be unknown or a range too wide
-- that just the compared items have a range, and that `assess` is quick on 1,000 items, on the top three and on the shorter chain (test/firmness.stet)
+- that no best order contradicts a firm verdict or a range, that best orders reach the ends of an exact range, and that an alternative scores no worse. tests/assess_rules.tests checks those against every best order of up to nine items, along with where the groups are cut, and all that's said above about when a verdict can be unknown or a range too wide
+- that just the compared items have a range, and that `assess` is quick on 1,000 items, on the top three and on the shorter chain (test/time_assess.stet)
 - that the tangles are exactly the groups whose majorities go in circles, and so no larger than they need be, and that each has its own regions' gap
 - how good a large tangle's order and bound are: that no move of one item improves the order, that annealing helps, and the gaps in the table above, apart from the row of 5,000 and those with ties
-- that a long, narrow tangle takes time in proportion to its length (test/chains.stet). No limit on the number of moves is proved
-- that setting a ranking aside doesn't take much more than twice as long (test/set_aside.stet, which allows six times)
-- the memory that each call takes with 200,000 voters (test/memory.stet, which allows 225 MB)
-- that tied pairs take no time (test/ties.stet)
+- that a long, narrow tangle takes time in proportion to its length (test/time_chains.stet). No limit on the number of moves is proved
+- that setting a ranking aside doesn't take much more than twice as long (test/time_set_aside.stet, which allows six times)
+- the memory that each call takes with 200,000 voters (test/peak_memory.stet, which allows 225 MB)
+- that tied pairs take no time (test/time_ties.stet)
 - which of the equally good orders is chosen, and that the uncompared items are in order of first mention
 - the default options, which entry or position an error names, `fraction()` and `items_in`

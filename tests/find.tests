@@ -1,3 +1,5 @@
+// Worked examples of finding a consensus.
+
 import consensus { EntryIndex, Options, Ranking, Region }
 import ./helpers/inputs
 

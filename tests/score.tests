@@ -1,3 +1,5 @@
+// Scoring an order of the caller's own.
+
 import consensus { Distance, Entry, EntryIndex, OrderError, Ranking }
 import random
 import ./helpers/inputs

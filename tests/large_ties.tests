@@ -1,5 +1,5 @@
 // Rankings that tie nearly all of their items. These take well under a second, and work for each
-// tied pair takes them a hundred times as long. test/ties.stet times the built package.
+// tied pair takes them a hundred times as long. test/time_ties.stet times the built package.
 
 import consensus { Entry, Ranking }
 

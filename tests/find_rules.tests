@@ -1,4 +1,4 @@
-// The rules in NOTES.md, tried on generated rankings.
+// The rules for a consensus, tried on generated rankings.
 
 import consensus { Consensus, Entry, Options, Ranking, Region }
 import random

@@ -1,5 +1,6 @@
 // Long chains of majorities, in which each move only makes way for the next. These take about a
 // second, and work that grows with the square of the length takes them far past their time limit.
+// test/time_chains.stet times the built package.
 
 import consensus { Options, Ranking }
 import random
