@@ -1,19 +1,17 @@
 // Assesses large inputs of several shapes, checks the answers, and prints how long each took.
-import consensus { Assessment, Entry, PlaceRange, Ranking }
-import random
+import consensus { Assessment, PlaceRange, Ranking }
+import ./helpers/judges { nine_judges }
+import ./helpers/timing
 
 // `assess` takes from one to six times as long as `find` on these. Work for each pair of items
 // would take the long ones hundreds of times as long.
 const most_slowdown = 30
 
 fn timed(name: Str, rankings: [Ranking<Int>]) -> Assessment<Int> {
-  start = Clock.monotonic()
-  plain = consensus.find(rankings)
-  middle = Clock.monotonic()
-  found = consensus.assess(rankings)
-  time = Clock.monotonic() - middle
-  Console.print("{name}: assess took {time}, and find {middle - start}")
-  if time > max((middle - start) * most_slowdown, 1s) { panic("assess is too slow") }
+  (plain, found) = timing.against_plain_find("assessing {name}", rankings, most_slowdown, () => {
+    consensus.assess(rankings)
+  })
+
   if found.consensus.order != plain.order { panic("assess and find disagree") }
 
   for k in [1, 3, plain.order.size / 2, plain.order.size - 1] {
@@ -61,18 +59,10 @@ fn check_top_three(size: Size) {
   for item in rest { check_range(found, item, 4, size) }
 }
 
-// Each of nine judges misplaces each of 1,000 items by up to `noise`.
-fn check_nine_judges(noise: Size) {
-  var rng = random.new(1)
-  rankings = List.filled_by(9, _ => {
-    Ranking { entries: List.filled_by(1000, item => Entry { item, rank: item + rng.below(noise) }) }
-  })
-
-  _ = timed("nine judges, with a noise of {noise}", rankings)
-}
-
 fn main() {
   check_chain(100_000)
   check_top_three(40_000)
-  for noise in [10, 20, 30, 1 << 30] { check_nine_judges(noise) }
+  for noise in [10, 20, 30, 1 << 30] {
+    _ = timed("nine judges, with a noise of {noise}", nine_judges(noise))
+  }
 }

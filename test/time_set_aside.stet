@@ -1,19 +1,22 @@
 // Sets a backwards form aside from large panels, checks the answers, and prints how long each took.
-import consensus { Entry, Options, Ranking }
-import random
+import consensus { Options, Ranking }
+import ./helpers/judges { nine_judges }
+import ./helpers/timing
 
 // The option should about double the time. The rest allows for a noisy machine.
 const most_slowdown = 6
 
 fn check(name: Str, panel: [Ranking<Int>], backwards: Ranking<Int>) {
   rankings = panel + [backwards]
-  start = Clock.monotonic()
-  plain = consensus.find(rankings)
-  middle = Clock.monotonic()
-  found = consensus.find(rankings, Options { set_aside_outlier: true })
-  time = Clock.monotonic() - middle
-  Console.print("{name}: {time} with the option on, and {middle - start} with it off")
-  if time > max((middle - start) * most_slowdown, 1s) { panic("setting aside is too slow") }
+  (plain, found) = timing.against_plain_find(
+    "setting aside, {name}",
+    rankings,
+    most_slowdown,
+    () => {
+      consensus.find(rankings, Options { set_aside_outlier: true })
+    },
+  )
+
   if plain.set_aside is not none or found.set_aside != panel.size {
     panic("the wrong ranking was set aside")
   }
@@ -24,15 +27,9 @@ fn check(name: Str, panel: [Ranking<Int>], backwards: Ranking<Int>) {
   }
 }
 
-// Each of nine judges misplaces each of 1,000 items by up to `noise`.
 fn check_nine_judges(noise: Size) {
-  var rng = random.new(1)
-  panel = List.filled_by(9, _ => {
-    Ranking { entries: List.filled_by(1000, item => Entry { item, rank: item + rng.below(noise) }) }
-  })
-
   backwards = Ranking<Int>.of(List.filled_by(1000, index => 999 - index))
-  check("nine judges, with a noise of {noise}", panel, backwards)
+  check("nine judges, with a noise of {noise}", nine_judges(noise), backwards)
 }
 
 fn check_chain(size: Size) {
