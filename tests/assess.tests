@@ -1,7 +1,11 @@
 // Worked examples of verdicts and ranges.
 
-import consensus { Assessment, EntryIndex, Options, Ranking, Verdict }
+import consensus { Assessment, Entry, EntryIndex, Options, PlaceRange, Ranking, Verdict }
 import ./helpers/shorthand { items, ranking }
+
+fn with_ranks(ranks: [(Text, Int)]) -> Ranking<Text> {
+  Ranking { entries: ranks.map(((item, rank)) => Entry { item, rank }) }
+}
 
 fn verdicts(found: Assessment<Text>) -> List<Verdict?> {
   List.filled_by(found.consensus.order.size, index => found.verdict(index + 1))
@@ -66,6 +70,31 @@ test "a large tangle with no free move is unknown inside" {
   expect found.consensus.order == items("w a b c")
   expect verdicts(found) == [:firm, :unknown, :unknown, :firm]
   expect ranges(found) == "w 1-1, a ~2-4, b ~2-4, c ~2-4"
+}
+
+test "one light upset leaves an optimal order's places unknown, until the exact limit is raised" {
+  chain = List.filled_by(20, index => Ranking<Int>.of([index + 1, index + 2], 100))
+  rankings = chain + [Ranking<Int>.of([21, 1])]
+  found = consensus.assess(rankings)
+  expect found.consensus.is_optimal()
+  expect every k in 1..=20 { found.verdict(k) == :unknown }
+  expect found.range(1) == PlaceRange { best: 1, worst: 21, is_exact: false }
+
+  solved = consensus.assess(rankings, Options { exact_limit: 21 })
+  expect every k in 1..=21 { solved.verdict(k) == :firm }
+  expect solved.range(1) == PlaceRange { best: 1, worst: 1, is_exact: true }
+}
+
+test "ranks can be any numbers, in any order, and another ranking can break their tie" {
+  rankings = [
+    with_ranks([("c", 40), ("a", -5), ("b", 7), ("d", 7)]),
+    with_ranks([("d", 1), ("b", 1000)]),
+  ]
+
+  found = consensus.assess(rankings)
+  expect found.consensus.order == items("a d b c") and found.consensus.disagreement == 0
+  expect verdicts(found) == [:firm, :firm, :firm, :firm]
+  expect found.consensus.distances.map(distance => distance.ranked_pairs) == [5, 1]
 }
 
 test "two items can trade places although neither can cross the cut alone" {

@@ -61,6 +61,16 @@ test "invalid rankings are refused" {
   expect consensus.find([Ranking<Int>.of([1, 2, 3], Int.max_value())]) fails :weights_too_large
 }
 
+test "of two faults in the rankings, the earlier is reported" {
+  heavy = Ranking<Text>.of(["a", "b", "c"], Int.max_value())
+  repeating = Ranking<Text>.of(["x", "x"])
+  expect consensus.find([heavy, repeating]) fails :weights_too_large
+  expect consensus.find([repeating, heavy]) fails :repeated_item(EntryIndex {
+    ranking: 0,
+    entry: 1,
+  })
+}
+
 test "weights that add up to the largest Int don't overflow" {
   third = Int.max_value() / 3
   weights = each([third, third, third + 1], [Int.max_value() - 2, 1, 1])

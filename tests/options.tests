@@ -3,6 +3,7 @@
 import consensus { Options, Ranking, Region }
 import ./helpers/inputs
 import ./helpers/model
+import ./helpers/shorthand { items, ranking }
 
 test "the defaults are those that the README gives" {
   expect Options {} == Options { exact_limit: 20, effort: 100, set_aside_outlier: false }
@@ -17,6 +18,17 @@ test "by default, a tangle of 20 is solved exactly and one of 21 isn't" {
   expect consensus.find(circle(20), Options { effort: 0 }).is_optimal()
   expect consensus.find(circle(21), Options { effort: 0 }).contested
     == [Region { start: 0, end: 21, gap: 1 }]
+}
+
+test "of two tangles, only the one over the exact limit is contested" {
+  var rankings: List<Ranking<Text>> = [ranking("a b", 3), ranking("b c", 2), ranking("c a")]
+  rankings.push(ranking("c d"))
+  rankings.append([ranking("d e", 5), ranking("e f", 4), ranking("f g", 3), ranking("g d", 2)])
+  found = consensus.find(rankings, Options { exact_limit: 3, effort: 0 })
+  expect found.order == items("a b c d e f g")
+  expect found.disagreement == 3 and found.lower_bound == 1
+  expect found.tangles == [Region { start: 0, end: 3, gap: 0 }, Region { start: 3, end: 7, gap: 2 }]
+  expect found.contested == [found.tangles[1]]
 }
 
 test "the model's two ways of finding the least disagreement agree" (seed: u64) {

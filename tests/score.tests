@@ -1,6 +1,6 @@
 // Scoring an order of the caller's own.
 
-import consensus { Distance, Entry, EntryIndex, OrderError, Ranking }
+import consensus { Distance, Entry, EntryIndex, OrderError, Ranking, RankingError }
 import random
 import ./helpers/inputs
 import ./helpers/model
@@ -54,6 +54,22 @@ test "an order that repeats or leaves out an item is refused" {
   expect consensus.score([1, 2], rankings) fails :missing_item(EntryIndex { ranking: 1, entry: 2 })
   expect "{repeat}" == "position 3 of the order repeats an earlier item"
   expect "{missing}" == "the order leaves out entry 2 of ranking 1"
+}
+
+test "the rankings are checked before the order" {
+  rankings = [Ranking<Text>.of(["a", "b"]), Ranking<Text>.of(["x", "x"], weight: 0)]
+  expect consensus.score<Text>(["a", "a"], rankings) fails RankingError.repeated_item(EntryIndex {
+    ranking: 1,
+    entry: 1,
+  })
+}
+
+test "an order needs even the uncompared items" {
+  rankings = [Ranking<Text>.of(["a", "b"]), Ranking<Text>.of(["x"], weight: 0)]
+  expect consensus.score<Text>(["a", "b"], rankings) fails :missing_item(EntryIndex {
+    ranking: 1,
+    entry: 0,
+  })
 }
 
 test "a score agrees with the model" (seed: u64) {

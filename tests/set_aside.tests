@@ -118,3 +118,38 @@ test "a backwards form stays if it outweighs the rest, or a short ranking goes i
   expect consensus.find(heavy, on).set_aside == 0
   expect consensus.find(tasting() + [ranking("d c")], on).set_aside == 4
 }
+
+test "a backwards form with a tie is measured by the pairs that it ranks" {
+  backwards = Ranking<Text>.of_tiers([["d"], ["c", "b"], ["a"]])
+  found = either_call([ranking("a b c d"), ranking("a b c d"), backwards])
+  expect found.set_aside == 2 and found.order == items("a b c d") and found.disagreement == 0
+  expect found.distances[2] == Distance { ranked_pairs: 5, reversed_pairs: 5, cost: 0 }
+}
+
+test "the outlier's own item goes among the other uncompared ones, in order of first mention" {
+  rankings = ["a b c d", "x", "p d c b a", "a b c d", "y"].map(text => ranking(text))
+  plain = consensus.find(rankings)
+  expect plain.order == items("p a b c d x y") and plain.disagreement == 6
+
+  found = either_call(rankings)
+  expect found.set_aside == 2 and found.order == items("a b c d x p y") and found.disagreement == 0
+  expect found.distances[2] == Distance { ranked_pairs: 10, reversed_pairs: 10, cost: 0 }
+
+  assessed = consensus.assess(rankings, on)
+  expect items("x p y").all(item => assessed.range(item) is none)
+}
+
+test "setting a ranking aside can undo a large tangle, and make its places firm" {
+  rankings = [ranking("a b", 3), ranking("b c", 2), ranking("c a")]
+  options = Options { exact_limit: 2, effort: 0 }
+  plain = consensus.assess(rankings, options)
+  expect plain.consensus.order == items("a b c")
+  expect plain.consensus.disagreement == 1 and plain.consensus.lower_bound == 0
+  expect plain.verdict(1) == :unknown and plain.verdict(2) == :unknown
+
+  assessed = consensus.assess(rankings, Options { ..options, set_aside_outlier: true })
+  found = assessed.consensus
+  expect found.set_aside == 2 and found.order == items("a b c")
+  expect found.is_optimal() and found.tangles.is_empty()
+  expect every k in 1..=3 { assessed.verdict(k) == :firm }
+}
