@@ -5,6 +5,7 @@ part proofs/moves
 import random
 import ./majorities { Contest, Majorities }
 import ./places
+import ./queue { Queue }
 import ./sums
 
 // Returns an order that no move of a single item improves.
@@ -58,20 +59,21 @@ fn greedy_order(block: Majorities) -> List<Size> {
   claim places.is_order(result, block.contests.size)
 
   var costs: List<Int?> = block.contests.map(contests => some(cost_of_leading(contests)))
-  var waiting = Queue {}, order = List<Size>()
+  var waiting = Queue(), order = List<Size>()
   for item, contests in block.contests {
     invariant every other: Size { waiting.has(other) == (other < item) }
 
     waiting.push(item, cost_of_leading(contests))
   }
 
-  // An item is pushed again whenever its cost falls, and has no cost once it's been taken.
+  // An item's priority is its cost, so it's pushed again whenever that falls. It has no cost once
+  // it's been taken.
   while order.size < costs.size {
     spec floor = -order.sum(taken => block.won_by(taken))
 
     invariant costs.size == block.contests.size and is_progress(order, costs, waiting)
     invariant are_above(costs, floor)
-    decreases (costs.size - order.size, waiting.heap.size)
+    decreases (costs.size - order.size, waiting.size())
 
     item = waiting.pop() else break
     prove item < costs.size
@@ -134,15 +136,16 @@ fn improve_all(block: Majorities, order: [Size]) -> List<Size> {
   proved require places.is_order(order, block.contests.size)
   claim places.is_order(result, block.contests.size)
 
-  var linked = LinkedLine.of(order), waiting = Queue {}, is_waiting = List.filled(order.size, true)
+  var linked = LinkedLine.of(order), waiting = Queue(), is_waiting = List.filled(order.size, true)
   for item in 0..order.size {
     invariant waiting.is_within(order.size)
 
     waiting.push(item, 0)
   }
 
-  // Before it's tried again, an item waits for as much work as that will take. Otherwise one that
-  // has met all the others would be tried after every move.
+  // An item's priority is the amount of work after which it's due. Before it's tried again, it
+  // waits for as much work as that will take. Otherwise one that has met all the others would be
+  // tried after every move.
   var work = 0
   for _ in 0..2 * order.size {
     invariant waiting.is_within(order.size)
@@ -164,28 +167,6 @@ fn improve_all(block: Majorities, order: [Size]) -> List<Size> {
 
   linked.line.order()
 }
-
-// Items with their costs, cheapest first.
-type Queue { heap: Heap<(Int, Size)> = Heap() }
-
-fn Queue.push(edit self, item: Size, cost: Int) {
-  claim every other: Size { @has(other) == (other == item or (old self).has(other)) }
-
-  @heap.push((cost, item), is_cheaper)
-}
-
-fn Queue.pop(edit self) -> Size? {
-  claim result is none or @heap.size < old @heap.size
-  claim every other: Size { (old self).has(other) == (result == other or @has(other)) }
-  claim if result is none {
-    every other: Size { not @has(other) }
-  }
-
-  entry = try @heap.pop(is_cheaper)
-  entry.1
-}
-
-fn is_cheaper(a: (Int, Size), b: (Int, Size)) -> Bool { a < b }
 
 // The margin that's overruled by putting an item ahead of all its opponents.
 fn cost_of_leading(contests: [Contest]) -> Int {

@@ -37,16 +37,6 @@ spec fn are_above(costs: [Int?], floor: Int) -> Bool {
   }
 }
 
-spec fn Queue.has(self, item: Int) -> Bool {
-  any entry in @heap.items() { entry.1 == item }
-}
-
-spec fn Queue.is_within(self, item_count: Int) -> Bool {
-  every item: Size {
-    if @has(item) { item < item_count }
-  }
-}
-
 // Whether these could be the contests of an item on this line.
 spec fn Line.has_opponents(self, contests: [Contest]) -> Bool {
   majorities.total_at_stake(contests) <= Int.max_value()
