@@ -193,7 +193,7 @@ The proofs take the claims of Stet's own libraries as given, and cover calls tha
 - `find` checks the blocks that it gets from the `graph` library: no majority leads from a later block to an earlier one, and each item of a tangle is beaten inside it.
 - `assess` checks that the consensus has each item of a small tangle between the earliest and latest positions that were found for it (leeway.stet). The proofs about alternatives need that.
 
-There are also four panics in moves.stet, for an item that has nowhere to go. That none of these six is reached is only tested. A call can also panic by running out of memory, by passing the size limits of a Map or of `graph`, or on a weight, an option or a region that's out of range.
+There are also four panics in lines.stet and linked_lines.stet, for an item that has nowhere to go. That none of these six is reached is only tested. A call can also panic by running out of memory, by passing the size limits of a Map or of `graph`, or on a weight, an option or a region that's out of range.
 
 **Only tested,** mostly against plain models (tests/helpers/model.tests):
 - that no best order contradicts a firm verdict or a range, that best orders reach the ends of an exact range, and that an alternative scores no worse. tests/assess_rules.tests checks those against every best order of up to nine items, along with where the groups are cut, and all that's said above about when a verdict can be unknown or a range too wide

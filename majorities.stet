@@ -136,6 +136,16 @@ fn overruled_behind(contests: [Contest], is_placed: [Bool]) -> Int {
   total
 }
 
+// The margin that's overruled by putting an item ahead of all its opponents.
+pub fn cost_of_leading(contests: [Contest]) -> Int {
+  proved require total_at_stake(contests) <= Int.max_value()
+  claim result >= 0 and result == contests.sum(contest => max(-contest.margin, 0))
+
+  var cost = 0
+  for contest in contests { cost += max(-contest.margin, 0) }
+  cost
+}
+
 pub proof fn wins_fit(whole: Majorities, items: [Size]) {
   require items.all_distinct(item => item), every item in items { item < whole.contests.size }
   claim items.sum(item => whole.won_by(item)) <= Int.max_value()

@@ -36,33 +36,3 @@ spec fn are_above(costs: [Int?], floor: Int) -> Bool {
     if cost is some(amount) { amount >= floor }
   }
 }
-
-// Whether these could be the contests of an item on this line.
-spec fn Line.has_opponents(self, contests: [Contest]) -> Bool {
-  majorities.total_at_stake(contests) <= Int.max_value()
-    and every contest in contests { contest.opponent < @points.size }
-}
-
-spec fn is_link(link: Size?, item_count: Int) -> Bool {
-  if link is some(item) { item < item_count } else { true }
-}
-
-spec fn are_links(links: [Size?], item_count: Int) -> Bool {
-  links.size == item_count and every link in links { is_link(link, item_count) }
-}
-
-// What an item's contests cost if it's behind the first few of its opponents.
-spec fn cost_behind(opponents: [(Point, majorities.Margin)], count: Int) -> Int {
-  opaque
-
-  require 0 <= count <= opponents.size
-  claim result >= 0
-
-  opponents[..count].sum(each => max(each.1, 0)) + opponents[count..].sum(each => max(-each.1, 0))
-}
-
-proof fn passing_an_opponent(opponents: [(Point, majorities.Margin)], count: Size) {
-  require count < opponents.size
-  claim cost_behind(opponents, count + 1) == cost_behind(opponents, count) + opponents[count].1
-  claim cost_behind(opponents, count + 1) <= opponents.sum(each => each.1.abs())
-}
