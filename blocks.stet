@@ -32,38 +32,38 @@ pub fn split(take whole: Majorities) -> List<Block> {
   }
 
   spec original = whole
-  grouping = Grouping.by_circles(whole)
+  partition = Partition.by_circles(whole)
   var rows = whole.into_contests(), blocks = List<Block>()
-  for label in 0..grouping.groups.size {
+  for label in 0..partition.members_of.size {
     invariant every item in 0..rows.size {
-      grouping.labels[item] < label or rows[item] == original.contests[item]
+      partition.labels[item] < label or rows[item] == original.contests[item]
     }
 
-    blocks.push(grouping.take_block(label, edit rows, proof_only(original)))
+    blocks.push(partition.take_block(label, edit rows, proof_only(original)))
   }
 
-  proof blocks_have_each_once(grouping, original, blocks)
+  proof blocks_have_each_once(partition, original, blocks)
   prove every placed: Places {
     original.cost(placed) >= cost_inside(blocks, placed)
       and (not are_in_line(blocks, placed) or original.cost(placed) == cost_inside(blocks, placed))
   } by {
-    split_loses_nothing(grouping, original, blocks, placed)
+    split_loses_nothing(partition, original, blocks, placed)
   }
 
   prove every placed: Places {
     if are_in_line(blocks, placed) { puts_a_winner_first(placed, original) }
   } by {
-    a_winner_leads(grouping, original, blocks, placed)
+    a_winner_leads(partition, original, blocks, placed)
   }
 
   blocks
 }
 
-// Each item's label is the index of its group.
-type Grouping { labels: List<u32>, groups: List<List<Size>>, index_in_group: List<Size> }
-  claim are_grouped(@labels, @groups, @index_in_group)
+// Which items are in which block. An item's label is the index of its block.
+type Partition { labels: List<u32>, members_of: List<List<Size>>, index_in_block: List<Size> }
+  claim is_partition(@labels, @members_of, @index_in_block)
 
-fn Grouping.by_circles(whole: Majorities) -> Grouping {
+fn Partition.by_circles(whole: Majorities) -> Partition {
   claim result.suits(whole)
 
   // An edge leads to a winner, and a component is numbered after all those that it leads to.
@@ -76,26 +76,26 @@ fn Grouping.by_circles(whole: Majorities) -> Grouping {
     .strongly_connected_components()
 
   // The graph library doesn't prove what its components are, so what's needed of them is checked.
-  grouping = Grouping.of(components.labels, components.count)
-  if not grouping.check(whole) { panic("the blocks don't follow the majorities") }
-  grouping
+  partition = Partition.of(components.labels, components.count)
+  if not partition.check(whole) { panic("the blocks don't follow the majorities") }
+  partition
 }
 
-fn Grouping.of(take labels: List<u32>, count: Size) -> Grouping {
+fn Partition.of(take labels: List<u32>, count: Size) -> Partition {
   proved require every label in labels { label < count }
   claim result.labels == old labels
 
-  var groups = List.filled(count, List<Size>()), index_in_group = List<Size>()
+  var members_of = List.filled(count, List<Size>()), index_in_block = List<Size>()
   for item, label in labels {
-    index_in_group.push(groups[label].size)
-    groups[label].push(item)
+    index_in_block.push(members_of[label].size)
+    members_of[label].push(item)
   }
 
-  Grouping { labels, groups, index_in_group }
+  Partition { labels, members_of, index_in_block }
 }
 
-// Whether no item beats one in an earlier group, and each is either alone or beaten in its own.
-fn Grouping.check(self, whole: Majorities) -> Bool {
+// Whether no item beats one in an earlier block, and each is either alone or beaten in its own.
+fn Partition.check(self, whole: Majorities) -> Bool {
   proved require @labels.size == whole.contests.size
   claim result == @suits(whole)
 
@@ -106,31 +106,31 @@ fn Grouping.check(self, whole: Majorities) -> Bool {
     }
 
     is_beaten = contests.any(contest => contest.margin < 0 and @labels[contest.opponent] == label)
-    if @groups[label].size > 1 and not is_beaten { return false }
+    if @members_of[label].size > 1 and not is_beaten { return false }
   }
 
   true
 }
 
-// Moves the contests inside one group out of `rows`.
-fn Grouping.take_block(
+// Moves the contests inside one block out of `rows`.
+fn Partition.take_block(
   self,
   label: Size,
   edit rows: List<List<Contest>>,
   _whole: ProofOnly<Majorities>,
 ) -> Block {
-  proved require label < @groups.size and @suits(_whole) and rows.size == @labels.size
-  proved require every member in @groups[label] { rows[member] == _whole.contests[member] }
+  proved require label < @members_of.size and @suits(_whole) and rows.size == @labels.size
+  proved require every member in @members_of[label] { rows[member] == _whole.contests[member] }
   claim @is_block(result, label, _whole)
   claim rows.size == old rows.size
   claim every item in 0..rows.size { @labels[item] == label or rows[item] == (old rows)[item] }
 
-  members = @groups[label]
+  members = @members_of[label]
   var own_rows = List<List<Contest>>()
   for done, member in members {
     invariant rows.size == old rows.size and own_rows.size == done
     invariant every item in 0..rows.size {
-      (@labels[item] == label and @index_in_group[item] < done) or rows[item] == (old rows)[item]
+      (@labels[item] == label and @index_in_block[item] < done) or rows[item] == (old rows)[item]
     }
 
     own_rows.push(@keep_inside(label, replace(edit rows[member], List<Contest>())))
@@ -140,12 +140,12 @@ fn Grouping.take_block(
   Block { members, majorities: Majorities.of(own_rows) }
 }
 
-fn Grouping.keep_inside(self, label: Size, take contests: List<Contest>) -> List<Contest> {
+fn Partition.keep_inside(self, label: Size, take contests: List<Contest>) -> List<Contest> {
   proved require every contest in contests { contest.opponent < @labels.size }
   claim result == @inside(label, old contests)
 
   contests.retain(contest => @labels[contest.opponent] == label)
-  for edit contest in contests { contest.opponent = @index_in_group[contest.opponent] }
+  for edit contest in contests { contest.opponent = @index_in_block[contest.opponent] }
   contests
 }
 

@@ -26,11 +26,11 @@ test "whatever the order inside the blocks, no majority between them is overrule
   })
 }
 
-test "the check refuses groups that are out of line, or that hold an item that nothing there beats" {
+test "the check refuses blocks that are out of line, or that hold an item that nothing there beats" {
   lists: List<List<Int>> = [[0, 1], [1, 2], [2, 3], [3, 1]]
   whole = tally(lists.map(list => Ranking<Int>.of(list))).majorities
-  expect Grouping.of([0, 1, 1, 1], 2).check(whole)
-  expect not Grouping.of([1, 0, 0, 0], 2).check(whole)
-  expect not Grouping.of([0, 1, 2, 3], 4).check(whole)
-  expect not Grouping.of([0, 0, 0, 0], 1).check(whole)
+  expect Partition.of([0, 1, 1, 1], 2).check(whole)
+  expect not Partition.of([1, 0, 0, 0], 2).check(whole)
+  expect not Partition.of([0, 1, 2, 3], 4).check(whole)
+  expect not Partition.of([0, 0, 0, 0], 1).check(whole)
 }

@@ -34,7 +34,7 @@ pub fn Ranking.of(items: [Item], weight: Weight = 1) -> Ranking<Item> {
   Ranking { entries: List.filled_by(items.size, i => Entry { item: items[i], rank: i }), weight }
 }
 
-// Ranks groups of tied items, best group first.
+// Ranks tiers of tied items, best tier first.
 pub fn Ranking.of_tiers(tiers: [List<Item>], weight: Weight = 1) -> Ranking<Item> {
   claim result.weight == weight
   claim result.entries.map(entry => entry.item) == tiers.flat_map(tier => tier)

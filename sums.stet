@@ -23,7 +23,7 @@ pub proof fn by_key<T: Exact>(
 
   claim xs.sum(of_item) == range_list(0, size).sum(of_key)
 
-  grouped(xs, key, size, of_item, of_key)
+  key_by_key(xs, key, size, of_item, of_key)
 }
 
 pub proof fn in_any_order(order: [Size], term: fn(Int) -> Int) {
@@ -34,7 +34,7 @@ pub proof fn in_any_order(order: [Size], term: fn(Int) -> Int) {
 }
 
 // A sum can be taken a key at a time.
-pub proof fn grouped<T: Exact>(
+pub proof fn key_by_key<T: Exact>(
   xs: [T],
   key: fn(T) -> Int,
   size: Int,

@@ -136,7 +136,7 @@ pub fn Verdicts.alternative(self, k: Int) -> List<Size>? {
   }
 }
 
-// The stretches between the firm cuts, best first.
+// A group is a stretch between two firm cuts. Returns them all, best first.
 pub fn Verdicts.groups(self) -> List<Stretch> {
   claim every group in result { group.end <= @leeways.size }
 

@@ -304,7 +304,7 @@ proof fn row_shows_cost(
   claim order.sum(loser => wins.overruled(placed, winner, loser)) == block.cost_of(placed, winner)
 
   sums.in_any_order(order, loser => wins.overruled(placed, winner, loser))
-  sums.grouped(
+  sums.key_by_key(
     block.contests[winner],
     contest => contest.opponent,
     order.size,
@@ -372,7 +372,7 @@ proof fn table_fits(wins: Wins, block: Majorities) {
   prove every winner, contests in block.contests {
     majorities.total_won(contests) == range_list(0, size).sum(loser => wins.margin(winner, loser))
   } by {
-    sums.grouped(
+    sums.key_by_key(
       contests,
       contest => contest.opponent,
       size,

@@ -36,7 +36,7 @@ test "small tangles give an optimal order" (seed: u64) {
   expect found.is_optimal() and found.disagreement == model.least_disagreement(rankings)
 }
 
-test "the tangles are exactly the groups whose majorities go in circles" (seed: u64) {
+test "the tangles are exactly the sets of items whose majorities go in circles" (seed: u64) {
   rankings = inputs.random_rankings(seed, 12)
   found = consensus.find(rankings, hasty_options(seed))
   expect found.tangles.map(tangle => found.items_in(tangle).sorted()).sorted()

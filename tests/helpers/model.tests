@@ -166,16 +166,16 @@ fn beaten_by(rankings: [Ranking<Int>], first: Int) -> List<Int> {
   reached
 }
 
-// The groups of two or more items that all beat each other by chains of majorities, sorted.
+// The sets of two or more items that all beat each other by chains of majorities, sorted.
 pub fn tangles(rankings: [Ranking<Int>]) -> List<List<Int>> {
   beaten = Map.of(items_of(rankings), item => (item, beaten_by(rankings, item)))
-  var groups = List<List<Int>>()
+  var found = List<List<Int>>()
   for item, losers in beaten {
-    group = losers.filter(loser => beaten[loser].has(item)).sorted()
-    if group.size > 1 { groups.push_unique(group) }
+    tangle = losers.filter(loser => beaten[loser].has(item)).sorted()
+    if tangle.size > 1 { found.push_unique(tangle) }
   }
 
-  groups.sorted()
+  found.sorted()
 }
 
 // Of three or more rankings, at the positions in `panel`, the only one with the largest share of
