@@ -37,7 +37,7 @@ pub data Extremes { earliest: Placing, latest: Placing }
 // An order, and the item's position in it.
 pub data Placing { order: List<Size>, position: Size }
 
-pub spec fn Extremes.fit(self, item_count: Int) -> Bool {
+pub spec fn Extremes.fits(self, item_count: Int) -> Bool {
   places.is_order(@earliest.order, item_count)
     and places.is_order(@latest.order, item_count)
     and @earliest.position < item_count
@@ -47,7 +47,7 @@ pub spec fn Extremes.fit(self, item_count: Int) -> Bool {
 // Returns the extremes of each item.
 pub fn extremes(block: Majorities) -> List<Extremes> {
   require block.item_count() <= max_items
-  claim result.size == block.contests.size and every own in result { own.fit(result.size) }
+  claim result.size == block.contests.size and every own in result { own.fits(result.size) }
 
   costs = LeadCosts.of(Wins.of(block))
   least = least_costs(costs)

@@ -51,7 +51,7 @@ pub fn of_all(lineup: Lineup) -> List<Leeway> {
   for item, block in lineup.block_of {
     invariant leeways.size == item
       and every done, own in leeways { own.fits(done, lineup.block_of.size) }
-    invariant every own in extremes { own.fit(extremes.size) }
+    invariant every own in extremes { own.fits(extremes.size) }
     invariant if item > 0 and 1 < lineup.block_of[item - 1].size() <= lineup.exact_limit {
       extremes.size == lineup.block_of[item - 1].size()
     }
@@ -82,7 +82,7 @@ fn alone(lineup: Lineup, item: Size) -> Leeway {
 }
 
 fn in_small_tangle(lineup: Lineup, item: Size, extremes: exact.Extremes) -> Leeway {
-  proved require item < lineup.block_of.size and extremes.fit(lineup.block_of[item].size())
+  proved require item < lineup.block_of.size and extremes.fits(lineup.block_of[item].size())
   claim result.fits(item, lineup.block_of.size)
 
   room = room_for(lineup, item)
