@@ -12,11 +12,8 @@ part proofs/bound
 
 import ./majorities { Contest, Majorities }
 import ./places { Places }
+import ./stretches { Region, are_in_order, total_gap }
 import ./sums
-
-// The positions `start..end` of an order. Rearranging the items that are there can lower the
-// disagreement by at most `gap`.
-pub data Region { start: Size, end: Size, gap: Int }
 
 // The contested regions are in order, and don't overlap. Their gaps add up to the difference
 // between what the order overrules and `least_overruled`.
@@ -31,18 +28,6 @@ pub spec fn Bound.holds(self, block: Majorities, order: [Size]) -> Bool {
     and every placed: Places {
       block.cost(placed) >= @least_overruled + gaps_kept(@contested, placed.among(order))
     }
-}
-
-// Whether each region has some items and a gap, and ends by the start of the next and by `end`.
-pub spec fn are_in_order(regions: [Region], end: Int) -> Bool {
-  (every region in regions { region.start < region.end <= end and region.gap > 0 })
-    and every i in 1..regions.size { regions[i - 1].end <= regions[i].start }
-}
-
-pub spec fn total_gap(regions: [Region]) -> Int {
-  claim if (every region in regions { region.gap >= 0 }) { result >= 0 }
-
-  regions.sum(region => region.gap)
 }
 
 // The gaps of the regions that stay in order if each position's item is given a new place.

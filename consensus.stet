@@ -11,13 +11,14 @@ part proofs/consensus
 import ./bound
 import ./guards
 import ./input
-import ./lineup { Lineup, Stretch }
+import ./lineup { Lineup }
 import ./majorities
 import ./outlier
 import ./places
 import ./ranges
 import ./scoring
 import ./solver
+import ./stretches { Stretch }
 import ./verdicts { Verdicts }
 
 pub type Ranking<Item: Key + Copy + Owned> = input.Ranking<Item>
@@ -31,7 +32,7 @@ pub type OrderError = scoring.OrderError
 pub type Options = solver.Options
 pub type ExactLimit = solver.ExactLimit
 pub type Effort = solver.Effort
-pub type Region = bound.Region
+pub type Region = stretches.Region
 pub type Verdict = verdicts.Verdict
 pub type PlaceRange = ranges.PlaceRange
 
@@ -123,8 +124,8 @@ pub fn find<Item: Key + Copy + Owned>(
   // The regions are separate stretches of the order, and their gaps account for all that's in
   // doubt.
   claim if succeeds {
-    bound.are_in_order(result.contested, result.order.size)
-      and result.disagreement - result.lower_bound == bound.total_gap(result.contested)
+    stretches.are_in_order(result.contested, result.order.size)
+      and result.disagreement - result.lower_bound == stretches.total_gap(result.contested)
       and solver.are_tangles(result.tangles, result.contested, result.order.size, options)
   }
 
@@ -301,7 +302,7 @@ fn arrange<Item: Key + Copy + Owned>(
     }
 
     prove scoring.disagreement(order, rankings)
-      == unavoidable + solution.bound.least_overruled + bound.total_gap(contested)
+      == unavoidable + solution.bound.least_overruled + stretches.total_gap(contested)
     prove every other: List<Item> {
       if scoring.has_each_once(other, rankings) {
         scoring.disagreement(other, rankings) >= unavoidable + solution.bound.least_overruled
@@ -466,8 +467,7 @@ fn Firmness.of(
   exact_limit: ExactLimit,
 ) -> Firmness<Item> {
   proved require input.is_valid(rankings) and scoring.has_each_once(order, rankings)
-  proved require every tangle in tangles { tangle.start <= tangle.end <= order.size }
-  proved require every i in 1..tangles.size { tangles[i - 1].end <= tangles[i].start }
+  proved require stretches.are_separate(tangles, order.size)
   claim result.verdicts.leeways.size == order.size
 
   // This tallies the rankings again, since `find` saves memory by using up its own tally.

@@ -6,8 +6,9 @@
 part proofs/leeway
 
 import ./exact
-import ./lineup { Lineup, Stretch }
+import ./lineup { Lineup }
 import ./places
+import ./stretches { Stretch }
 
 // A change to the consensus that doesn't raise its disagreement. It rearranges the items from
 // `start` on, which `rearranged` numbers from there, and then moves one item to the position `to`.

@@ -4,18 +4,11 @@
 // overrules no majority between two blocks, and has each block's items in a best order of that
 // block. It needn't keep a block's items together.
 
-import ./bound { Region }
 import ./input { Entry, Ranking }
 import ./majorities { Contest, Majorities }
 import ./scoring
 import ./solver { ExactLimit }
-
-// The positions `start..end` of an order.
-pub data Stretch { start: Size, end: Size } where start <= end
-
-pub fn Stretch.size(self) -> Size { @end - @start }
-
-pub fn Stretch.has(self, position: Size) -> Bool { @start <= position < @end }
+import ./stretches { Region, Stretch }
 
 // An item's number is its position in the consensus. Its block is its tangle, or else just itself.
 pub type Lineup {
@@ -41,8 +34,7 @@ pub fn Lineup.of<Item: Key + Copy + Owned>(
   exact_limit: ExactLimit,
 ) -> Lineup {
   proved require input.is_valid(rankings) and scoring.has_each_once(order, rankings)
-  proved require every tangle in tangles { tangle.start <= tangle.end <= order.size }
-  proved require every i in 1..tangles.size { tangles[i - 1].end <= tangles[i].start }
+  proved require stretches.are_separate(tangles, order.size)
   claim result.block_of.size == order.size
 
   // Items are numbered by first mention, so this numbers them by position and changes no margin.
@@ -60,8 +52,7 @@ pub fn Lineup.of<Item: Key + Copy + Owned>(
 }
 
 fn blocks_by_item(tangles: [Region], item_count: Size) -> List<Stretch> {
-  proved require every tangle in tangles { tangle.start <= tangle.end <= item_count }
-  proved require every i in 1..tangles.size { tangles[i - 1].end <= tangles[i].start }
+  proved require stretches.are_separate(tangles, item_count)
   claim result.size == item_count and are_blocks(result)
 
   var block_of = List.filled_by(item_count, item => Stretch { start: item, end: item + 1 })
@@ -70,9 +61,7 @@ fn blocks_by_item(tangles: [Region], item_count: Size) -> List<Stretch> {
 
     invariant every item in reached..item_count { block_of[item].start == item }
 
-    for item in tangle.start..tangle.end {
-      block_of[item] = Stretch { start: tangle.start, end: tangle.end }
-    }
+    for item in tangle.start..tangle.end { block_of[item] = tangle.stretch() }
   }
 
   block_of

@@ -6,7 +6,8 @@
 import ./descent
 import ./exact
 import ./leeway { Leeway }
-import ./lineup { Lineup, Stretch }
+import ./lineup { Lineup }
+import ./stretches { Stretch }
 
 // An item's place in the consensus, and in every best order, is from `best` to `worst`. The
 // winner's place is 1. If the range is exact, best orders reach both of its ends.

@@ -3,11 +3,12 @@
 part proofs/solver
 
 import ./blocks { Block }
-import ./bound { Bound, Region }
+import ./bound { Bound }
 import ./exact
 import ./majorities { Majorities }
 import ./moves
 import ./places { Places }
+import ./stretches { Region }
 
 // Each item more doubles the time and memory. 20 items take 8 MiB, and 30 take 8 GiB.
 pub type ExactLimit = Int where 0 <= it <= exact.max_items
@@ -72,7 +73,7 @@ pub spec fn are_tangles(
 ) -> Bool {
   (every tangle in tangles { tangle.start + 2 <= tangle.end <= size })
     and (every i in 1..tangles.size { tangles[i - 1].end <= tangles[i].start })
-    and bound.total_gap(tangles) == bound.total_gap(contested)
+    and stretches.total_gap(tangles) == stretches.total_gap(contested)
     and every region in contested {
       any tangle in tangles {
         tangle.start <= region.start
@@ -85,9 +86,9 @@ pub spec fn are_tangles(
 // Adds the next block, given an order of its members' indexes and a bound for that.
 fn Solution.append(edit self, members: [Size], order: [Size], found: Bound) {
   proved require places.is_order(order, members.size)
-  proved require bound.are_in_order(found.contested, order.size)
+  proved require stretches.are_in_order(found.contested, order.size)
   proved require 0 <= @bound.least_overruled + found.least_overruled <= Int.max_value()
-  proved require bound.total_gap(found.contested) <= Int.max_value()
+  proved require stretches.total_gap(found.contested) <= Int.max_value()
   claim @extends(old self, members, order, found) and @notes_tangle(old self, found)
 
   start = @order.size

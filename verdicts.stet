@@ -8,8 +8,9 @@
 part proofs/verdicts
 
 import ./leeway { Leeway, Shift }
-import ./lineup { Lineup, Stretch }
+import ./lineup { Lineup }
 import ./places
+import ./stretches { Stretch }
 
 // The top k is firm if every best order begins with the same k items as the consensus, open if an
 // order that's no worse than the consensus doesn't, and unknown if neither has been shown.

@@ -24,9 +24,9 @@ spec fn Arrangement.holds(
     and (every item: Item {
       if input.beats_every_other(rankings, item) { order.first() == item }
     })
-    and bound.are_in_order(@contested, order.size)
+    and stretches.are_in_order(@contested, order.size)
     and solver.are_tangles(@tangles, @contested, order.size, options)
-    and total - @lower_bound == bound.total_gap(@contested)
+    and total - @lower_bound == stretches.total_gap(@contested)
     and every other: List<Item> {
       if scoring.has_each_once(other, rankings) {
         scoring.disagreement(other, rankings) >= @lower_bound
@@ -38,7 +38,7 @@ spec fn Arrangement.holds(
 
 spec fn Consensus.begins_with(self, found: Arrangement<Item>, rankings: [Ranking<Item>]) -> Bool {
   ranked_in(@order, input.with_say(rankings)) == found.order
-    and @disagreement == found.lower_bound + bound.total_gap(found.contested)
+    and @disagreement == found.lower_bound + stretches.total_gap(found.contested)
     and @lower_bound == found.lower_bound
     and @tangles == found.tangles
     and @contested == found.contested
@@ -72,11 +72,11 @@ proof fn gaps_are_kept_or_rearranged<Item: Key + Copy + Owned>(
 ) {
   require names(order, numbers, items),
     order.all_distinct(item => item),
-    bound.are_in_order(regions, order.size)
+    stretches.are_in_order(regions, order.size)
   require every item in items { other.has(item) }
 
   spec moved = places.within(other, items).among(numbers)
-  claim bound.total_gap(regions) - bound.gaps_kept(regions, moved)
+  claim stretches.total_gap(regions) - bound.gaps_kept(regions, moved)
     == gaps_rearranged(order, regions, other)
 
   prove every position, item in order { other.find(item) == moved.of(position) }
@@ -181,6 +181,6 @@ proof fn later_items_are_in_no_region<Item: Key + Copy + Owned>(
   regions: [Region],
   other: [Item],
 ) {
-  require order.is_prefix_of(longer), bound.are_in_order(regions, order.size)
+  require order.is_prefix_of(longer), stretches.are_in_order(regions, order.size)
   claim gaps_rearranged(longer, regions, other) == gaps_rearranged(order, regions, other)
 }

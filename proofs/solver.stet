@@ -43,12 +43,12 @@ spec fn Solution.holds_at(self, done: [Block], placed: Places) -> Bool {
   cost >= @bound.least_overruled + bound.gaps_kept(@bound.contested, placed.among(@order))
     and (not placed.follows(@order)
       or (blocks.are_in_line(done, placed)
-        and cost == @bound.least_overruled + bound.total_gap(@bound.contested)))
+        and cost == @bound.least_overruled + stretches.total_gap(@bound.contested)))
 }
 
 spec fn Solution.solves(self, done: [Block]) -> Bool {
   lists_members(@order, done)
-    and bound.are_in_order(@bound.contested, @order.size)
+    and stretches.are_in_order(@bound.contested, @order.size)
     and @bound.least_overruled >= 0
     and every placed: Places { @holds_at(done, placed) }
 }
@@ -69,10 +69,10 @@ proof fn shifting_keeps_gaps(
   outer: Places,
   inner: Places,
 ) {
-  require are_shifted(shifted, regions, by), bound.are_in_order(regions, size)
+  require are_shifted(shifted, regions, by), stretches.are_in_order(regions, size)
   require every position in 0..size { outer.of(by + position) == inner.of(position) }
   claim bound.gaps_kept(shifted, outer) == bound.gaps_kept(regions, inner)
-  claim bound.total_gap(shifted) == bound.total_gap(regions)
+  claim stretches.total_gap(shifted) == stretches.total_gap(regions)
 }
 
 proof fn gaps_add_up(
@@ -84,13 +84,13 @@ proof fn gaps_add_up(
   placed: Places,
 ) {
   require after.extends(before, members, order, found), places.is_order(order, members.size)
-  require bound.are_in_order(before.bound.contested, before.order.size),
-    bound.are_in_order(found.contested, order.size)
+  require stretches.are_in_order(before.bound.contested, before.order.size),
+    stretches.are_in_order(found.contested, order.size)
   claim bound.gaps_kept(after.bound.contested, placed.among(after.order))
     == bound.gaps_kept(before.bound.contested, placed.among(before.order))
       + bound.gaps_kept(found.contested, placed.among(members).among(order))
-  claim bound.total_gap(after.bound.contested)
-    == bound.total_gap(before.bound.contested) + bound.total_gap(found.contested)
+  claim stretches.total_gap(after.bound.contested)
+    == stretches.total_gap(before.bound.contested) + stretches.total_gap(found.contested)
 
   earlier = before.bound.contested
   added = after.bound.contested[earlier.size..]
@@ -169,7 +169,7 @@ spec fn Solution.notes_tangle(self, before: Solution, found: Bound) -> Bool {
     and @tangles == before.tangles + [last]
     and last.start == before.order.size
     and last.end == @order.size
-    and last.gap == bound.total_gap(found.contested)
+    and last.gap == stretches.total_gap(found.contested)
 }
 
 proof fn one_more_tangle(
@@ -181,7 +181,7 @@ proof fn one_more_tangle(
   options: Options,
 ) {
   require after.extends(before, members, order, found), after.notes_tangle(before, found)
-  require bound.are_in_order(found.contested, order.size)
+  require stretches.are_in_order(found.contested, order.size)
   require found.contested.is_empty() or order.size > max(options.exact_limit, 1)
   require are_tangles(before.tangles, before.bound.contested, before.order.size, options)
   claim are_tangles(after.tangles, after.bound.contested, after.order.size, options)
@@ -212,6 +212,6 @@ pub proof fn small_tangles_leave_no_gap(
 ) {
   require are_tangles(tangles, contested, size, options)
   claim if (every tangle in tangles { tangle.end - tangle.start <= options.exact_limit }) {
-    bound.total_gap(contested) == 0
+    stretches.total_gap(contested) == 0
   }
 }
