@@ -8,7 +8,6 @@ must terminate
 
 part proofs/consensus
 
-import ./bound
 import ./guards
 import ./input
 import ./lineup { Lineup }
@@ -187,9 +186,7 @@ pub fn find<Item: Key + Copy + Owned>(
   first = find_as_weighted(input.borrow_each(rankings), options.keeping_all())
   if not options.set_aside_outlier { return first }
 
-  proof scoring.only_ranked_pairs_are_reversed(
-    first.disagreement, first.distances, first.order, rankings,
-  )
+  proof outlier.a_say_gives_a_share(rankings, first.distances, first.order)
   set_aside = outlier.choose(rankings, first.distances)
   proof outlier.only_a_say_decides_what_remains(
     set_aside,

@@ -20,10 +20,13 @@ test "only a tie for the largest share stops the choice" {
 }
 
 test "a ranking with no ranked pairs ties with nobody" {
-  expect among_all([share(0, 0), share(1, 1), share(0, 0)]) == 1
+  judge = Ranking<Int>.of([1, 2])
+  silent = Ranking<Int>.of([1])
+  distances = [share(0, 0), share(1, 1), share(0, 0), share(0, 1), share(0, 1)]
+  expect choose([silent, judge, silent, judge, judge], distances) == 1
 }
 
-test "a panel needs three members, and others don't count" {
+test "three rankings have to be heard, and others don't count" {
   distances = [share(0, 3), share(2, 3), share(3, 3), share(0, 3)]
   expect among([true, true, false, false], distances) is none
   expect among([true, true, false, true], distances) == 1

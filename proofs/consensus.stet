@@ -3,6 +3,8 @@
 
 part of consensus
 
+import ../bound
+
 spec fn gaps_rearranged<Item: Key + Copy + Owned>(
   order: [Item],
   regions: [Region],

@@ -1,41 +1,38 @@
 part of outlier
 
-// Whether `largest` is the largest of a half and the first members' shares, and `holder` is the
-// member that has it, unless a half or another member's share is as large.
+// Whether the leader has the largest share of the first rankings that are heard, and is tied just
+// if another of them has it too.
 spec fn leads(
-  largest: Distance,
-  holder: Size?,
-  is_member: [Bool],
+  leader: Int,
+  is_tied: Bool,
+  is_heard: [Bool],
   distances: [Distance],
   done: Int,
 ) -> Bool {
-  0 <= done <= distances.size
-    and distances.size == is_member.size
-    and 0 < largest.ranked_pairs <= 2 * largest.reversed_pairs
+  0 <= leader < done <= distances.size
+    and distances.size == is_heard.size
+    and is_heard[leader]
     and (every i in 0..done {
-      if is_member[i] and distances[i].ranked_pairs > 0 {
-        not exceeds(distances[i], largest)
-          and (holder is none or holder == i or exceeds(largest, distances[i]))
-      }
+      if is_heard[i] { not exceeds(distances[i], distances[leader]) }
     })
-    and if holder is some(index) {
-      index < done
-        and is_member[index]
-        and distances[index] == largest
-        and 2 * largest.reversed_pairs > largest.ranked_pairs
-    } else {
-      2 * largest.reversed_pairs == largest.ranked_pairs or any later in 0..done {
-        reaches(later, largest, is_member, distances)
-          and any earlier in 0..later { reaches(earlier, largest, is_member, distances) }
-      }
+    and is_tied == any i in 0..done {
+      i != leader and is_heard[i] and not exceeds(distances[leader], distances[i])
     }
 }
 
-spec fn reaches(index: Int, largest: Distance, is_member: [Bool], distances: [Distance]) -> Bool {
-  is_member.get(index) == true
-    and distances.get(index) is some(distance)
-    and distance.ranked_pairs > 0
-    and not exceeds(largest, distance)
+// A ranking with a say ranks some pair.
+pub proof fn a_say_gives_a_share<Item: Key + Copy + Owned>(
+  rankings: [Ranking<Item>],
+  distances: [Distance],
+  order: [Item],
+) {
+  require distances.size == rankings.size
+  require every i, ranking in rankings { scoring.is_distance(distances[i], order, ranking) }
+  claim have_shares(rankings.map(ranking => input.has_say(ranking)), distances)
+
+  prove every ranking in rankings {
+    if input.has_say(ranking) { input.count_ranked(ranking.entries) > 0 }
+  }
 }
 
 // The rankings with a say that aren't set aside, given their consensus. This uses no positions,
@@ -66,9 +63,8 @@ spec fn is_as_far<Item: Key + Copy + Owned>(
   b: Ranking<Item>,
   order: [Item],
 ) -> Bool {
-  input.count_ranked(a.entries) > 0
-    and scoring.count_reversed(order, a.entries) * input.count_ranked(b.entries)
-      >= scoring.count_reversed(order, b.entries) * input.count_ranked(a.entries)
+  scoring.count_reversed(order, a.entries) * input.count_ranked(b.entries)
+    >= scoring.count_reversed(order, b.entries) * input.count_ranked(a.entries)
 }
 
 spec fn are_measured<Item: Key + Copy + Owned>(
@@ -76,7 +72,7 @@ spec fn are_measured<Item: Key + Copy + Owned>(
   distances: [Distance],
   order: [Item],
 ) -> Bool {
-  distances.size == rankings.size and are_shares(distances) and every i, ranking in rankings {
+  distances.size == rankings.size and every i, ranking in rankings {
     if input.has_say(ranking) {
       distances[i].ranked_pairs == input.count_ranked(ranking.entries)
         and distances[i].reversed_pairs == scoring.count_reversed(order, ranking.entries)
@@ -84,9 +80,9 @@ spec fn are_measured<Item: Key + Copy + Owned>(
   }
 }
 
-proof fn counted_once<T: Exact>(xs: [T], at: Int, is_counted: fn(T) -> Bool) {
-  require 0 <= at < xs.size, is_counted(xs[at])
-  claim (xs.count(is_counted) == 1) == every i, x in xs { i == at or not is_counted(x) }
+proof fn only_one_matches<T: Exact>(xs: [T], at: Int, matches: fn(T) -> Bool) {
+  require 0 <= at < xs.size, matches(xs[at])
+  claim (xs.count(matches) == 1) == every i, x in xs { i == at or not matches(x) }
 }
 
 proof fn standing_out_needs_no_position<Item: Key + Copy + Owned>(
@@ -107,17 +103,13 @@ proof fn standing_out_needs_no_position<Item: Key + Copy + Owned>(
   prove heard.count(other => is_as_far(other, own, order))
     == rankings.count(other => input.has_say(other) and is_as_far(other, own, order))
 
-  // The rankings that `is_outlier` counts are the members whose share this one doesn't exceed.
+  // The rankings that `is_outlier` counts are those heard whose share this one doesn't exceed.
   prove every i, other in rankings {
     (input.has_say(other) and is_as_far(other, own, order))
-      == (is_heard[i]
-        and distances[i].ranked_pairs > 0
-        and not exceeds(distances[index], distances[i]))
+      == (is_heard[i] and not exceeds(distances[index], distances[i]))
   }
 
-  if distances[index].ranked_pairs > 0 {
-    counted_once(rankings, index, other => input.has_say(other) and is_as_far(other, own, order))
-  }
+  only_one_matches(rankings, index, other => input.has_say(other) and is_as_far(other, own, order))
 }
 
 proof fn same_are_kept<T: Exact>(xs: [T], ys: [T], in_xs: fn(T) -> Bool, in_ys: fn(T) -> Bool) {
@@ -143,9 +135,7 @@ pub proof fn only_a_say_decides_what_remains<Item: Key + Copy + Owned>(
 ) {
   spec heard = input.with_say(rankings)
 
-  require distances.size == rankings.size,
-    are_shares(distances),
-    is_choice(choice, rankings, distances)
+  require distances.size == rankings.size, is_choice(choice, rankings, distances)
   require every i, ranking in rankings { scoring.is_distance(distances[i], longer, ranking) }
   require scoring.has_each_once(order, heard), order.is_prefix_of(longer)
 

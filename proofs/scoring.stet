@@ -82,16 +82,6 @@ pub proof fn later_items_cost_nothing<Item: Key + Copy + Owned>(
   }
 }
 
-pub proof fn only_ranked_pairs_are_reversed<Item: Key + Copy + Owned>(
-  total: Int,
-  distances: [Distance],
-  order: [Item],
-  rankings: [Ranking<Item>],
-) {
-  require is_exact(total, distances, order, rankings)
-  claim every distance in distances { 0 <= distance.reversed_pairs <= distance.ranked_pairs }
-}
-
 pub proof fn the_costs_add_up<Item: Key + Copy + Owned>(
   total: Int,
   distances: [Distance],
