@@ -195,11 +195,10 @@ pub fn find<Item: Key + Copy + Owned>(
     ranked_in(first.order, heard),
     first.order,
   )
-  index = set_aside else return first
+  if set_aside is none { return first }
 
-  weightless = Ranking { ..rankings[guards.below(index, rankings.size)], weight: 0 }
   proof input.setting_aside_keeps_the_items(rankings, set_aside)
-  second = find_as_weighted(input.setting_aside(rankings, index, weightless), options.keeping_all())
+  second = find_as_weighted(input.Counted.of(rankings, set_aside).rankings(), options.keeping_all())
   Consensus { ..second, set_aside }
 }
 
@@ -434,7 +433,8 @@ pub fn assess<Item: Key + Copy + Owned>(
   }
 
   found = find(rankings, options)
-  heard = input.those_heard(input.borrow_each(rankings), found.set_aside)
+  as_counted = input.Counted.of(rankings, found.set_aside)
+  heard = input.those_heard(as_counted.rankings())
   spec weighted = input.as_counted(rankings, found.set_aside)
   proof input.setting_aside_keeps_the_items(rankings, found.set_aside)
   proof input.some_are_valid(weighted)

@@ -105,37 +105,38 @@ pub fn borrow_each<Item: Key + Copy + Owned>(
   rankings.map(ranking => ranking)
 }
 
-// Borrows the rankings, with a weightless copy in place of the one that's set aside.
-pub fn setting_aside<Item: Key + Copy + Owned>(
-  rankings: [Ranking<Item>],
-  index: Size,
-  weightless: Ranking<Item>,
-) -> List<read Ranking<Item>> {
-  proved require index < rankings.size
-    and identical(weightless, Ranking { ..rankings[index], weight: 0 })
-  claim identical(result, as_counted(rankings, index))
+// The rankings as they count, with weight 0 for the one that's set aside, if any. It owns a
+// weightless copy of that one, and borrows the rest.
+pub type Counted<Item: Key + Copy + Owned> { given: [Ranking<Item>], stand_in: StandIn<Item>? }
+  claim if @stand_in is some(stand_in) { stand_in.index < @given.size }
 
-  var counted = borrow_each(rankings)
-  counted[guards.below(index, counted.size)] = weightless
-  counted
+data StandIn<Item: Key + Copy + Owned> { index: Size, weightless: Ranking<Item> }
+
+pub fn Counted.of(given: [Ranking<Item>], set_aside: Size?) -> Counted<Item> {
+  proved require if set_aside is some(index) { index < given.size }
+  claim identical(result.rankings(), as_counted(given, set_aside))
+
+  index = set_aside else return Counted { given, stand_in: none }
+  weightless = Ranking { ..given[guards.below(index, given.size)], weight: 0 }
+  Counted { given, stand_in: StandIn { index, weightless } }
 }
 
-// The rankings with a say, apart from any that's set aside.
-pub fn those_heard<Item: Key + Copy + Owned>(
-  rankings: [read Ranking<Item>],
-  set_aside: Size? = none,
-) -> List<read Ranking<Item>> {
-  spec counted = as_counted(rankings, set_aside)
-  claim identical(result, with_say(counted))
-
-  var heard = List<read Ranking<Item>>()
-  for index, ranking in rankings {
-    invariant identical(heard, with_say(counted[..index]))
-
-    if set_aside != index and says_something(ranking) { heard.push(ranking) }
+pub fn Counted.rankings(self) -> List<read Ranking<Item>> {
+  var rankings = borrow_each(@given)
+  if @stand_in is some(stand_in) {
+    rankings[guards.below(stand_in.index, rankings.size)] = stand_in.weightless
   }
 
-  heard
+  rankings
+}
+
+// The rankings with a say.
+pub fn those_heard<Item: Key + Copy + Owned>(
+  rankings: [read Ranking<Item>],
+) -> List<read Ranking<Item>> {
+  claim identical(result, with_say(rankings))
+
+  rankings.filter(ranking => says_something(ranking))
 }
 
 // The items that some rankings name, in order of first mention.

@@ -26,6 +26,14 @@ test "weights are refused only once the weight of all the pairs passes the large
   expect validate([Ranking<Int>.of([1, 2], most), Ranking<Int>.of([3, 4])]) fails :weights_too_large
 }
 
+test "only the ranking that's set aside counts with weight 0" {
+  given = [Ranking<Int>.of([1, 2], 3), Ranking<Int>.of([2, 1], 4)]
+  (set_aside, weights) = each((none, [3, 4]), (some(0), [0, 4]), (some(1), [3, 0]))
+  counted = Counted.of(given, set_aside)
+  expect counted.rankings().map(ranking => ranking.weight) == weights
+  expect counted.rankings().map(ranking => ranking.entries) == given.map(ranking => ranking.entries)
+}
+
 test "an error says what's wrong" {
   repeat = RankingError.repeated_item(EntryIndex { ranking: 1, entry: 2 })
   expect "{repeat}" == "entry 2 of ranking 1 repeats an earlier item"
