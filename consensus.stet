@@ -8,12 +8,11 @@ must terminate
 
 part proofs/consensus
 
+import ./arrangement { Arrangement, arrange }
 import ./guards
 import ./input
 import ./lineup { Lineup }
-import ./majorities
 import ./outlier
-import ./places
 import ./ranges
 import ./scoring
 import ./solver
@@ -131,7 +130,7 @@ pub fn find<Item: Key + Copy + Owned>(
   // The tangles end before the uncompared items begin.
   claim if succeeds {
     every tangle in result.tangles {
-      tangle.end <= ranked_in(result.order, input.with_say(counted)).size
+      tangle.end <= input.ranked_in(result.order, input.with_say(counted)).size
     }
   }
 
@@ -146,11 +145,13 @@ pub fn find<Item: Key + Copy + Owned>(
     every other: List<Item> {
       if scoring.has_each_once(other, counted) {
         result.disagreement - scoring.disagreement(other, counted)
-          <= result.contested.sum(region => if is_rearranged(result.order, region, other) {
-            region.gap
-          } else {
-            0
-          })
+          <= result.contested.sum(
+            region => if arrangement.is_rearranged(result.order, region, other) {
+              region.gap
+            } else {
+              0
+            }
+          )
       }
     }
   }
@@ -192,7 +193,7 @@ pub fn find<Item: Key + Copy + Owned>(
     set_aside,
     rankings,
     first.distances,
-    ranked_in(first.order, heard),
+    input.ranked_in(first.order, heard),
     first.order,
   )
   if set_aside is none { return first }
@@ -224,14 +225,14 @@ fn find_as_weighted<Item: Key + Copy + Owned>(
     if input.beats_every_other(heard, item) { result.order.first() == item }
   }
 
-  spec compared = ranked_in(result.order, heard).size
+  spec compared = input.ranked_in(result.order, heard).size
   claim every position, item in result.order {
     input.is_ranked(heard, item) == (position < compared)
   }
 
   claim every tangle in result.tangles { tangle.end <= compared }
-  claim ranked_in(result.order, heard).is_prefix_of(result.order)
-  claim scoring.has_each_once(ranked_in(result.order, heard), heard)
+  claim input.ranked_in(result.order, heard).is_prefix_of(result.order)
+  claim scoring.has_each_once(input.ranked_in(result.order, heard), heard)
 
   proof input.some_are_valid(rankings)
 
@@ -239,10 +240,10 @@ fn find_as_weighted<Item: Key + Copy + Owned>(
   found = arrange(input.those_heard(rankings), options)
   prove arrange(heard, options) returns _ and identical(arrange(heard, options), found)
   spec arranged = found
-  order = found.order + uncompared(found.order, rankings)
+  order = found.order + arrangement.uncompared(found.order, rankings)
   counted = scoring.score(order, rankings) catch _ { guards.unreachable() }
   proof scoring.the_costs_add_up(counted.disagreement, counted.distances, order, rankings)
-  proof the_rest_change_nothing(arranged, order, rankings, options)
+  proof arrangement.the_rest_change_nothing(arranged, order, rankings, options)
   proof solver.small_tangles_leave_no_gap(arranged.tangles, arranged.contested, order.size, options)
 
   Consensus {
@@ -254,90 +255,6 @@ fn find_as_weighted<Item: Key + Copy + Owned>(
     contested: found.contested,
     set_aside: none,
   }
-}
-
-// A consensus that hasn't been scored.
-data Arrangement<Item: Key + Copy + Owned> {
-  order: List<Item>,
-  lower_bound: Int,
-  tangles: List<Region>,
-  contested: List<Region>,
-}
-
-fn arrange<Item: Key + Copy + Owned>(
-  rankings: [read Ranking<Item>],
-  options: Options,
-) -> Arrangement<Item> {
-  proved require input.is_valid(rankings)
-  claim result.holds(result.order, rankings, options)
-
-  majorities.Tally { items, majorities: whole, unavoidable } = take majorities.tally(rankings)
-  spec original = whole
-  solution = solver.solve(whole, options)
-  order = solution.order.map(number => items[guards.below(number, items.size)])
-
-  spec contested = solution.bound.contested
-
-  // Without this, an importer's proof can fail when its item is a record.
-  proof naming_keeps_each_once(order, solution.order, items, rankings)
-  proof majorities.only_the_order_matters(original, places.within(order, items), solution.order)
-  prove every other: List<Item> {
-    if scoring.has_each_once(other, rankings) {
-      scoring.disagreement(order, rankings) - scoring.disagreement(other, rankings)
-        <= gaps_rearranged(order, contested, other)
-    }
-  } by {
-    gaps_are_kept_or_rearranged(order, solution.order, items, contested, other)
-  }
-
-  // An importer whose item is a Bool can't prove the claim in one piece.
-  proof {
-    prove every item in order { input.is_ranked(rankings, item) }
-    prove every item: Item {
-      if input.beats_every_other(rankings, item) { order.first() == item }
-    }
-
-    prove scoring.disagreement(order, rankings)
-      == unavoidable + solution.bound.least_overruled + stretches.total_gap(contested)
-    prove every other: List<Item> {
-      if scoring.has_each_once(other, rankings) {
-        scoring.disagreement(other, rankings) >= unavoidable + solution.bound.least_overruled
-      }
-    }
-  }
-
-  proof scoring.disagreement_fits(order, rankings)
-  Arrangement {
-    order,
-    lower_bound: guards.add(unavoidable, solution.bound.least_overruled),
-    tangles: solution.tangles,
-    contested: solution.bound.contested,
-  }
-}
-
-// The items that only rankings with no say name, in order of first mention.
-fn uncompared<Item: Key + Copy + Owned>(
-  compared: [Item],
-  rankings: [read Ranking<Item>],
-) -> List<Item> {
-  proved require scoring.has_each_once(compared, input.with_say(rankings))
-  claim scoring.has_each_once(compared + result, rankings)
-  claim every item in result { input.is_ranked(rankings, item) }
-
-  named = input.items_of(rankings.filter(ranking => not input.says_something(ranking)))
-  prove every item in named { input.is_ranked(rankings, item) }
-  prove every ranking in rankings {
-    input.has_say(ranking) or every entry in ranking.entries { named.has(entry.item) }
-  }
-
-  if named.is_empty() { return [] }
-  rest = named.difference(Set.of(compared)).keys()
-  prove every item: Item {
-    rest.has(item) == (named.has(item) and not compared.has(item))
-  }
-
-  proof the_rest_complete_an_order(compared, rest, named.keys(), rankings)
-  rest
 }
 
 // Adding, moving or removing rankings with no say changes neither the order of the items that were
@@ -352,27 +269,11 @@ pub proof fn only_a_say_counts<Item: Key + Copy + Owned>(
   claim if find(rankings, options) returns a and find(others, options) returns b {
     heard = input.with_say(input.as_counted(rankings, a.set_aside))
     identical(input.with_say(input.as_counted(others, b.set_aside)), heard)
-      and ranked_in(a.order, heard) == ranked_in(b.order, heard)
+      and input.ranked_in(a.order, heard) == input.ranked_in(b.order, heard)
       and a.disagreement == b.disagreement
       and a.lower_bound == b.lower_bound
       and a.tangles == b.tangles
       and a.contested == b.contested
-  }
-}
-
-// The items of an order that some of these rankings have.
-spec fn ranked_in<Item: Key + Copy + Owned>(order: [Item], rankings: [Ranking<Item>]) -> [Item] {
-  order.filter(item => input.is_ranked(rankings, item))
-}
-
-// Whether another order has some two of a region's items the other way around.
-spec fn is_rearranged<Item: Key + Copy + Owned>(
-  order: [Item],
-  region: Region,
-  other: [Item],
-) -> Bool {
-  any later in region.start..min(region.end, order.size) {
-    any earlier in region.start..later { scoring.comes_before(other, order[later], order[earlier]) }
   }
 }
 
@@ -413,20 +314,20 @@ pub fn assess<Item: Key + Copy + Owned>(
   claim if succeeds {
     every k: Int {
       (result.verdict(k) is not none)
-        == (1 <= k <= ranked_in(result.consensus.order, input.with_say(counted)).size)
+        == (1 <= k <= input.ranked_in(result.consensus.order, input.with_say(counted)).size)
     }
   }
 
   // The verdicts are about the compared items, which the consensus begins with.
   claim if succeeds {
     result.consensus.order[..result.firmness.verdicts.leeways.size]
-      == ranked_in(result.consensus.order, input.with_say(counted))
+      == input.ranked_in(result.consensus.order, input.with_say(counted))
   }
 
   // They're worked out from just those items, the tangles and the rankings with a say.
   claim if succeeds {
     panel = input.with_say(counted)
-    order = ranked_in(result.consensus.order, panel)
+    order = input.ranked_in(result.consensus.order, panel)
     tangles = result.consensus.tangles
     Firmness.of(order, tangles, panel, options.exact_limit) returns _
       and identical(result.firmness, Firmness.of(order, tangles, panel, options.exact_limit))
@@ -442,13 +343,13 @@ pub fn assess<Item: Key + Copy + Owned>(
   // Without this, an importer's proof can fail for some types of item.
   proof the_compared_items_lead(found.order, weighted)
   compared = named_by(heard, found.order)
-  prove identical(compared, ranked_in(found.order, input.with_say(weighted)))
+  prove identical(compared, input.ranked_in(found.order, input.with_say(weighted)))
   firmness = Firmness.of(compared, found.tangles, heard, options.exact_limit)
   Assessment { consensus: found, firmness }
 }
 
 fn named_by<Item: Key + Copy + Owned>(rankings: [read Ranking<Item>], order: [Item]) -> List<Item> {
-  claim identical(result, ranked_in(order, rankings))
+  claim identical(result, input.ranked_in(order, rankings))
 
   named = input.items_of(rankings)
   order.filter(item => named.has(item))
@@ -545,7 +446,10 @@ pub proof fn only_a_say_makes_firm<Item: Key + Copy + Owned>(
   prove if assess(rankings, options) returns a and assess(others, options) returns b {
     heard = input.with_say(input.as_counted(rankings, a.consensus.set_aside))
     identical(input.with_say(input.as_counted(others, b.consensus.set_aside)), heard)
-      and identical(ranked_in(a.consensus.order, heard), ranked_in(b.consensus.order, heard))
+      and identical(
+        input.ranked_in(a.consensus.order, heard),
+        input.ranked_in(b.consensus.order, heard),
+      )
       and identical(a.consensus.tangles, b.consensus.tangles)
   }
 

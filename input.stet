@@ -194,6 +194,14 @@ pub spec fn is_ranked<Item: Key + Copy + Owned>(rankings: [Ranking<Item>], item:
   }
 }
 
+// The items of an order that some of these rankings have.
+pub spec fn ranked_in<Item: Key + Copy + Owned>(
+  order: [Item],
+  rankings: [Ranking<Item>],
+) -> [Item] {
+  order.filter(item => is_ranked(rankings, item))
+}
+
 // A ranking has a say if it has some weight, and ranks some item above another.
 pub spec fn has_say<Item: Key + Copy + Owned>(ranking: Ranking<Item>) -> Bool {
   ranking.weight > 0 and any a in ranking.entries {
