@@ -9,15 +9,15 @@ must terminate
 part theorems, proofs/consensus
 
 import ./arrangement { Arrangement, arrange }
-import ./guards
+import ./firmness { Firmness }
 import ./input
-import ./lineup { Lineup }
 import ./outlier
 import ./ranges
 import ./scoring
 import ./solver
-import ./stretches { Stretch }
-import ./verdicts { Verdicts }
+import ./stretches
+import ./verdicts
+import ./guards
 
 pub type Ranking<Item: Key + Copy + Owned> = input.Ranking<Item>
 pub type Entry<Item: Key + Copy + Owned> = input.Entry<Item>
@@ -277,7 +277,7 @@ pub type Assessment<Item: Key + Copy + Owned> {
   pub readonly consensus: Consensus<Item>,
   firmness: Firmness<Item>,
 }
-  claim @firmness.verdicts.leeways.size <= @consensus.order.size
+  claim @firmness.compared_count() <= @consensus.order.size
   claim @consensus.order.all_distinct(item => item)
 
 // Finds the same consensus as `find`, and says how firm it is.
@@ -300,7 +300,7 @@ pub fn assess<Item: Key + Copy + Owned>(
 
   // The verdicts are about the compared items, which the consensus begins with.
   claim if succeeds {
-    result.consensus.order[..result.firmness.verdicts.leeways.size]
+    result.consensus.order[..result.firmness.compared_count()]
       == input.ranked_in(result.consensus.order, input.with_say(counted))
   }
 
@@ -324,8 +324,8 @@ pub fn assess<Item: Key + Copy + Owned>(
   proof the_compared_items_lead(found.order, weighted)
   compared = named_by(heard, found.order)
   prove identical(compared, input.ranked_in(found.order, input.with_say(weighted)))
-  firmness = Firmness.of(compared, found.tangles, heard, options.exact_limit)
-  Assessment { consensus: found, firmness }
+  judged = Firmness.of(compared, found.tangles, heard, options.exact_limit)
+  Assessment { consensus: found, firmness: judged }
 }
 
 fn named_by<Item: Key + Copy + Owned>(rankings: [read Ranking<Item>], order: [Item]) -> List<Item> {
@@ -335,34 +335,8 @@ fn named_by<Item: Key + Copy + Owned>(rankings: [read Ranking<Item>], order: [It
   order.filter(item => named.has(item))
 }
 
-data Firmness<Item: Key + Copy + Owned> { verdicts: Verdicts, range_of: Map<Item, PlaceRange> }
-
-// `order` and `tangles` are the consensus of these rankings, which all have a say.
-fn Firmness.of(
-  order: [Item],
-  tangles: [Region],
-  rankings: [read Ranking<Item>],
-  exact_limit: ExactLimit,
-) -> Firmness<Item> {
-  proved require input.is_valid(rankings) and scoring.has_each_once(order, rankings)
-  proved require stretches.are_separate(tangles, order.size)
-  claim result.verdicts.leeways.size == order.size
-
-  // This tallies the rankings again, since `find` saves memory by using up its own tally.
-  lined_up = Lineup.of(order, tangles, rankings, exact_limit)
-  judged = Verdicts.of(lined_up)
-  var range_of = Map<Item, PlaceRange>()
-  for group in judged.groups() {
-    for offset, range in ranges.in_group(lined_up, judged.leeways, group) {
-      range_of[order[guards.below(group.start + offset, order.size)]] = range
-    }
-  }
-
-  Firmness { verdicts: judged, range_of }
-}
-
 // The verdict on the top k. It's none unless k is from 1 to the number of compared items.
-pub fn Assessment.verdict(self, k: Int) -> Verdict? { @firmness.verdicts.of_top(k) }
+pub fn Assessment.verdict(self, k: Int) -> Verdict? { @firmness.verdict(k) }
 
 // If the top k is open, an order that begins with a different k items and disagrees no more than
 // the consensus. It ends with the uncompared items, as the consensus does.
@@ -379,29 +353,14 @@ pub fn Assessment.alternative(self, k: Int) -> List<Item>? {
     any item in order { other[..k].has(item) != order[..k].has(item) }
   }
 
-  spec compared = @firmness.verdicts.leeways.size
+  spec compared = @firmness.compared_count()
   claim if result is some(other) { other[compared..] == order[compared..] }
 
-  positions = try @firmness.verdicts.alternative(k)
-  items = @consensus.order
-  positions.map(position => items[guards.below(position, items.size)])
-    + items[guards.at_most(positions.size, items.size)..]
+  @firmness.alternative(k, @consensus.order)
 }
 
 // The compared items in the consensus's order, cut after each top k that's firm.
-pub fn Assessment.groups(self) -> List<List<Item>> {
-  cut_into(@firmness.verdicts.groups(), @compared())
-}
-
-fn Assessment.compared(self) -> [Item] {
-  @consensus.order[..guards.at_most(@firmness.verdicts.leeways.size, @consensus.order.size)]
-}
-
-fn cut_into<Item: Key + Copy + Owned>(groups: [Stretch], order: [Item]) -> List<List<Item>> {
-  proved require every group in groups { group.end <= order.size }
-
-  groups.map(group => copy order[group.start..guards.at_most(group.end, order.size)])
-}
+pub fn Assessment.groups(self) -> List<List<Item>> { @firmness.groups(@consensus.order) }
 
 // The best and worst place that an item could have. It's none unless the item was compared.
-pub fn Assessment.range(self, item: Item) -> PlaceRange? { @firmness.range_of.get(item) }
+pub fn Assessment.range(self, item: Item) -> PlaceRange? { @firmness.range(item) }

@@ -51,7 +51,11 @@ pub proof fn only_a_say_makes_firm<Item: Key + Copy + Owned>(
 
   // The groups are cut from the same items, which takes a long search without this step.
   prove if assess(rankings, options) returns a and assess(others, options) returns b {
-    identical(a.firmness, b.firmness) and identical(a.compared(), b.compared())
+    identical(a.firmness, b.firmness)
+      and identical(
+        a.consensus.order[..a.firmness.compared_count()],
+        b.consensus.order[..b.firmness.compared_count()],
+      )
   }
 }
 

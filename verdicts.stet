@@ -29,7 +29,7 @@ pub type Verdicts { pub readonly leeways: List<Leeway>, cuts: List<Cut> }
   }
 
 pub fn Verdicts.of(lineup: Lineup) -> Verdicts {
-  claim result.leeways.size == lineup.block_of.size
+  claim result.item_count() == lineup.block_of.size
 
   leeways = leeway.of_all(lineup)
   shown = changes(lineup, leeways.map(own => own.shown()))
@@ -103,8 +103,10 @@ fn trade(lineup: Lineup, above: [Size], below: [Size]) -> Change? {
   none
 }
 
+pub fn Verdicts.item_count(self) -> Size { @leeways.size }
+
 pub fn Verdicts.of_top(self, k: Int) -> Verdict? {
-  claim (result is not none) == (1 <= k <= @leeways.size)
+  claim (result is not none) == (1 <= k <= @item_count())
 
   match try @cut_after(k) {
     :firm => :firm
@@ -121,7 +123,7 @@ fn Verdicts.cut_after(self, k: Int) -> Cut? {
 pub fn Verdicts.alternative(self, k: Int) -> List<Size>? {
   claim (result is not none) == (@of_top(k) == :open)
   claim if result is some(other) {
-    places.is_order(other, @leeways.size)
+    places.is_order(other, @item_count())
       and any position, item in other { (position < k) != (item < k) }
   }
 
@@ -139,7 +141,7 @@ pub fn Verdicts.alternative(self, k: Int) -> List<Size>? {
 
 // A group is a stretch between two firm cuts. Returns them all, best first.
 pub fn Verdicts.groups(self) -> List<Stretch> {
-  claim every group in result { group.end <= @leeways.size }
+  claim every group in result { group.end <= @item_count() }
 
   var groups = List<Stretch>(), start = 0
   for index, cut in @cuts {
