@@ -6,18 +6,16 @@ pub module
 must only panic explicitly
 must terminate
 
-part theorems, proofs/consensus
+part finding, theorems, proofs/consensus
 
-import ./arrangement { Arrangement, arrange }
+import ./arrangement { is_rearranged }
 import ./firmness { Firmness }
 import ./input
-import ./outlier
 import ./ranges
 import ./scoring
 import ./solver
 import ./stretches
 import ./verdicts
-import ./guards
 
 pub type Ranking<Item: Key + Copy + Owned> = input.Ranking<Item>
 pub type Entry<Item: Key + Copy + Owned> = input.Entry<Item>
@@ -71,6 +69,8 @@ pub fn find<Item: Key + Copy + Owned>(
   options: Options = Options {},
 ) -> Consensus<Item> fails RankingError {
   claim succeeds == input.is_valid(rankings)
+
+  // The order has every ranked item once, and nothing else.
   claim if succeeds { scoring.has_each_once(result.order, rankings) }
   claim if succeeds {
     every item in result.order { input.is_ranked(rankings, item) }
@@ -83,6 +83,9 @@ pub fn find<Item: Key + Copy + Owned>(
 
   // The claims below are about the rankings as they count, with weight 0 for one that's set aside.
   spec counted = input.as_counted(rankings, result.set_aside)
+  spec heard = input.with_say(counted)
+
+  // The disagreement and the distances are exact.
   claim if succeeds {
     scoring.is_exact(result.disagreement, result.distances, result.order, counted)
   }
@@ -102,8 +105,7 @@ pub fn find<Item: Key + Copy + Owned>(
   // every other that was compared.
   claim if succeeds {
     every item: Item {
-      if input.beats_every_other(counted, item)
-          or input.beats_every_other(input.with_say(counted), item) {
+      if input.beats_every_other(counted, item) or input.beats_every_other(heard, item) {
         result.order.first() == item
       }
     }
@@ -113,8 +115,8 @@ pub fn find<Item: Key + Copy + Owned>(
   claim if succeeds {
     every later in 0..result.order.size {
       every earlier in 0..later {
-        input.is_ranked(input.with_say(counted), result.order[earlier])
-          or not input.is_ranked(input.with_say(counted), result.order[later])
+        input.is_ranked(heard, result.order[earlier])
+          or not input.is_ranked(heard, result.order[later])
       }
     }
   }
@@ -129,9 +131,7 @@ pub fn find<Item: Key + Copy + Owned>(
 
   // The tangles end before the uncompared items begin.
   claim if succeeds {
-    every tangle in result.tangles {
-      tangle.end <= input.ranked_in(result.order, input.with_say(counted)).size
-    }
+    every tangle in result.tangles { tangle.end <= input.ranked_in(result.order, heard).size }
   }
 
   // If every tangle is small, the order is optimal.
@@ -145,116 +145,22 @@ pub fn find<Item: Key + Copy + Owned>(
     every other: List<Item> {
       if scoring.has_each_once(other, counted) {
         result.disagreement - scoring.disagreement(other, counted)
-          <= result.contested.sum(
-            region => if arrangement.is_rearranged(result.order, region, other) {
-              region.gap
-            } else {
-              0
-            }
-          )
+          <= result.contested.sum(region => if is_rearranged(result.order, region, other) {
+            region.gap
+          } else {
+            0
+          })
       }
     }
   }
 
-  // The rankings with a say decide everything but the end of the order and the distances.
-  claim if succeeds {
-    result.begins_with(arrange(input.with_say(counted), options.keeping_all()), counted)
-  }
-
-  // They also decide which of them is set aside.
-  spec heard = input.with_say(rankings)
-  claim if succeeds and options.set_aside_outlier {
-    alone = arrange(heard, options.keeping_all())
-    identical(input.with_say(counted), outlier.remaining(heard, alone.order))
-  }
-
-  // The choice goes by the consensus that's given with the option off.
-  claim if succeeds {
-    input.are_short(rankings) and find_as_weighted(rankings, options.keeping_all()) returns _
-  }
-
-  claim if succeeds {
-    plain = find_as_weighted(rankings, options.keeping_all())
-    if options.set_aside_outlier {
-      outlier.is_choice(result.set_aside, rankings, plain.distances)
-    } else {
-      identical(result, plain)
-    }
-  }
-
   input.validate(rankings)
-  proof input.some_are_valid(rankings)
-  first = find_as_weighted(input.borrow_each(rankings), options.keeping_all())
-  if not options.set_aside_outlier { return first }
-
-  proof outlier.a_say_gives_a_share(rankings, first.distances, first.order)
-  set_aside = outlier.choose(rankings, first.distances)
-  proof outlier.only_a_say_decides_what_remains(
-    set_aside,
-    rankings,
-    first.distances,
-    input.ranked_in(first.order, heard),
-    first.order,
+  found = Finding.of(rankings, options).consensus
+  proof the_rest_are_uncompared(
+    found.order,
+    input.with_say(input.as_counted(rankings, found.set_aside)),
   )
-  if set_aside is none { return first }
-
-  proof input.setting_aside_keeps_the_items(rankings, set_aside)
-  second = find_as_weighted(input.Counted.of(rankings, set_aside).rankings(), options.keeping_all())
-  Consensus { ..second, set_aside }
-}
-
-// The consensus with no ranking set aside.
-fn find_as_weighted<Item: Key + Copy + Owned>(
-  rankings: [read Ranking<Item>],
-  options: Options,
-) -> Consensus<Item> {
-  proved require input.is_valid(rankings) and input.are_short(rankings)
-  claim result.set_aside is none
-  claim scoring.is_exact(result.disagreement, result.distances, result.order, rankings)
-  claim result.disagreement == scoring.disagreement(result.order, rankings)
-
-  spec heard = input.with_say(rankings)
-  claim arrange(heard, options) returns _
-  claim result.begins_with(arrange(heard, options), rankings)
-  claim arrange(heard, options).holds(result.order, rankings, options)
-  claim if (every tangle in result.tangles { tangle.end - tangle.start <= options.exact_limit }) {
-    result.is_optimal()
-  }
-
-  claim every item: Item {
-    if input.beats_every_other(heard, item) { result.order.first() == item }
-  }
-
-  spec compared = input.ranked_in(result.order, heard).size
-  claim every position, item in result.order {
-    input.is_ranked(heard, item) == (position < compared)
-  }
-
-  claim every tangle in result.tangles { tangle.end <= compared }
-  claim input.ranked_in(result.order, heard).is_prefix_of(result.order)
-  claim scoring.has_each_once(input.ranked_in(result.order, heard), heard)
-
-  proof input.some_are_valid(rankings)
-
-  // The solver never sees a ranking with no say, since even a mention would sway its choice.
-  found = arrange(input.those_heard(rankings), options)
-  prove arrange(heard, options) returns _ and identical(arrange(heard, options), found)
-  spec arranged = found
-  order = found.order + arrangement.uncompared(found.order, rankings)
-  counted = scoring.score(order, rankings) catch _ { guards.unreachable() }
-  proof scoring.the_costs_add_up(counted.disagreement, counted.distances, order, rankings)
-  proof arrangement.the_rest_change_nothing(arranged, order, rankings, options)
-  proof solver.small_tangles_leave_no_gap(arranged.tangles, arranged.contested, order.size, options)
-
-  Consensus {
-    order,
-    disagreement: counted.disagreement,
-    lower_bound: found.lower_bound,
-    distances: counted.distances,
-    tangles: found.tangles,
-    contested: found.contested,
-    set_aside: none,
-  }
+  found
 }
 
 // Measures any order against the rankings, such as one that was chosen by hand. The order has to
@@ -289,50 +195,20 @@ pub fn assess<Item: Key + Copy + Owned>(
   claim if succeeds and find(rankings, options) returns plain { identical(result.consensus, plain) }
 
   spec counted = input.as_counted(rankings, result.consensus.set_aside)
+  spec compared = input.ranked_in(result.consensus.order, input.with_say(counted))
 
   // There's a verdict for each k from 1 to the number of compared items, and for no other.
   claim if succeeds {
-    every k: Int {
-      (result.verdict(k) is not none)
-        == (1 <= k <= input.ranked_in(result.consensus.order, input.with_say(counted)).size)
-    }
+    every k: Int { (result.verdict(k) is not none) == (1 <= k <= compared.size) }
   }
 
   // The verdicts are about the compared items, which the consensus begins with.
   claim if succeeds {
-    result.consensus.order[..result.firmness.compared_count()]
-      == input.ranked_in(result.consensus.order, input.with_say(counted))
+    result.consensus.order[..result.firmness.compared_count()] == compared
   }
 
-  // They're worked out from just those items, the tangles and the rankings with a say.
-  claim if succeeds {
-    panel = input.with_say(counted)
-    order = input.ranked_in(result.consensus.order, panel)
-    tangles = result.consensus.tangles
-    Firmness.of(order, tangles, panel, options.exact_limit) returns _
-      and identical(result.firmness, Firmness.of(order, tangles, panel, options.exact_limit))
-  }
-
-  found = find(rankings, options)
-  as_counted = input.Counted.of(rankings, found.set_aside)
-  heard = input.those_heard(as_counted.rankings())
-  spec weighted = input.as_counted(rankings, found.set_aside)
-  proof input.setting_aside_keeps_the_items(rankings, found.set_aside)
-  proof input.some_are_valid(weighted)
-
-  // Without this, an importer's proof can fail for some types of item.
-  proof the_compared_items_lead(found.order, weighted)
-  compared = named_by(heard, found.order)
-  prove identical(compared, input.ranked_in(found.order, input.with_say(weighted)))
-  judged = Firmness.of(compared, found.tangles, heard, options.exact_limit)
-  Assessment { consensus: found, firmness: judged }
-}
-
-fn named_by<Item: Key + Copy + Owned>(rankings: [read Ranking<Item>], order: [Item]) -> List<Item> {
-  claim identical(result, input.ranked_in(order, rankings))
-
-  named = input.items_of(rankings)
-  order.filter(item => named.has(item))
+  input.validate(rankings)
+  Assessment.of(rankings, options)
 }
 
 // The verdict on the top k. It's none unless k is from 1 to the number of compared items.
@@ -353,8 +229,8 @@ pub fn Assessment.alternative(self, k: Int) -> List<Item>? {
     any item in order { other[..k].has(item) != order[..k].has(item) }
   }
 
-  spec compared = @firmness.compared_count()
-  claim if result is some(other) { other[compared..] == order[compared..] }
+  spec compared_count = @firmness.compared_count()
+  claim if result is some(other) { other[compared_count..] == order[compared_count..] }
 
   @firmness.alternative(k, @consensus.order)
 }

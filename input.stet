@@ -136,7 +136,14 @@ pub fn those_heard<Item: Key + Copy + Owned>(
 ) -> List<read Ranking<Item>> {
   claim identical(result, with_say(rankings))
 
-  rankings.filter(ranking => says_something(ranking))
+  var heard = List<read Ranking<Item>>()
+  for index, ranking in rankings {
+    invariant identical(heard, with_say(rankings[..index]))
+
+    if says_something(ranking) { heard.push(ranking) }
+  }
+
+  heard
 }
 
 // The items that some rankings name, in order of first mention.

@@ -80,11 +80,7 @@ pub proof fn the_rest_change_nothing<Item: Key + Copy + Owned>(
     if input.beats_every_other(heard, item) { order.first() == item }
   }
 
-  claim every position, item in order {
-    input.is_ranked(heard, item) == (position < found.order.size)
-  }
-
-  claim input.ranked_in(order, heard) == found.order
+  claim identical(input.ranked_in(order, heard), order[..found.order.size])
 
   scoring.no_say_costs_nothing(order, rankings)
   scoring.later_items_cost_nothing(found.order, order, heard)
@@ -108,7 +104,7 @@ pub proof fn the_rest_change_nothing<Item: Key + Copy + Owned>(
   }
 }
 
-pub proof fn only_the_start_is_kept<T: Exact>(xs: [T], end: Int, is_kept: fn(T) -> Bool) {
+proof fn only_the_start_is_kept<T: Exact>(xs: [T], end: Int, is_kept: fn(T) -> Bool) {
   require 0 <= end <= xs.size, every i, x in xs { is_kept(x) == (i < end) }
   claim identical(xs.filter(is_kept), xs[..end])
 }
