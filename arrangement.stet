@@ -29,7 +29,7 @@ pub fn arrange<Item: Key + Copy + Owned>(
   majorities.Tally { items, majorities: whole, unavoidable } = take majorities.tally(rankings)
   spec original = whole
   solution = solver.solve(whole, options)
-  order = solution.order.map(number => items[guards.below(number, items.size)])
+  order = solution.order.map(number => items[guards.proved_index(number, items.size)])
 
   spec contested = solution.bound.contested
 
@@ -64,7 +64,7 @@ pub fn arrange<Item: Key + Copy + Owned>(
   proof scoring.disagreement_fits(order, rankings)
   Arrangement {
     order,
-    lower_bound: guards.add(unavoidable, solution.bound.least_overruled),
+    lower_bound: guards.proved_sum(unavoidable, solution.bound.least_overruled),
     tangles: solution.tangles,
     contested: solution.bound.contested,
   }

@@ -82,7 +82,7 @@ fn Finding.keeping_all(counted: [read Ranking<Item>], options: Options) -> Findi
   spec arranged = found
   compared_count = found.order.size
   order = found.order + arrangement.uncompared(found.order, counted)
-  scored = scoring.score(order, counted) catch _ { guards.unreachable() }
+  scored = scoring.score(order, counted) catch _ { guards.proved_unreachable() }
   proof scoring.the_costs_add_up(scored.disagreement, scored.distances, order, counted)
   proof arrangement.the_rest_change_nothing(arranged, order, counted, options)
   proof solver.small_tangles_leave_no_gap(arranged.tangles, arranged.contested, order.size, options)
@@ -121,7 +121,7 @@ fn Assessment.of(rankings: [Ranking<Item>], options: Options) -> Assessment<Item
   proof input.some_are_valid(input.as_counted(rankings, consensus.set_aside))
   counted = input.Counted.of(rankings, consensus.set_aside)
   heard = input.those_heard(counted.rankings())
-  compared = consensus.order[..guards.at_most(compared_count, consensus.order.size)]
+  compared = consensus.order[..guards.proved_end(compared_count, consensus.order.size)]
   judged = Firmness.of(compared, consensus.tangles, heard, options.exact_limit)
   Assessment { consensus, firmness: judged }
 }

@@ -30,7 +30,7 @@ pub fn Firmness.of(
   var range_of = Map<Item, PlaceRange>()
   for group in judged.groups() {
     for offset, range in ranges.in_group(lined_up, judged.leeways, group) {
-      range_of[compared[guards.below(group.start + offset, compared.size)]] = range
+      range_of[compared[guards.proved_index(group.start + offset, compared.size)]] = range
     }
   }
 
@@ -45,20 +45,20 @@ pub fn Firmness.alternative(self, k: Int, order: [Item]) -> List<Item>? {
   proved require @compared_count() <= order.size
 
   positions = try @verdicts.alternative(k)
-  positions.map(position => order[guards.below(position, order.size)])
-    + order[guards.at_most(positions.size, order.size)..]
+  positions.map(position => order[guards.proved_index(position, order.size)])
+    + order[guards.proved_end(positions.size, order.size)..]
 }
 
 pub fn Firmness.groups(self, order: [Item]) -> List<List<Item>> {
   proved require @compared_count() <= order.size
 
-  cut_into(@verdicts.groups(), order[..guards.at_most(@compared_count(), order.size)])
+  cut_into(@verdicts.groups(), order[..guards.proved_end(@compared_count(), order.size)])
 }
 
 fn cut_into<Item: Key + Copy + Owned>(groups: [Stretch], compared: [Item]) -> List<List<Item>> {
   proved require every group in groups { group.end <= compared.size }
 
-  groups.map(group => copy compared[group.start..guards.at_most(group.end, compared.size)])
+  groups.map(group => copy compared[group.start..guards.proved_end(group.end, compared.size)])
 }
 
 pub fn Firmness.range(self, item: Item) -> PlaceRange? { @range_of.get(item) }

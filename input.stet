@@ -117,14 +117,14 @@ pub fn Counted.of(given: [Ranking<Item>], set_aside: Size?) -> Counted<Item> {
   claim identical(result.rankings(), as_counted(given, set_aside))
 
   index = set_aside else return Counted { given, stand_in: none }
-  weightless = Ranking { ..given[guards.below(index, given.size)], weight: 0 }
+  weightless = Ranking { ..given[guards.proved_index(index, given.size)], weight: 0 }
   Counted { given, stand_in: StandIn { index, weightless } }
 }
 
 pub fn Counted.rankings(self) -> List<read Ranking<Item>> {
   var rankings = borrow_each(@given)
   if @stand_in is some(stand_in) {
-    rankings[guards.below(stand_in.index, rankings.size)] = stand_in.weightless
+    rankings[guards.proved_index(stand_in.index, rankings.size)] = stand_in.weightless
   }
 
   rankings

@@ -61,7 +61,7 @@ pub fn score<Item: Key + Copy + Owned>(order: [Item], rankings: [read Ranking<It
     proof positions_show_reversals(order, ranking.entries, placed)
     proof one_more_ranking_fits(rankings, index)
     distance = distance_of(placed, crowds.rank_of_crowd(ranking.entries), ranking.weight)
-    disagreement = guards.add(disagreement, distance.cost)
+    disagreement = guards.proved_sum(disagreement, distance.cost)
     distances.push(distance)
   }
 
