@@ -33,7 +33,7 @@ pub fn arrange<Item: Key + Copy + Owned>(
 
   spec contested = solution.bound.contested
 
-  // Without this, an importer's proof can fail when its item is a record.
+  // An importer's proof needs this step. Without this comment, pruning may remove it.
   proof naming_keeps_each_once(order, solution.order, items, rankings)
   proof majorities.only_the_order_matters(original, places.within(order, items), solution.order)
   prove every other: List<Item> {
@@ -45,7 +45,7 @@ pub fn arrange<Item: Key + Copy + Owned>(
     gaps_are_kept_or_rearranged(order, solution.order, items, contested, other)
   }
 
-  // An importer whose item is a Bool can't prove the claim in one piece.
+  // An importer's proof needs this step. Without this comment, pruning may remove it.
   proof {
     prove every item in order { input.is_ranked(rankings, item) }
     prove every item: Item {

@@ -83,8 +83,12 @@ fn Finding.keeping_all(counted: [read Ranking<Item>], options: Options) -> Findi
   compared_count = found.order.size
   order = found.order + arrangement.uncompared(found.order, counted)
   scored = scoring.score(order, counted) catch _ { guards.proved_unreachable() }
+
+  // An importer's proof needs this step. Without this comment, pruning may remove it.
   proof scoring.the_costs_add_up(scored.disagreement, scored.distances, order, counted)
   proof arrangement.the_rest_change_nothing(arranged, order, counted, options)
+
+  // An importer's proof needs this step. Without this comment, pruning may remove it.
   proof solver.small_tangles_leave_no_gap(arranged.tangles, arranged.contested, order.size, options)
 
   consensus = Consensus {

@@ -76,7 +76,7 @@ fn positions_of<Item: Key + Copy + Owned>(order: [Item]) -> Map<Item, Int> {
 
   var positions = Map<Item, Int>()
   for position, item in order {
-    // Without this, the proof can fail for an importer whose item is a u8.
+    // An importer's proof needs this step. Without this comment, pruning may remove it.
     prove if positions.get(item) is some(earlier) {
       0 <= earlier < position and order[earlier] == item
     }
@@ -110,6 +110,9 @@ fn place<Item: Key + Copy + Owned>(
   placed
 }
 
+// `crowd` is the rank of a tie that has most of the entries, if there is one. Tied pairs count for
+// nothing, so its entries are only compared with those outside it. Otherwise a top five with the
+// rest tied would take time for every pair (crowds.stet).
 fn distance_of(placed: [Placed], crowd: Int?, weight: input.Weight) -> Distance {
   proved require count_ranked(placed) <= Int.max_value()
   proved require weight * count_ranked(placed) <= Int.max_value()

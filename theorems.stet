@@ -49,7 +49,8 @@ pub proof fn only_a_say_makes_firm<Item: Key + Copy + Owned>(
       and identical(a.consensus.tangles, b.consensus.tangles)
   }
 
-  // The groups are cut from the same items, which takes a long search without this step.
+  // The groups are cut from the same items.
+  // An importer's proof needs this step. Without this comment, pruning may remove it.
   prove if assess(rankings, options) returns a and assess(others, options) returns b {
     identical(a.firmness, b.firmness)
       and identical(

@@ -18,7 +18,7 @@ proof fn naming_keeps_each_once<Item: Key + Copy + Owned>(
   require names(order, numbers, items), scoring.has_each_once(items, rankings)
   claim scoring.has_each_once(order, rankings)
 
-  // This step keeps the proof short for every type of item.
+  // An importer's proof needs this step. Without this comment, pruning may remove it.
   prove every number, item in items { numbers.has(number) and order.has(item) }
 }
 
