@@ -7,6 +7,7 @@
 part proofs/majorities
 
 import ./crowds
+import ./guards
 import ./input { Entry, EntryIndex, Ranking }
 import ./places { Places }
 import ./scoring
@@ -322,8 +323,16 @@ fn room_for_mentions(rankings: [Ranking<Size>], item_count: Size) -> List<List<E
   claim result.size == item_count and every mentions in result { mentions.is_empty() }
 
   var counts = List.filled(item_count, 0)
-  for ranking in rankings {
-    for entry in ranking.entries { counts[entry.item] += 1 }
+  for index, ranking in rankings {
+    for done, entry in ranking.entries {
+      // A ranking mentions an item at most once, so no count can overflow.
+      invariant every item, count in counts {
+        0 <= count <= index + Int(ranking.entries[..done].any(each => each.item == item))
+      }
+
+      // A plain `+= 1` counts as a counter, whose guard the prover leaves unproved.
+      counts[entry.item] = guards.proved_sum(counts[entry.item], 1)
+    }
   }
 
   counts.map(count => {
