@@ -6,6 +6,8 @@ pub type Queue { heap: Heap<(Int, Size)> }
 
 pub fn Queue.new() -> Queue { Queue { heap: Heap() } }
 
+pub fn Queue.size(self) -> Size { @heap.size }
+
 pub fn Queue.push(edit self, item: Size, priority: Int) {
   claim every other: Size { @has(other) == (other == item or (old self).has(other)) }
 
@@ -26,8 +28,6 @@ pub fn Queue.pop(edit self) -> Size? {
 fn comes_first(a: (Int, Size), b: (Int, Size)) -> Bool { a < b }
 
 // The claims are written in terms of these definitions.
-
-pub spec fn Queue.size(self) -> Int { @heap.size }
 
 pub spec fn Queue.has(self, item: Int) -> Bool {
   any entry in @heap.items() { entry.1 == item }
