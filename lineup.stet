@@ -91,7 +91,13 @@ fn inside(contests: [Contest], stretch: Stretch) -> List<Contest> {
       and any contest in contests { contest.opponent == stretch.start + kept.opponent }
   }
 
-  contests
-    .filter(contest => stretch.has(contest.opponent))
-    .map(contest => Contest { ..contest, opponent: contest.opponent - stretch.start })
+  // With a `filter` and a `map`, `stet add` would report the subtraction as an unproved guard.
+  var inner = List<Contest>()
+  for contest in contests {
+    if stretch.has(contest.opponent) {
+      inner.push(Contest { ..contest, opponent: contest.opponent - stretch.start })
+    }
+  }
+
+  inner
 }
