@@ -41,11 +41,10 @@ readme_example() {
     "$package/README.md"
 }
 
-# Releases an example that README.md gives without its `main`.
+# Releases one of them, just as it's shown.
 release_example() {
   new_program "example $1"
-  printf 'import local/consensus { Ranking }\n\nfn main() {\n%s\n}\n' \
-    "$(readme_example "$1" | sed 's/^./  &/')" > src/main.stet
+  readme_example "$1" > src/main.stet
   passes stet release
 }
 
@@ -111,9 +110,7 @@ true
 END
 }
 
-new_program "the first example"
-readme_example 1 > src/main.stet
-passes stet release
+release_example 1
 passes prints <<END
 apple, plum, cherry, pecan, lemon
 1, optimal: true
