@@ -121,6 +121,8 @@ fn Assessment.of(rankings: [Ranking<Item>], options: Options) -> Assessment<Item
   }
 
   Finding { consensus, compared_count } = take Finding.of(rankings, options)
+
+  // Setting a ranking aside leaves the rankings valid, and so does leaving out those with no say.
   proof input.setting_aside_keeps_the_items(rankings, consensus.set_aside)
   proof input.some_are_valid(input.as_counted(rankings, consensus.set_aside))
   counted = input.Counted.of(rankings, consensus.set_aside)
